@@ -1,0 +1,3 @@
+# Consistent Correlation Editor
+
+A full-screen terminal editor for correlation matrices. SPEC.md describes it.

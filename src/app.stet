@@ -1,0 +1,77 @@
+// The state of the editor, and what the user can do to it. It knows nothing about the screen.
+import ./correlation { Correlation, one }
+import ./matrix { Cell, Matrix }
+import ./scenario { Scenario }
+
+pub data Position { row: Size, column: Size }
+
+pub type Mode = browsing | typing(Text)
+
+// A message that stays until the next key.
+pub type Notice = info(Text) | warning(Text)
+
+pub type App {
+  pub readonly names: List<Text>,
+  pub readonly matrix: Frozen<Matrix>,
+  pub readonly cursor: Position,
+  pub mode: Mode = :browsing,
+  pub notice: Notice? = none,
+}
+
+pub fn App.new(scenario: Scenario) -> App {
+  App {
+    names: scenario.names,
+    matrix: Frozen.of(scenario.matrix),
+    cursor: Position { row: min(1, scenario.names.size - 1), column: 0 },
+  }
+}
+
+// Returns none on the diagonal.
+pub fn App.selected(self) -> Cell? { Cell.at(@cursor.row, @cursor.column) }
+
+// The cursor stops at the edges.
+pub fn App.move_by(edit self, rows: Int, columns: Int) {
+  last = @names.size - 1
+  @cursor = Position {
+    row: (@cursor.row + rows).clamp(0, last),
+    column: (@cursor.column + columns).clamp(0, last),
+  }
+}
+
+// Returns the selected cell, or else tells the user why it can't be changed.
+fn App.editable_cell(edit self) -> Cell? {
+  if @selected() is none {
+    @notice = :warning("An asset's correlation with itself is always 1.")
+  }
+
+  @selected()
+}
+
+fn App.set(edit self, cell: Cell, value: Correlation) {
+  @matrix.edit_value(matrix => matrix.set(cell, value))
+}
+
+pub fn App.start_typing(edit self, text: Str) {
+  if @editable_cell() is not none { @mode = :typing(text) }
+}
+
+// Sets the selected cell. Text that's refused stays on the screen, to be corrected.
+pub fn App.enter(edit self, text: Str) {
+  cell = @editable_cell() else return
+  reading = correlation.read(text) catch e {
+    @notice = :warning("\"{text}\" {e.message}.")
+    return
+  }
+
+  @set(cell, reading.value)
+  @mode = :browsing
+  if reading.is_rounded {
+    @notice = :info("Rounded to {correlation.text(reading.value)}.")
+  }
+}
+
+// The value stops at -1 and 1.
+pub fn App.nudge(edit self, step: Correlation) {
+  cell = @editable_cell() else return
+  @set(cell, (@matrix.at(cell) + step).clamp(-one, one))
+}

@@ -1,0 +1,43 @@
+// A correlation, held as the exact decimal that's shown and saved.
+import decimal
+
+pub const places = 4
+
+// A correlation of 1, in units of the last place.
+pub const one = 10_000
+
+pub type Correlation = Int where -one <= it <= one
+
+pub table ReadError | message: Str {
+  not_a_number      | "isn't a number"
+  out_of_range      | "isn't between -1 and 1"
+}
+
+// `is_rounded` is true if the text had more places than a Correlation keeps.
+pub data Reading { value: Correlation, is_rounded: Bool }
+
+// Reads a number such as -0.35, .5 or 2e-1, and rounds a tie away from zero. It works on the
+// digits, since a float could move a number to the other side of a tie.
+pub fn read(text: Str) -> Reading {
+  written = decimal.split(text.trim()) else fail ReadError.not_a_number
+  (digits, exponent) = written.significant()
+  if digits.is_empty() { return Reading { value: 0, is_rounded: false } }
+
+  kept_digits = digits.size + exponent + places
+  if kept_digits > places + 1 { fail ReadError.out_of_range }
+
+  var units = 0
+  for at in 0..kept_digits { units = units * 10 + digit_at(digits, at) }
+  if digit_at(digits, kept_digits) >= 5 { units += 1 }
+
+  value = Correlation.of(if written.is_negative { -units } else { units })
+    else fail ReadError.out_of_range
+  Reading { value, is_rounded: kept_digits < digits.size }
+}
+
+// A number has zeros before and after its significant digits.
+fn digit_at(digits: Str, at: Int) -> Int {
+  if digits.get(at) is some(digit) { Int(digit) - Int('0') } else { 0 }
+}
+
+pub fn text(value: Correlation) -> Text { decimal.text(value, places) }

@@ -1,0 +1,23 @@
+test "every correlation reads back as it's written" {
+  for value in -one..=one {
+    expect read(text(value)) == Reading { value, is_rounded: false }
+  }
+}
+
+test "the usual ways to write a number" {
+  expect read(each("0.5", ".5", " +0.50 ", "5e-1", "0.500000"))
+    == Reading { value: 5000, is_rounded: false }
+  expect read("-1").value == -one and read("-0").value == 0
+}
+
+test "more places are rounded, with a tie away from zero" {
+  expect read("0.12345") == Reading { value: 1235, is_rounded: true }
+  expect read("-0.12345").value == -1235
+  expect read("0.12344999999999999999999").value == 1234
+  expect read("0.00005").value == 1 and read("0.000009").value == 0
+  expect read("1.0000000000000002").value == one
+  expect read("1e-999") == Reading { value: 0, is_rounded: true }
+}
+
+expect read(each("1.0001", "-1.00005", "35", "1e999")) fails :out_of_range
+expect read(each("", "-", "nan", "inf", "0,5", "0.5.")) fails :not_a_number

@@ -1,0 +1,59 @@
+// What each key does.
+import extra/term_ui as ui
+import extra/tui { Event, Key }
+import ./app { App }
+
+// These are 0.01 and 0.0001.
+const coarse_step = 100
+const fine_step = 1
+
+const page = 10
+
+// Returns false for an event that's left to the terminal library, such as Ctrl-Z.
+pub fn handle(edit app: App, event: Event) -> Bool {
+  :key(key, :plain) = event else return false
+  app.notice = none
+  match app.mode {
+    :browsing => browse(edit app, key)
+    :typing(text) => type_value(edit app, text, key)
+  }
+
+  true
+}
+
+fn browse(edit app: App, key: Key) {
+  match key {
+    :char('0'..='9' | '-' | '+' | '.') => if key is :char(first) { app.start_typing("{first}") }
+    :enter => app.start_typing("")
+    :char('[') => app.nudge(-coarse_step)
+    :char(']') => app.nudge(coarse_step)
+    :char('{') => app.nudge(-fine_step)
+    :char('}') => app.nudge(fine_step)
+    :char('q') => ui.quit()
+    else => move_cursor(edit app, key)
+  }
+}
+
+fn move_cursor(edit app: App, key: Key) {
+  match key {
+    :up | :char('k') => app.move_by(-1, 0)
+    :down | :char('j') => app.move_by(1, 0)
+    :left | :char('h') => app.move_by(0, -1)
+    :right | :char('l') => app.move_by(0, 1)
+    :page_up => app.move_by(-page, 0)
+    :page_down => app.move_by(page, 0)
+    :home => app.move_by(0, -app.names.size)
+    :end => app.move_by(0, app.names.size)
+    else => {}
+  }
+}
+
+fn type_value(edit app: App, text: Str, key: Key) {
+  match key {
+    :char(next) => app.mode = :typing("{text}{next}")
+    :backspace => app.mode = :typing(text.first_bytes(max(text.size - 1, 0)))
+    :enter => app.enter(text)
+    :escape => app.mode = :browsing
+    else => {}
+  }
+}

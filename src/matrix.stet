@@ -1,0 +1,50 @@
+// A correlation matrix. Each pair of assets is stored once and the diagonal isn't stored at all, so
+// a matrix that isn't symmetric, or that has anything but ones on its diagonal, can't be written.
+import ./correlation { Correlation, one }
+
+// A pair of different assets, which stands for both of its places in the matrix.
+pub data Cell { row: Size, column: Size } where column < row
+
+// Returns none on the diagonal.
+pub fn Cell.at(a: Size, b: Size) -> Cell? {
+  if a == b { none } else { Cell { row: max(a, b), column: min(a, b) } }
+}
+
+pub type Matrix { rows: List<List<Correlation>> }
+  claim every i in 0..@rows.size { @rows[i].size == i }
+
+// Builds a matrix from its lower triangle, as `value(row, column)`.
+pub fn Matrix.filled_by(size: Size, value: fn(Size, Size) -> Correlation) -> Matrix {
+  var rows = List<List<Correlation>>()
+  for row in 0..size { rows.push(List.filled_by(row, column => value(row, column))) }
+  Matrix { rows }
+}
+
+pub fn Matrix.identity(size: Size) -> Matrix { Matrix.filled_by(size, (_, _) => 0) }
+
+// `rows[i]` has the correlations of asset i with each asset before it.
+pub fn Matrix.from_rows(rows: [List<Correlation>]) -> Matrix {
+  Matrix.filled_by(rows.size, (row, column) => rows[row][column])
+}
+
+pub fn Matrix.size(self) -> Size { @rows.size }
+
+pub fn Matrix.get(self, a: Size, b: Size) -> Correlation {
+  if a == b { one } else if a > b { @rows[a][b] } else { @rows[b][a] }
+}
+
+pub fn Matrix.at(self, cell: Cell) -> Correlation { @get(cell.row, cell.column) }
+
+pub fn Matrix.set(edit self, cell: Cell, value: Correlation) {
+  claim @size() == old @size()
+  claim every a in 0..@size(), b in 0..@size() {
+    @get(a, b) == if Cell.at(a, b) == cell { value } else { (old self).get(a, b) }
+  }
+
+  @rows[cell.row][cell.column] = value
+}
+
+pub proof fn is_symmetric_with_unit_diagonal(matrix: Matrix, a: Size, b: Size) {
+  require a < matrix.size(), b < matrix.size()
+  claim matrix.get(a, b) == matrix.get(b, a) and matrix.get(a, a) == one
+}

@@ -1,0 +1,29 @@
+// Lays out the screen.
+import extra/term_ui as ui
+import extra/tui { Style }
+import ./app { App }
+import ./grid
+import ./keys
+
+// This runs again after every key or timer, so it changes the state only inside a handler.
+pub fn show(edit app: App) {
+  ui.intercept_keys(event => keys.handle(edit app, event))
+  ui.canvas((edit frame) => grid.draw(edit frame, app))
+  notice_line(app)
+  prompt_line(app)
+}
+
+fn notice_line(app: App) {
+  match app.notice {
+    some(:info(text)) => ui.text(text, style: Style { color: :green })
+    some(:warning(text)) => ui.text(text, style: Style { color: :yellow, bold: true })
+    none => ui.label("")
+  }
+}
+
+fn prompt_line(app: App) {
+  match app.mode {
+    :browsing => ui.label("0-9 type  [ ] nudge  q quit", style: Style { dim: true })
+    :typing(text) => ui.label("New value: {text}_   Enter sets it, Esc cancels")
+  }
+}
