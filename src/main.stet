@@ -1,23 +1,62 @@
-// corredit
+// corredit [MATRIX]
 //
 // Edits a correlation matrix on the terminal.
 import cli
 import io
 import screen_io { ScreenIo }
+import system
 import terminal
+import unicode
 import extra/term_ui as ui
 import ./app { App }
+import ./correlation
+import ./csv_file { BadFile }
+import ./matrix_file { Loaded }
 import ./scenario
 import ./view
 
-// Edits a correlation matrix.
-data Options is cli.Cli {}
+// Edits a correlation matrix. With no MATRIX and no --assets, it opens a sample.
+data Options {
+  matrix: cli.File?,  // a CSV file, with names along the top and down the side
+  assets: Text?,      // start with these assets uncorrelated, as in A,B,C
+} where matrix is none or assets is none, "give MATRIX or --assets, but not both"
+
+Options is cli.Cli { matrix as "MATRIX", assets as "--assets NAMES" }
 
 // How long the program has to finish after a signal such as SIGTERM.
 const time_to_stop = 5s
 
 // Every command is a single key, so Esc and a quick second key are two keys and not Alt.
 const screen_options = ui.Options { uses_mouse: false, uses_alt: false }
+
+type StartError { message: Text }
+
+fn read_file<T: Owned>(file: cli.File, decode: fn(Str) -> T fails BadFile) -> T {
+  text = io.read_text(file.path()) catch e { fail StartError { message: "{e.unquoted()}" } }
+  decode(text) catch e { fail StartError { message: "{file.text()}: {e.message}" } }
+}
+
+fn load_scenario(options: Options) -> Loaded {
+  if options.matrix is some(file) { return read_file(file, matrix_file.decode) }
+  assets = options.assets else return Loaded { scenario: scenario.sample(), rounded_pairs: 0 }
+  names = assets.split(',').map(name => copy unicode.trim(name))
+  if scenario.problem_with_names(names) is some(problem) {
+    fail StartError { message: "--assets: {problem}" }
+  }
+
+  Loaded { scenario: scenario.uncorrelated(names), rounded_pairs: 0 }
+}
+
+fn start(options: Options) -> App {
+  loaded = load_scenario(options)
+  var app = App.new(loaded.scenario)
+  if loaded.rounded_pairs > 0 {
+    count = loaded.rounded_pairs.with_noun("correlation", "correlations")
+    app.notice = :info("Rounded {count} to the {correlation.places} places that are saved.")
+  }
+
+  app
+}
 
 // Takes over the terminal, runs the view until it ends, and then puts the terminal back.
 fn run_on_screen(edit app: App) -> ui.Ending {
@@ -33,8 +72,11 @@ fn run_on_screen(edit app: App) -> ui.Ending {
 }
 
 fn main() -> u8 {
-  _ = cli.read<Options>("corredit") catch e { return cli.report(e) }
-  var app = App.new(scenario.sample())
+  options = cli.read<Options>("corredit") catch e { return cli.report(e) }
+  var app = start(options) catch e {
+    return io.report(2, "corredit: {system.unquoted_line(e.message)}")
+  }
+
   ending = run_on_screen(edit app) catch e {
     return io.report(1, "corredit: can't use the terminal: {e}")
   }

@@ -1,9 +1,10 @@
 // These tests run the real main on a fake terminal. Time is simulated, so waiting takes no time.
 import sockets { FakeSignals }
-import system { FakeEnv, FakeLog, FakeStdin, FakeStdout }
+import system { FakeDisk, FakeEnv, FakeLog, FakeStdin, FakeStdout }
 import unix { FakeTerminal }
 
 with Env = FakeEnv.new(),
+  Fs, Disk = FakeDisk.new(),
   Log = FakeLog.new(),
   Signals = FakeSignals.new(),
   Stdin = FakeStdin { input: [], stays_open: true },
@@ -35,4 +36,34 @@ test "the terminal is put back after SIGTERM" {
 test "it says so if there's no terminal" {
   Terminal.attached = false
   expect main() == 1 and Log.lines.any(line => line.contains("can't use the terminal"))
+}
+
+test "it opens a file, and says what it rounded" {
+  run_as_written()
+  Fs.files["in.csv"] = copy ",A,B\nA,1\nB,0.33333,1".bytes
+  Env.arguments = ["in.csv"]
+  Stdin.after(1s, "q")
+  expect main() == 0 and Stdout.out.contains("0.3333") and Stdout.out.contains("Rounded")
+}
+
+test "it starts from a list of assets" {
+  run_as_written()
+  Env.arguments = ["--assets", "Tin, Zinc"]
+  Stdin.after(1s, "q")
+  expect main() == 0 and Stdout.out.contains("Zinc")
+}
+
+// Returns what's printed when the program refuses these arguments.
+fn refusal(take arguments: List<Text>) -> Text {
+  Env.arguments = arguments
+  expect main() == 2
+  Log.lines.last() else ""
+}
+
+test "it says why it can't start" {
+  run_as_written()
+  Fs.files["in.csv"] = []
+  expect refusal(["in.csv"]) == "corredit: in.csv: it's empty"
+  expect refusal(["gone.csv"]) == "corredit: gone.csv: no such file or folder"
+  expect refusal(["--assets", "A,A"]) == "corredit: --assets: two assets are named A"
 }

@@ -4,6 +4,23 @@ import ./matrix { Matrix }
 pub data Scenario { names: List<Text>, matrix: Matrix }
   where names.size == matrix.size() and names.size > 0
 
+// Returns why these can't be a scenario's names, or none if they can.
+pub fn problem_with_names(names: [Text]) -> Text? {
+  if names.is_empty() { return "there are no assets" }
+  var seen = Set<Text>()
+  for name in names {
+    if name.is_empty() { return "an asset has no name" }
+    if seen.has(name) { return "two assets are named {name}" }
+    seen.add(name)
+  }
+
+  none
+}
+
+pub fn uncorrelated(names: [Text]) -> Scenario {
+  Scenario { names: copy names, matrix: Matrix.identity(names.size) }
+}
+
 // A calm market, to try the editor on.
 pub fn sample() -> Scenario {
   Scenario {

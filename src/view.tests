@@ -1,6 +1,5 @@
 // These tests type into the editor, with no terminal.
 import ./scenario { Scenario }
-import ./matrix { Matrix }
 
 const escape = "\x1b"
 
@@ -21,9 +20,7 @@ fn screen_after(typed: Str) -> Text {
   editor.press(typed)
 }
 
-fn uncorrelated(size: Size) -> Scenario {
-  Scenario { names: List.filled_by(size, i => "A{i}"), matrix: Matrix.identity(size) }
-}
+fn uncorrelated(size: Size) -> Scenario { scenario.uncorrelated(List.filled_by(size, i => "A{i}")) }
 
 test "a value that's typed is mirrored" {
   screen = screen_after("-.25\r")

@@ -1,0 +1,94 @@
+// A scenario as CSV, with the assets' names along the top and down the side.
+import csv
+import ./correlation { Correlation, Reading, one }
+import ./csv_file { BadFile }
+import ./matrix { Matrix }
+import ./scenario { Scenario }
+
+// `rounded_pairs` counts the correlations that had more places than are kept.
+pub data Loaded { scenario: Scenario, rounded_pairs: Size }
+
+// The matrix needn't be valid, since the editor is there to mend it. A blank cell takes its
+// mirror's value, so a triangle is enough.
+pub fn decode(text: Str) -> Loaded {
+  rows = csv_file.rows(text)
+  header = rows.first() else fail BadFile { message: "it's empty" }
+  names = copy header[1..]
+  if scenario.problem_with_names(names) is some(message) { fail BadFile { message } }
+
+  body = rows[1..]
+  check_shape(names, body)
+
+  var triangle = List<List<Correlation>>(), rounded_pairs = 0
+  for row, name in names {
+    if read_cell(names, body, row, row) is some(diagonal) and diagonal.value != one {
+      fail BadFile { message: "the correlation of {name} with itself isn't 1" }
+    }
+
+    var values = List<Correlation>()
+    for column in 0..row {
+      reading = read_pair(names, body, row, column)
+      values.push(reading.value)
+      if reading.is_rounded { rounded_pairs += 1 }
+    }
+
+    triangle.push(values)
+  }
+
+  Loaded { scenario: Scenario { names, matrix: Matrix.from_rows(triangle) }, rounded_pairs }
+}
+
+fn check_shape(names: [Text], body: [List<Text>]) {
+  if body.size != names.size {
+    assets = names.size.with_noun("asset", "assets")
+    fail BadFile { message: "its header names {assets}, so it needs as many rows below that" }
+  }
+
+  for at, row in body {
+    if row[0] != names[at] {
+      fail BadFile { message: "the row for {names[at]} is named \"{row[0]}\"" }
+    }
+
+    if row.size > names.size + 1 {
+      fail BadFile { message: "the row for {names[at]} has more cells than the header" }
+    }
+  }
+}
+
+// Returns none for a cell that's blank or left off the end of its row.
+fn read_cell(names: [Text], body: [List<Text>], row: Size, column: Size) -> Reading? {
+  text = try body[row].get(column + 1)
+  if text.is_empty() { return none }
+  correlation.read(text) catch e {
+    fail BadFile { message: "\"{text}\", for {names[row]} and {names[column]}, {e.message}" }
+  }
+}
+
+fn read_pair(names: [Text], body: [List<Text>], row: Size, column: Size) -> Reading {
+  lower = read_cell(names, body, row, column)
+  upper = read_cell(names, body, column, row)
+  if lower is some(a) and upper is some(b) and a.value != b.value {
+    values = "{correlation.text(a.value)} and {correlation.text(b.value)}"
+    fail BadFile { message: "it isn't symmetric: {names[row]} and {names[column]} have {values}" }
+  }
+
+  (lower else upper) else fail BadFile { message: "{names[row]} and {names[column]} have no value" }
+}
+
+pub fn encode(saved: Scenario) -> Text {
+  var out = csv.Writer.for_programs(',', line_ending: :lf)
+  out.write_cell("asset")
+  for name in saved.names { out.write_cell(name) }
+  out.end_row()
+
+  for row, name in saved.names {
+    out.write_cell(name)
+    for column in 0..saved.names.size {
+      out.write_cell(correlation.text(saved.matrix.get(row, column)))
+    }
+
+    out.end_row()
+  }
+
+  out.take_text()
+}

@@ -1,0 +1,48 @@
+fn refusal(text: Str) -> Text {
+  _ = decode(text) catch e { return e.message }
+  "accepted"
+}
+
+test "a file has both triangles and the diagonal" {
+  pair = Scenario { names: ["A", "B, Inc"], matrix: Matrix.from_rows([[], [-500]]) }
+  expect encode(pair) == "asset,A,\"B, Inc\"\nA,1.0000,-0.0500\n\"B, Inc\",-0.0500,1.0000\n"
+  expect decode(encode(pair)).scenario == pair
+}
+
+test "a scenario reads back as it was written" (values: [Correlation; 6]) {
+  written = Scenario {
+    names: ["A", "\"B\"", "日経", "D\nE"],
+    matrix: Matrix.filled_by(4, (row, column) => values[row * (row - 1) / 2 + column]),
+  }
+
+  expect decode(encode(written)) == Loaded { scenario: written, rounded_pairs: 0 }
+}
+
+test "either triangle is enough, as is a spreadsheet's layout" {
+  text = each(",A,B\nA,1\nB,.5,1", ",A,B\nA,,.5\nB,,", "\u{feff},A, B\r\nA,1, .5\r\nB,.5,1\r\n\r\n")
+  expect decode(text).scenario
+    == Scenario { names: ["A", "B"], matrix: Matrix.from_rows([[], [5000]]) }
+}
+
+test "values are rounded as they're read" {
+  loaded = decode(",A,B\nA,0.9999999999,0.123456\nB,0.123457,1")
+  expect loaded.scenario.matrix.get(0, 1) == 1235 and loaded.rounded_pairs == 1
+}
+
+test "a file that isn't a correlation matrix is refused" {
+  expect refusal("") == "it's empty"
+  expect refusal("asset") == "there are no assets"
+  expect refusal(",A,\n") == "an asset has no name"
+  expect refusal(",A,A\nA,1,0\nA,0,1") == "two assets are named A"
+  expect refusal(",A,B\nA,1,0") == "its header names 2 assets, so it needs as many rows below that"
+  expect refusal(",A,B\nB,1,0\nA,0,1") == `the row for A is named "B"`
+  expect refusal(",A\nA,1,0") == "the row for A has more cells than the header"
+  expect refusal(",A\nA,0.04") == "the correlation of A with itself isn't 1"
+  expect refusal(",A,B\nA,1,.2\nB,.3,1") == "it isn't symmetric: B and A have 0.3000 and 0.2000"
+  expect refusal(",A,B\nA,1\nB,,1") == "B and A have no value"
+  expect refusal(",A,B\nA,1\nB,NaN,1") == `"NaN", for B and A, isn't a number`
+  expect refusal(",A,B\nA,1\nB,80,1") == `"80", for B and A, isn't between -1 and 1`
+  expect refusal(",A\n\"A,1").contains("line 2")
+}
+
+test "no text causes a panic" (text: Text) { _ = refusal(text) }
