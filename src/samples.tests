@@ -1,0 +1,45 @@
+// Matrices for the other tests.
+import random
+import ./correlation { Correlation, one }
+import ./floats
+import ./matrix { Matrix }
+
+pub fn uniform(size: Size, value: Correlation) -> Matrix { Matrix.filled_by(size, (_, _) => value) }
+
+pub fn triple(ab: Correlation, ac: Correlation, bc: Correlation) -> Matrix {
+  Matrix.from_rows([[], [ab], [ac, bc]])
+}
+
+// The correlations of assets that are driven by so many random factors. With fewer factors than
+// assets it's singular before it's rounded, and so very near the edge.
+pub fn from_factors(size: Size, factors: Size, seed: u64) -> Matrix {
+  var rng = random.new(seed)
+  loads = List.filled_by(size, _ => List.filled_by(factors, _ => rng.float() - 0.4))
+  lengths = loads.map(load => floats.dot(load, load).sqrt())
+  Matrix.filled_by(size, (a, b) => {
+    cosine = floats.dot(loads[a], loads[b]) / (lengths[a] * lengths[b])
+    (cosine * F64(one)).round().to_int(-one, one) else panic("a cosine is from -1 to 1")
+  })
+}
+
+// These values often give a matrix that's exactly singular.
+const round_values = [0, 0, 0, 5000, 5000, -5000, 6000, 8000, -8000, 2800, 9600, one, -one]
+
+// A matrix of up to six assets, which may be valid, singular or invalid, and is often near the
+// edge.
+pub fn small(seed: u64) -> Matrix {
+  var rng = random.new(seed)
+  size = 2 + rng.below(5)
+  match rng.below(4) {
+    0 => Matrix.filled_by(size, (_, _) => round_values[rng.below(round_values.size)])
+    1 => Matrix.filled_by(size, (_, _) => rng.below(14_001) - 7000)
+    2 => with_copies(from_factors(3, 2 + rng.below(3), seed), size, edit rng)
+    else => from_factors(size, 1 + rng.below(size + 2), seed)
+  }
+}
+
+// Each asset is one of `base`'s, or its opposite.
+fn with_copies(base: Matrix, size: Size, edit rng: random.Rng) -> Matrix {
+  copies = List.filled_by(size, _ => (rng.below(base.size()), 1 - 2 * rng.below(2)))
+  Matrix.filled_by(size, (a, b) => copies[a].1 * copies[b].1 * base.get(copies[a].0, copies[b].0))
+}
