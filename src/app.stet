@@ -1,6 +1,7 @@
 // The state of the editor, and what the user can do to it. It knows nothing about the screen.
+import ./assessment { Assessment }
 import ./correlation { Correlation, one }
-import ./matrix { Cell, Matrix }
+import ./matrix { Cell }
 import ./scenario { Scenario }
 
 pub data Position { row: Size, column: Size }
@@ -12,7 +13,7 @@ pub type Notice = info(Text) | warning(Text)
 
 pub type App {
   pub readonly names: List<Text>,
-  pub readonly matrix: Frozen<Matrix>,
+  pub readonly current: Frozen<Assessment>,
   pub readonly cursor: Position,
   pub mode: Mode = :browsing,
   pub notice: Notice? = none,
@@ -21,7 +22,7 @@ pub type App {
 pub fn App.new(scenario: Scenario) -> App {
   App {
     names: scenario.names,
-    matrix: Frozen.of(scenario.matrix),
+    current: Frozen.of(Assessment(scenario.matrix)),
     cursor: Position { row: min(1, scenario.names.size - 1), column: 0 },
   }
 }
@@ -48,7 +49,9 @@ fn App.editable_cell(edit self) -> Cell? {
 }
 
 fn App.set(edit self, cell: Cell, value: Correlation) {
-  @matrix.edit_value(matrix => matrix.set(cell, value))
+  var changed = copy @current.matrix
+  changed.set(cell, value)
+  @current = Frozen.of(Assessment(changed))
 }
 
 pub fn App.start_typing(edit self, text: Str) {
@@ -73,5 +76,5 @@ pub fn App.enter(edit self, text: Str) {
 // The value stops at -1 and 1.
 pub fn App.nudge(edit self, step: Correlation) {
   cell = @editable_cell() else return
-  @set(cell, (@matrix.at(cell) + step).clamp(-one, one))
+  @set(cell, (@current.matrix.at(cell) + step).clamp(-one, one))
 }

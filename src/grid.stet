@@ -60,6 +60,6 @@ fn draw_cell(edit frame: Frame, x: Int, y: Int, app: App, row: Size, column: Siz
     dim: Cell.at(row, column) is none,
   }
 
-  value = correlation.text(app.matrix.get(row, column))
+  value = correlation.text(app.current.matrix.get(row, column))
   frame.put(x, y, " {value.pad_start(value_width)} ", style)
 }

@@ -35,6 +35,11 @@ pub fn Matrix.get(self, a: Size, b: Size) -> Correlation {
 
 pub fn Matrix.at(self, cell: Cell) -> Correlation { @get(cell.row, cell.column) }
 
+// The correlations among these assets, in this order.
+pub fn Matrix.block(self, assets: [Size]) -> Matrix {
+  Matrix.filled_by(assets.size, (row, column) => @get(assets[row], assets[column]))
+}
+
 pub fn Matrix.set(edit self, cell: Cell, value: Correlation) {
   claim @size() == old @size()
   claim every a in 0..@size(), b in 0..@size() {

@@ -4,10 +4,12 @@ import extra/tui { Style }
 import ./app { App }
 import ./grid
 import ./keys
+import ./panels
 
 // This runs again after every key or timer, so it changes the state only inside a handler.
 pub fn show(edit app: App) {
   ui.intercept_keys(event => keys.handle(edit app, event))
+  panels.verdict_line(app)
   ui.canvas((edit frame) => grid.draw(edit frame, app))
   notice_line(app)
   prompt_line(app)

@@ -51,3 +51,11 @@ test "a large matrix scrolls to the cursor" {
   screen = editor.press("j".repeat(50) + "l".repeat(38) + ".5\r")
   expect screen.contains("0.5000   1.0000") and screen.contains("A39")
 }
+
+test "the verdict follows each edit" {
+  var editor = Editor(uncorrelated(3))
+  expect editor.press("").starts_with(" VALID  Smallest eigenvalue 1.000000.")
+  expect editor.press(".6\rj.8\r").starts_with(" VALID  Smallest eigenvalue exactly 0.  Singular")
+  expect editor.press("l-.5\r").starts_with(" INVALID  Smallest eigenvalue -0.2")
+  expect editor.press(".5001\rh.5\rk1\r").starts_with(" INVALID  Smallest eigenvalue just below 0.")
+}

@@ -1,0 +1,42 @@
+// Two assets are twins if their correlation is 1 or -1, so that one is a copy of the other.
+import ./correlation { one }
+import ./matrix { Cell, Matrix }
+
+// Which of the distinct assets an asset is a copy of. `sign` is -1 if it moves the opposite way.
+pub data Origin { asset: Size, sign: Sign }
+
+pub type Sign = Int where it == 1 or it == -1
+
+// `distinct` has the first asset of each family of twins. `origins` has an item for every asset,
+// whose `asset` is a position in `distinct`.
+pub data Families { distinct: List<Size>, origins: List<Origin> }
+
+// Only the cells that `counts` accepts make their assets twins.
+pub fn find(matrix: Matrix, counts: fn(Cell) -> Bool) -> Families {
+  var distinct = List<Size>(), origins = List<Origin?>.filled(matrix.size(), none)
+  for first in 0..matrix.size() {
+    if origins[first] is not none { continue }
+    var waiting: List<(Size, Sign)> = [(first, 1)]
+    while waiting.pop() is some((asset, sign)) {
+      if origins[asset] is not none { continue }
+      origins[asset] = Origin { asset: distinct.size, sign }
+      for other in 0..matrix.size() {
+        cell = Cell.at(asset, other) else continue
+        if matrix.at(cell).abs() == one and counts(cell) {
+          waiting.push((other, if matrix.at(cell) > 0 { sign } else { -sign }))
+        }
+      }
+    }
+
+    distinct.push(first)
+  }
+
+  Families { distinct, origins: origins.map(origin => origin else panic("each asset was visited")) }
+}
+
+// Returns the matrix of all the assets, given that of the distinct ones.
+pub fn expand(distinct: Matrix, origins: [Origin]) -> Matrix {
+  Matrix.filled_by(origins.size, (a, b) => {
+    origins[a].sign * origins[b].sign * distinct.get(origins[a].asset, origins[b].asset)
+  })
+}

@@ -1,0 +1,44 @@
+import ./model
+import ./samples
+
+fn expected_verdict(matrix: Matrix) -> Verdict {
+  if not model.is_possible(matrix) { return :impossible }
+  if model.is_singular(matrix) { :singular } else { :definite }
+}
+
+test "the verdict agrees with the determinants" {
+  var seen = Map<Verdict, Int>()
+  for seed in u64(0)..3000 {
+    matrix = samples.small(seed)
+    expect check(matrix).verdict == expected_verdict(matrix)
+    seen.increment(check(matrix).verdict)
+  }
+
+  expect Verdict.all.all(verdict => seen[verdict] > 300)
+}
+
+test "the last place decides" {
+  expect check(samples.triple(6000, 8000, 9599)).verdict == :definite
+  expect check(samples.triple(6000, 8000, 9600)).verdict == :singular
+  expect check(samples.triple(6000, 8000, 9601)).verdict == :impossible
+}
+
+test "an eigenvalue that the usual tolerance of 1e-8 would let through is refused" {
+  found = check(samples.triple(10_000, 5000, 5001))
+  expect found.verdict == :impossible and -1e-8 < found.smallest.value < 0.0
+}
+
+test "wrong eigenvalues can't change the verdict" (seed: u64, other_seed: u64) {
+  matrix = samples.small(seed)
+  other = samples.from_factors(matrix.size(), 8, other_seed)
+  expect judge(matrix, eigen.decompose(floats.of_matrix(other))) == expected_verdict(matrix)
+}
+
+test "a large matrix is settled without elimination, even if it has twins" {
+  matrix = samples.from_factors(80, 100, 1)
+  expect certificate.shows_definite(matrix, eigen.decompose(floats.of_matrix(matrix)))
+  expect is_singular_only_by_twins(matrix.block(List.filled_by(90, at => at % 80)))
+
+  rounded = samples.from_factors(80, 70, 1)
+  expect certificate.shows_impossible(rounded, check(rounded).smallest.vector)
+}
