@@ -1,12 +1,13 @@
 // The state of the editor, and what the user can do to it. It knows nothing about the screen.
 import ./assessment { Assessment }
 import ./correlation { Correlation, one }
+import ./export
 import ./matrix { Cell }
 import ./scenario { Scenario }
 
 pub data Position { row: Size, column: Size }
 
-pub type Mode = browsing | typing(Text)
+pub type Mode = browsing | typing(Text) | confirming_replace | confirming_quit
 
 // A message that stays until the next key.
 pub type Notice = info(Text) | warning(Text)
@@ -15,14 +16,21 @@ pub type App {
   pub readonly names: List<Text>,
   pub readonly current: Frozen<Assessment>,
   pub readonly cursor: Position,
+  pub readonly out: Path,
+  // What was last exported to `out` in this session.
+  exported: Frozen<Assessment>? = none,
+  opened: Frozen<Assessment>,
   pub mode: Mode = :browsing,
   pub notice: Notice? = none,
 }
 
-pub fn App.new(scenario: Scenario) -> App {
+pub fn App.new(scenario: Scenario, take out: Path) -> App {
+  opened = Frozen.of(Assessment(scenario.matrix))
   App {
     names: scenario.names,
-    current: Frozen.of(Assessment(scenario.matrix)),
+    current: opened,
+    opened,
+    out,
     cursor: Position { row: min(1, scenario.names.size - 1), column: 0 },
   }
 }
@@ -77,4 +85,27 @@ pub fn App.enter(edit self, text: Str) {
 pub fn App.nudge(edit self, step: Correlation) {
   cell = @editable_cell() else return
   @set(cell, (@current.matrix.at(cell) + step).clamp(-one, one))
+}
+
+pub fn App.has_unexported_changes(self) -> Bool {
+  @current.matrix != (@exported else @opened).matrix
+}
+
+// It asks before it replaces a file that this session didn't write.
+pub fn App.export(edit self, is_confirmed: Bool = false) {
+  @mode = :browsing
+  scenario = Scenario { names: @names, matrix: @current.matrix }
+  outcome = export.save(@out, scenario, is_confirmed or @exported is not none) catch e {
+    @notice = :warning("Not exported: {e.unquoted()}.")
+    return
+  }
+
+  match outcome {
+    :saved => {
+      @exported = @current
+      @notice = :info("Exported to {@out.display()}.")
+    }
+    :invalid => @notice = :warning("Not exported: the matrix is invalid.")
+    :already_exists => @mode = :confirming_replace
+  }
 }

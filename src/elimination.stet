@@ -36,7 +36,7 @@ fn Remainder.without_last(self) -> Remainder? {
   // An asset with no variance can't move with any other.
   if pivot.is_zero() {
     if not last.all(entry => entry.is_zero()) { return none }
-    return Remainder { rows: copy @rows[..size], denominator: @denominator, is_singular: true }
+    return Remainder { rows: copy @rows[..size], denominator: copy @denominator, is_singular: true }
   }
 
   hedged = List.filled_by(size, row => List.filled_by(row + 1, column => {

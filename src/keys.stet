@@ -16,6 +16,12 @@ pub fn handle(edit app: App, event: Event) -> Bool {
   match app.mode {
     :browsing => browse(edit app, key)
     :typing(text) => type_value(edit app, text, key)
+    :confirming_replace => if key is :char('y') {
+      app.export(is_confirmed: true)
+    } else {
+      app.mode = :browsing
+    }
+    :confirming_quit => if key is :char('y') { ui.quit() } else { app.mode = :browsing }
   }
 
   true
@@ -29,7 +35,8 @@ fn browse(edit app: App, key: Key) {
     :char(']') => app.nudge(coarse_step)
     :char('{') => app.nudge(-fine_step)
     :char('}') => app.nudge(fine_step)
-    :char('q') => ui.quit()
+    :char('e') => app.export()
+    :char('q') => if app.has_unexported_changes() { app.mode = :confirming_quit } else { ui.quit() }
     else => move_cursor(edit app, key)
   }
 }

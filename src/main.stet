@@ -1,4 +1,4 @@
-// corredit [MATRIX]
+// corredit [MATRIX] [--out FILE]
 //
 // Edits a correlation matrix on the terminal.
 import cli
@@ -19,6 +19,7 @@ import ./view
 data Options {
   matrix: cli.File?,  // a CSV file, with names along the top and down the side
   assets: Text?,      // start with these assets uncorrelated, as in A,B,C
+  out: cli.File?,     // where to export, which is scenario.csv by default
 } where matrix is none or assets is none, "give MATRIX or --assets, but not both"
 
 Options is cli.Cli { matrix as "MATRIX", assets as "--assets NAMES" }
@@ -49,7 +50,8 @@ fn load_scenario(options: Options) -> Loaded {
 
 fn start(options: Options) -> App {
   loaded = load_scenario(options)
-  var app = App.new(loaded.scenario)
+  out: Path = if options.out is some(file) { file.path() } else { "scenario.csv" }
+  var app = App.new(loaded.scenario, out)
   if loaded.rounded_pairs > 0 {
     count = loaded.rounded_pairs.with_noun("correlation", "correlations")
     app.notice = :info("Rounded {count} to the {correlation.places} places that are saved.")

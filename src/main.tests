@@ -1,10 +1,11 @@
 // These tests run the real main on a fake terminal. Time is simulated, so waiting takes no time.
+import sim
 import sockets { FakeSignals }
 import system { FakeDisk, FakeEnv, FakeLog, FakeStdin, FakeStdout }
 import unix { FakeTerminal }
 
 with Env = FakeEnv.new(),
-  Fs, Disk = FakeDisk.new(),
+  Fs, Disk, FileInfo, FileControl = FakeDisk.new(),
   Log = FakeLog.new(),
   Signals = FakeSignals.new(),
   Stdin = FakeStdin { input: [], stays_open: true },
@@ -15,7 +16,7 @@ test "q quits, and the terminal is put back" {
   // If the q were lost, the program would rightly keep running.
   run_as_written()
   Stdin.after(1s, "]")
-  Stdin.after(2s, "q")
+  Stdin.after(2s, "qy")
   expect main() == 0 and Terminal.mode is :normal
   expect Stdout.out.contains("0.8000")
 }
@@ -66,4 +67,17 @@ test "it says why it can't start" {
   expect refusal(["in.csv"]) == "corredit: in.csv: it's empty"
   expect refusal(["gone.csv"]) == "corredit: gone.csv: no such file or folder"
   expect refusal(["--assets", "A,A"]) == "corredit: --assets: two assets are named A"
+}
+
+test "an export is the old file or the new one, whatever the disk does" {
+  before = ",A,B\nA,1\nB,0.5,1"
+  after = "asset,A,B\nA,1.0000,0.5100\nB,0.5100,1.0000\n"
+  Fs.files["in.csv"] = copy before.bytes
+  var edited = App.new(matrix_file.decode(before).scenario, "in.csv")
+  edited.nudge(100)
+  simulate(() => edited.export(is_confirmed: true))
+  Disk.restart(Sim.below(9))
+
+  expect Fs.files["in.csv"] == after
+    or Fs.files["in.csv"] == before and edited.has_unexported_changes()
 }

@@ -25,7 +25,13 @@ fn notice_line(app: App) {
 
 fn prompt_line(app: App) {
   match app.mode {
-    :browsing => ui.label("0-9 type  [ ] nudge  q quit", style: Style { dim: true })
+    :browsing => ui.label("0-9 type  [ ] nudge  e export  q quit", style: Style { dim: true })
     :typing(text) => ui.label("New value: {text}_   Enter sets it, Esc cancels")
+    :confirming_replace => question("{app.out.display()} already exists. Replace it?")
+    :confirming_quit => question("Your changes haven't been exported. Quit anyway?")
   }
+}
+
+fn question(text: Str) {
+  ui.text("{text} (y/n)", style: Style { color: :yellow, bold: true })
 }

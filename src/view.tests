@@ -1,12 +1,15 @@
 // These tests type into the editor, with no terminal.
+import system { FakeDisk }
 import ./scenario { Scenario }
+
+with Fs, Disk, FileInfo, FileControl = FakeDisk.new()
 
 const escape = "\x1b"
 
 type Editor { app: App, session: ui.Session }
 
 fn Editor.new(start: Scenario = scenario.sample(), size: (Int, Int) = (80, 24)) -> Editor {
-  Editor { app: App.new(start), session: ui.Session.new(size) }
+  Editor { app: App.new(start, "out.csv"), session: ui.Session.new(size) }
 }
 
 // Returns the text on the screen after these keys.
@@ -58,4 +61,51 @@ test "the verdict follows each edit" {
   expect editor.press(".6\rj.8\r").starts_with(" VALID  Smallest eigenvalue exactly 0.  Singular")
   expect editor.press("l-.5\r").starts_with(" INVALID  Smallest eigenvalue -0.2")
   expect editor.press(".5001\rh.5\rk1\r").starts_with(" INVALID  Smallest eigenvalue just below 0.")
+}
+
+test "only a valid matrix is exported" {
+  var editor = Editor(uncorrelated(3))
+  expect editor.press(".6\rj.8\rl.9601\re").contains("Not exported: the matrix is invalid")
+  expect not Fs.files.has("out.csv")
+
+  // This is invalid as it's typed, but not as it's saved.
+  expect editor.press(".96004\re").contains("Exported to out.csv")
+  saved =
+    "asset,A0,A1,A2\nA0,1.0000,0.6000,0.8000\nA1,0.6000,1.0000,0.9600\nA2,0.8000,0.9600,1.0000\n"
+  expect Fs.files["out.csv"] == saved
+  expect editor.press("}e").contains("Not exported") and Fs.files["out.csv"] == saved
+}
+
+test "it asks once before it replaces a file" {
+  Fs.files["out.csv"] = copy "precious".bytes
+  var editor = Editor()
+  expect editor.press("e").contains("out.csv already exists")
+  _ = editor.press("n")
+  expect Fs.files["out.csv"] == "precious"
+  expect editor.press("ey").contains("Exported")
+  expect editor.press("]e").contains("Exported") and Fs.files["out.csv"].contains("0.8100")
+}
+
+test "an export that fails says why, and the changes still count as unexported" {
+  Fs.free_bytes = 0
+  var editor = Editor()
+  expect editor.press("]e").contains("Not exported: out.csv")
+  expect editor.press("q").contains("Quit anyway?")
+}
+
+test "it asks before quitting only if there's something to lose" {
+  for (typed, has_quit) in [
+    ("q", true),
+    ("]q", false),
+    ("]qn", false),
+    ("]qy", true),
+    ("]eq", true),
+    ("][q", true),
+    ("]e[q", false),
+  ] {
+    var editor = Editor()
+    Fs.files.clear()
+    _ = editor.press(typed)
+    expect editor.session.has_quit() == has_quit
+  }
 }

@@ -32,6 +32,8 @@ fn main() {
   wait_for(terminal, edit screen, "0.8000")
   terminal.add("]".bytes)
   wait_for(terminal, edit screen, "0.8100")
+  terminal.add("e".bytes)
+  wait_for(terminal, edit screen, "Exported to scenario.csv")
   terminal.add("q".bytes)
 
   // Read to the end, since it can't end while the terminal's buffer is full.

@@ -1,0 +1,24 @@
+// The only place where a file is written.
+import io
+import ./matrix_file
+import ./scenario { Scenario }
+import ./validity
+
+pub type Outcome = saved | invalid | already_exists
+
+// Saves the scenario if it's valid. What's judged is the text of the file, read back, and not
+// anything that the editor worked out earlier.
+pub fn save(path: Path, exported: Scenario, may_replace: Bool) -> Outcome {
+  text = matrix_file.encode(exported)
+  loaded = matrix_file.decode(text) catch _ { panic("an export can be read back") }
+  if loaded.scenario != exported { panic("an export reads back unchanged") }
+  if not validity.is_valid(loaded.scenario.matrix) { return :invalid }
+
+  if may_replace {
+    io.save(path, text)
+  } else {
+    io.save_new(path, text) catch io.Error { reason: :exists, .. } { return :already_exists }
+  }
+
+  :saved
+}
