@@ -57,9 +57,7 @@ fn App.editable_cell(edit self) -> Cell? {
 }
 
 fn App.set(edit self, cell: Cell, value: Correlation) {
-  var changed = copy @current.matrix
-  changed.set(cell, value)
-  @current = Frozen.of(Assessment(changed))
+  @current = Frozen.of(Assessment(@current.matrix.with_value(cell, value)))
 }
 
 pub fn App.start_typing(edit self, text: Str) {

@@ -29,6 +29,8 @@ pub fn Matrix.from_rows(rows: [List<Correlation>]) -> Matrix {
 
 pub fn Matrix.size(self) -> Size { @rows.size }
 
+pub fn Matrix.assets(self) -> List<Size> { List.filled_by(@size(), asset => asset) }
+
 pub fn Matrix.get(self, a: Size, b: Size) -> Correlation {
   if a == b { one } else if a > b { @rows[a][b] } else { @rows[b][a] }
 }
@@ -47,6 +49,12 @@ pub fn Matrix.set(edit self, cell: Cell, value: Correlation) {
   }
 
   @rows[cell.row][cell.column] = value
+}
+
+pub fn Matrix.with_value(self, cell: Cell, value: Correlation) -> Matrix {
+  var changed = copy self
+  changed.set(cell, value)
+  changed
 }
 
 pub proof fn is_symmetric_with_unit_diagonal(matrix: Matrix, a: Size, b: Size) {

@@ -1,0 +1,40 @@
+// Cholesky factors in floats, which take about a twentieth of the time that eigenvectors do.
+import ./floats { dot }
+import ./matrix { Matrix }
+
+// The factor of the block of `assets`, with `shift` added to its diagonal.
+pub type Factor { assets: List<Size> = [], rows: List<List<F64>> = [], shift: F64 }
+
+// A shift that's several times larger than anything that rounding can do to an eigenvalue. So if
+// there's no factor after adding it, the block is impossible, and if there's still one after
+// subtracting it, the block is valid.
+pub fn slack(size: Size) -> F64 { 4.0 * F64(size + 2).powi(2) * F64.epsilon() }
+
+// Returns none unless every eigenvalue of the shifted block is above 0.
+pub fn factor(matrix: Matrix, assets: [Size], shift: F64) -> Factor? {
+  var lower = Factor { shift }
+  for asset in assets {
+    var row = lower.loadings(matrix, asset)
+    variance = lower.own_variance(row)
+    if not variance > 0.0 { return none }
+    row.push(variance.sqrt())
+    lower.rows.push(row)
+    lower.assets.push(asset)
+  }
+
+  lower
+}
+
+// The part of another asset that the factor's assets explain.
+pub fn Factor.loadings(self, matrix: Matrix, asset: Size) -> List<F64> {
+  var found = List<F64>()
+  for at, row in @rows {
+    target = floats.of_correlation(matrix.get(asset, @assets[at]))
+    found.push((target - dot(found, row[..at])) / row[at])
+  }
+
+  found
+}
+
+// The variance that an asset with these loadings has left.
+pub fn Factor.own_variance(self, loadings: [F64]) -> F64 { 1.0 + @shift - dot(loadings, loadings) }
