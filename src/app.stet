@@ -3,6 +3,7 @@ import ./assessment { Assessment }
 import ./correlation { Correlation, one }
 import ./export
 import ./matrix { Cell }
+import ./range { Range }
 import ./scenario { Scenario }
 
 pub data Position { row: Size, column: Size }
@@ -16,6 +17,8 @@ pub type App {
   pub readonly names: List<Text>,
   pub readonly current: Frozen<Assessment>,
   pub readonly cursor: Position,
+  // The selected cell's, which is kept because the screen is drawn several times for each key.
+  pub readonly range: Range? = none,
   pub readonly out: Path,
   // What was last exported to `out` in this session.
   exported: Frozen<Assessment>? = none,
@@ -26,13 +29,16 @@ pub type App {
 
 pub fn App.new(scenario: Scenario, take out: Path) -> App {
   opened = Frozen.of(Assessment(scenario.matrix))
-  App {
+  var app = App {
     names: scenario.names,
     current: opened,
     opened,
     out,
     cursor: Position { row: min(1, scenario.names.size - 1), column: 0 },
   }
+
+  app.update_range()
+  app
 }
 
 // Returns none on the diagonal.
@@ -45,6 +51,12 @@ pub fn App.move_by(edit self, rows: Int, columns: Int) {
     row: (@cursor.row + rows).clamp(0, last),
     column: (@cursor.column + columns).clamp(0, last),
   }
+
+  @update_range()
+}
+
+fn App.update_range(edit self) {
+  @range = if @selected() is some(cell) { range.permitted(@current.matrix, cell) } else { none }
 }
 
 // Returns the selected cell, or else tells the user why it can't be changed.
@@ -58,6 +70,7 @@ fn App.editable_cell(edit self) -> Cell? {
 
 fn App.set(edit self, cell: Cell, value: Correlation) {
   @current = Frozen.of(Assessment(@current.matrix.with_value(cell, value)))
+  @update_range()
 }
 
 pub fn App.start_typing(edit self, text: Str) {
@@ -83,6 +96,21 @@ pub fn App.enter(edit self, text: Str) {
 pub fn App.nudge(edit self, step: Correlation) {
   cell = @editable_cell() else return
   @set(cell, (@current.matrix.at(cell) + step).clamp(-one, one))
+}
+
+pub type End = low | high
+
+pub fn App.set_to_end(edit self, end: End) {
+  cell = @editable_cell() else return
+  ends = @range else {
+    @notice = :warning("This cell has no range.")
+    return
+  }
+
+  @set(cell, match end {
+    :low => ends.low
+    :high => ends.high
+  })
 }
 
 pub fn App.has_unexported_changes(self) -> Bool {

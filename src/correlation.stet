@@ -40,4 +40,5 @@ fn digit_at(digits: Str, at: Int) -> Int {
   if digits.get(at) is some(digit) { Int(digit) - Int('0') } else { 0 }
 }
 
-pub fn text(value: Correlation) -> Text { decimal.text(value, places) }
+// It also writes the difference between two correlations, which can be as large as 2.
+pub fn text(value: Int) -> Text { decimal.text(value, places) }

@@ -109,3 +109,19 @@ test "it asks before quitting only if there's something to lose" {
     expect editor.session.has_quit() == has_quit
   }
 }
+
+test "the range follows the cursor, and < and > go to its ends" {
+  var editor = Editor(uncorrelated(3))
+  expect editor.press(".9\rj.9\rl").contains("Permitted: 0.6200 to 1.0000. It's 0.6200 too low.")
+  screen = editor.press("<")
+  expect screen.contains("A2 × A1 = 0.6200") and screen.starts_with(" VALID")
+  expect screen.contains("··●━━━━━━━━━━━━━ +1")
+  expect editor.press("\{").starts_with(" INVALID")
+  expect editor.press(">h").contains("Permitted: 0.9000 to 0.9000.")
+}
+
+test "a cell that can't mend the matrix has no range" {
+  var editor = Editor(uncorrelated(4))
+  screen = editor.press(".9\rj.9\rj<")
+  expect screen.contains("No value of this cell alone") and screen.contains("has no range")
+}
