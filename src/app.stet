@@ -3,6 +3,7 @@ import ./assessment { Assessment }
 import ./correlation { Correlation, one }
 import ./export
 import ./matrix { Cell }
+import ./portfolio { Portfolio }
 import ./range { Range }
 import ./scenario { Scenario }
 
@@ -15,6 +16,7 @@ pub type Notice = info(Text) | warning(Text)
 
 pub type App {
   pub readonly names: List<Text>,
+  pub readonly portfolio: Portfolio,
   pub readonly current: Frozen<Assessment>,
   pub readonly cursor: Position,
   // The selected cell's, which is kept because the screen is drawn several times for each key.
@@ -22,15 +24,16 @@ pub type App {
   pub readonly out: Path,
   // What was last exported to `out` in this session.
   exported: Frozen<Assessment>? = none,
-  opened: Frozen<Assessment>,
+  pub readonly opened: Frozen<Assessment>,
   pub mode: Mode = :browsing,
   pub notice: Notice? = none,
 }
 
-pub fn App.new(scenario: Scenario, take out: Path) -> App {
+pub fn App.new(scenario: Scenario, take portfolio: Portfolio, take out: Path) -> App {
   opened = Frozen.of(Assessment(scenario.matrix))
   var app = App {
     names: scenario.names,
+    portfolio,
     current: opened,
     opened,
     out,

@@ -12,6 +12,9 @@ pub fn show(app: App) {
   ui.panel(title, padding: (1, 0), () => {
     ui.canvas(height: :fixed(1), (edit frame) => draw_gauge(edit frame, value, app.range))
     ui.label(range_text(app, value))
+    variance = app.portfolio.variance(app.current.matrix)
+    ui.label(risk_text(app, variance))
+    ui.label(effect_text(app, variance))
   })
 }
 
@@ -32,6 +35,26 @@ fn describe(range: Range, value: Correlation) -> Text {
   }
 
   "{ends}."
+}
+
+fn risk_text(app: App, variance: F64) -> Text {
+  now = "Portfolio volatility: {app.portfolio.volatility_text(variance)}"
+  if not app.current.is_valid() { return "{now}, which can't be trusted while it's invalid." }
+  if app.current.matrix == app.opened.matrix { return "{now}." }
+
+  "{now}, from {app.portfolio.volatility_text(app.portfolio.variance(app.opened.matrix))} as opened."
+}
+
+// What the portfolio's volatility would be with this cell at each end of its range.
+fn effect_text(app: App, variance: F64) -> Text {
+  cell = app.selected() else return ""
+  range = app.range else return ""
+  ends = [range.low, range.high].map(end => {
+    change = app.portfolio.variance_change(cell, end - app.current.matrix.at(cell))
+    "{app.portfolio.volatility_text(variance + change)} at {correlation.text(end)}"
+  })
+
+  "Across this cell's range: {ends.join(", and ")}."
 }
 
 // A line from -1 to 1, which is thick along the range and has a mark at the value.

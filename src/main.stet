@@ -1,4 +1,4 @@
-// corredit [MATRIX] [--out FILE]
+// corredit [MATRIX] [--portfolio FILE] [--out FILE]
 //
 // Edits a correlation matrix on the terminal.
 import cli
@@ -12,14 +12,16 @@ import ./app { App }
 import ./correlation
 import ./csv_file { BadFile }
 import ./matrix_file { Loaded }
+import ./portfolio { Portfolio }
 import ./scenario
 import ./view
 
 // Edits a correlation matrix. With no MATRIX and no --assets, it opens a sample.
 data Options {
-  matrix: cli.File?,  // a CSV file, with names along the top and down the side
-  assets: Text?,      // start with these assets uncorrelated, as in A,B,C
-  out: cli.File?,     // where to export, which is scenario.csv by default
+  matrix: cli.File?,     // a CSV file, with names along the top and down the side
+  assets: Text?,         // start with these assets uncorrelated, as in A,B,C
+  portfolio: cli.File?,  // a CSV file of asset,weight,volatility
+  out: cli.File?,        // where to export, which is scenario.csv by default
 } where matrix is none or assets is none, "give MATRIX or --assets, but not both"
 
 Options is cli.Cli { matrix as "MATRIX", assets as "--assets NAMES" }
@@ -48,10 +50,15 @@ fn load_scenario(options: Options) -> Loaded {
   Loaded { scenario: scenario.uncorrelated(names), rounded_pairs: 0 }
 }
 
+fn load_portfolio(options: Options, names: [Text]) -> Portfolio {
+  file = options.portfolio else return portfolio.equal_weights(names.size)
+  read_file(file, text => portfolio.decode(text, names))
+}
+
 fn start(options: Options) -> App {
   loaded = load_scenario(options)
   out: Path = if options.out is some(file) { file.path() } else { "scenario.csv" }
-  var app = App.new(loaded.scenario, out)
+  var app = App.new(loaded.scenario, load_portfolio(options, loaded.scenario.names), out)
   if loaded.rounded_pairs > 0 {
     count = loaded.rounded_pairs.with_noun("correlation", "correlations")
     app.notice = :info("Rounded {count} to the {correlation.places} places that are saved.")

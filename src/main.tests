@@ -47,11 +47,12 @@ test "it opens a file, and says what it rounded" {
   expect main() == 0 and Stdout.out.contains("0.3333") and Stdout.out.contains("Rounded")
 }
 
-test "it starts from a list of assets" {
+test "it starts from a list of assets, with a portfolio" {
   run_as_written()
-  Env.arguments = ["--assets", "Tin, Zinc"]
+  Fs.files["book.csv"] = copy "asset,weight,volatility\nZinc,50%,30%".bytes
+  Env.arguments = ["--assets", "Tin, Zinc", "--portfolio", "book.csv"]
   Stdin.after(1s, "q")
-  expect main() == 0 and Stdout.out.contains("Zinc")
+  expect main() == 0 and Stdout.out.contains("Zinc") and Stdout.out.contains("15.00%")
 }
 
 // Returns what's printed when the program refuses these arguments.
@@ -73,7 +74,7 @@ test "an export is the old file or the new one, whatever the disk does" {
   before = ",A,B\nA,1\nB,0.5,1"
   after = "asset,A,B\nA,1.0000,0.5100\nB,0.5100,1.0000\n"
   Fs.files["in.csv"] = copy before.bytes
-  var edited = App.new(matrix_file.decode(before).scenario, "in.csv")
+  var edited = App.new(matrix_file.decode(before).scenario, portfolio.equal_weights(2), "in.csv")
   edited.nudge(100)
   simulate(() => edited.export(is_confirmed: true))
   Disk.restart(Sim.below(9))

@@ -1,5 +1,6 @@
 // These tests type into the editor, with no terminal.
 import system { FakeDisk }
+import ./portfolio
 import ./scenario { Scenario }
 
 with Fs, Disk, FileInfo, FileControl = FakeDisk.new()
@@ -9,7 +10,10 @@ const escape = "\x1b"
 type Editor { app: App, session: ui.Session }
 
 fn Editor.new(start: Scenario = scenario.sample(), size: (Int, Int) = (80, 24)) -> Editor {
-  Editor { app: App.new(start, "out.csv"), session: ui.Session.new(size) }
+  Editor {
+    app: App.new(start, portfolio.equal_weights(start.names.size), "out.csv"),
+    session: ui.Session.new(size),
+  }
 }
 
 // Returns the text on the screen after these keys.
@@ -124,4 +128,13 @@ test "a cell that can't mend the matrix has no range" {
   var editor = Editor(uncorrelated(4))
   screen = editor.press(".9\rj.9\rj<")
   expect screen.contains("No value of this cell alone") and screen.contains("has no range")
+}
+
+test "it shows what the cell does to the portfolio's risk" {
+  var editor = Editor(uncorrelated(2))
+  expect editor.press("").contains("Portfolio volatility: 14.14%.")
+  screen = editor.press(".5\r")
+  expect screen.contains("Portfolio volatility: 17.32%, from 14.14% as opened.")
+  expect screen.contains("0.00% at -1.0000, and 20.00% at 1.0000.")
+  expect screen_after("-.9\r").contains("can't be trusted")
 }
