@@ -1,0 +1,102 @@
+// Finds groups of assets whose correlations with each other can't all be true.
+import ./cholesky
+import ./correlation { one }
+import ./matrix { Cell, Matrix }
+import ./validity
+
+// The block of these assets is impossible, and it wouldn't be if any one of them were left out.
+pub data Conflict { assets: List<Size> }
+
+pub fn Conflict.has(self, cell: Cell) -> Bool { @assets.has(cell.row) and @assets.has(cell.column) }
+
+pub fn Conflict.cells(self) -> List<Cell> {
+  var cells = List<Cell>()
+  for row in @assets {
+    for column in @assets {
+      if column < row { cells.push(Cell { row, column }) }
+    }
+  }
+
+  cells
+}
+
+// One wrong cell can spoil a great many groups, so this returns only groups that have no cell in
+// common. Each of them needs a change of its own. Groups of three are the easiest to understand,
+// and come first. Larger ones are looked for among the assets that are in no group yet.
+pub fn find(matrix: Matrix) -> List<Conflict> {
+  var found = triples(matrix)
+  loop {
+    listed = Set.of(found.flat_map(conflict => conflict.assets))
+    others = matrix.assets().filter(asset => not listed.has(asset))
+    if is_possible(matrix, others) { break }
+    found.push(shrink(matrix, others))
+  }
+
+  for conflict in found {
+    if validity.is_valid(matrix.block(conflict.assets)) { panic("a conflict is impossible") }
+  }
+
+  found
+}
+
+type Triple { conflict: Conflict, determinant: Int }
+
+// The worst come first.
+fn triples(matrix: Matrix) -> List<Conflict> {
+  rows = matrix.assets().map(row => matrix.assets().map(column => matrix.get(row, column)))
+  var candidates = List<Triple>()
+  for a in 0..rows.size {
+    for b in 0..a {
+      if worst_triple(rows, a, b) is some(triple) { candidates.push(triple) }
+    }
+  }
+
+  candidates.sort_by_int(triple => triple.determinant)
+  var chosen = List<Conflict>(), used = Set<Cell>()
+  for triple in take candidates {
+    cells = triple.conflict.cells()
+    if cells.any(cell => used.has(cell)) { continue }
+    used.extend(cells)
+    chosen.push(triple.conflict)
+  }
+
+  chosen
+}
+
+// Three assets are impossible exactly if their determinant is negative. It's 0 if c is a or b.
+fn worst_triple(rows: [List<correlation.Correlation>], a: Size, b: Size) -> Triple? {
+  ab = rows[a][b]
+  var worst: Size = a, lowest = 0
+  for c, ac in rows[a] {
+    bc = rows[b][c]
+    determinant = one * (one * one - ab * ab - ac * ac - bc * bc) + 2 * ab * ac * bc
+    if determinant < lowest { (worst, lowest) = (c, determinant) }
+  }
+
+  if lowest == 0 { return none }
+  Triple { conflict: Conflict { assets: [a, b, worst].sorted() }, determinant: lowest }
+}
+
+// Cuts an impossible set of assets down until it has none to spare. It favors those that weigh most
+// in the portfolio with the most negative variance.
+fn shrink(matrix: Matrix, assets: [Size]) -> Conflict {
+  weights = validity.check(matrix.block(assets)).smallest.vector
+  ranked =
+    List.filled_by(assets.size, at => at).sorted_by(at => -weights[at].abs()).map(at => assets[at])
+
+  counts = List.filled_by(ranked.size, count => count)
+  var kept = copy ranked[..counts.partition_point(count => is_possible(matrix, ranked[..count]))]
+  for at in reverse 0..kept.size {
+    asset = kept.remove(at)
+    if is_possible(matrix, kept) { kept.insert(at, asset) }
+  }
+
+  Conflict { assets: kept.sorted() }
+}
+
+// The same as `validity.is_valid` of their block, but quicker unless it's very near the edge.
+fn is_possible(matrix: Matrix, assets: [Size]) -> Bool {
+  slack = cholesky.slack(assets.size)
+  if cholesky.factor(matrix, assets, -slack) is not none { return true }
+  cholesky.factor(matrix, assets, slack) is not none and validity.is_valid(matrix.block(assets))
+}
