@@ -21,6 +21,8 @@ pub type App {
   pub readonly cursor: Position,
   // The selected cell's, which is kept because the screen is drawn several times for each key.
   pub readonly range: Range? = none,
+  // If no value of the cell mends the whole matrix, these are the ones that mend its own group.
+  pub readonly group_range: Range? = none,
   pub readonly out: Path,
   // What was last exported to `out` in this session.
   exported: Frozen<Assessment>? = none,
@@ -59,7 +61,37 @@ pub fn App.move_by(edit self, rows: Int, columns: Int) {
 }
 
 fn App.update_range(edit self) {
-  @range = if @selected() is some(cell) { range.permitted(@current.matrix, cell) } else { none }
+  (@range, @group_range) = (none, none)
+  cell = @selected() else return
+  @range = range.permitted(@current.matrix, cell)
+  if @range is none and @selected_conflict() is some(at) {
+    @group_range = range.permitted_among(@current.matrix, cell, @current.conflicts[at].assets)
+  }
+}
+
+pub fn App.selected_conflict(self) -> Size? { @current.conflict_at(try @selected()) }
+
+pub fn App.go_to_next_conflict(edit self) {
+  conflicts = @current.conflicts
+  if conflicts.is_empty() {
+    @notice = :info("There are no conflicts.")
+    return
+  }
+
+  next = if @selected_conflict() is some(at) { (at + 1) % conflicts.size } else { 0 }
+  @go_to(conflicts[next].cells()[0])
+}
+
+pub fn App.go_to_next_cell_in_conflict(edit self) {
+  at = @selected_conflict() else return @go_to_next_conflict()
+  cells = @current.conflicts[at].cells()
+  here = cells.find_where(cell => cell == @selected()) else panic("it's the selected conflict")
+  @go_to(cells[(here + 1) % cells.size])
+}
+
+fn App.go_to(edit self, cell: Cell) {
+  @cursor = Position { row: cell.row, column: cell.column }
+  @update_range()
 }
 
 // Returns the selected cell, or else tells the user why it can't be changed.
@@ -105,7 +137,7 @@ pub type End = low | high
 
 pub fn App.set_to_end(edit self, end: End) {
   cell = @editable_cell() else return
-  ends = @range else {
+  ends = (@range else @group_range) else {
     @notice = :warning("This cell has no range.")
     return
   }

@@ -1,12 +1,27 @@
 // A matrix together with what's been worked out about it, so that the two can't get out of step.
-import ./matrix { Matrix }
+import ./conflicts { Conflict }
+import ./matrix { Cell, Matrix }
 import ./validity { Check }
 
-pub type Assessment { pub readonly matrix: Matrix, pub readonly check: Check }
+pub type Assessment {
+  pub readonly matrix: Matrix,
+  pub readonly check: Check,
+  pub readonly conflicts: List<Conflict>,
+  conflict_by_cell: Map<Cell, Size>,
+}
 
 pub fn Assessment.new(take matrix: Matrix) -> Assessment {
   check = validity.check(matrix)
-  Assessment { matrix, check }
+  found: List<Conflict> = if check.verdict.is_valid { [] } else { conflicts.find(matrix) }
+  var conflict_by_cell = Map<Cell, Size>()
+  for at, conflict in found {
+    for cell in conflict.cells() { conflict_by_cell[cell] = at }
+  }
+
+  Assessment { matrix, check, conflicts: found, conflict_by_cell }
 }
 
 pub fn Assessment.is_valid(self) -> Bool { @check.verdict.is_valid }
+
+// Returns the position in `conflicts` of the group that has this cell.
+pub fn Assessment.conflict_at(self, cell: Cell) -> Size? { @conflict_by_cell.get(cell) }

@@ -10,7 +10,10 @@ pub fn show(app: App) {
   value = app.current.matrix.get(row, column)
   title = "{app.names[row]} × {app.names[column]} = {correlation.text(value)}"
   ui.panel(title, padding: (1, 0), () => {
-    ui.canvas(height: :fixed(1), (edit frame) => draw_gauge(edit frame, value, app.range))
+    ui.canvas(
+      height: :fixed(1),
+      (edit frame) => draw_gauge(edit frame, value, app.range else app.group_range),
+    )
     ui.label(range_text(app, value))
     variance = app.portfolio.variance(app.current.matrix)
     ui.label(risk_text(app, variance))
@@ -20,6 +23,7 @@ pub fn show(app: App) {
 
 fn range_text(app: App, value: Correlation) -> Text {
   if app.selected() is none { return "An asset's correlation with itself is always 1." }
+  if app.group_range is some(within) { return "For its group alone: {describe(within, value)}" }
   range = app.range else return "No value of this cell alone makes the matrix valid."
   "Permitted: {describe(range, value)}"
 }

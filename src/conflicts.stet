@@ -7,8 +7,6 @@ import ./validity
 // The block of these assets is impossible, and it wouldn't be if any one of them were left out.
 pub data Conflict { assets: List<Size> }
 
-pub fn Conflict.has(self, cell: Cell) -> Bool { @assets.has(cell.row) and @assets.has(cell.column) }
-
 pub fn Conflict.cells(self) -> List<Cell> {
   var cells = List<Cell>()
   for row in @assets {

@@ -54,12 +54,14 @@ fn name_style(is_selected: Bool) -> Style {
 fn draw_cell(edit frame: Frame, x: Int, y: Int, app: App, row: Size, column: Size) {
   is_cursor = row == app.cursor.row and column == app.cursor.column
   is_mirror = row == app.cursor.column and column == app.cursor.row
+  is_in_conflict = Cell.at(row, column) is some(cell) and app.current.conflict_at(cell) is not none
   style = Style {
+    color: if is_in_conflict { :red } else { :usual },
     reverse: is_cursor,
     underline: is_mirror and not is_cursor,
     dim: Cell.at(row, column) is none,
   }
 
   value = correlation.text(app.current.matrix.get(row, column))
-  frame.put(x, y, " {value.pad_start(value_width)} ", style)
+  frame.put(x, y, " {value.pad_start(value_width)}{if is_in_conflict { "!" } else { " " }}", style)
 }

@@ -37,6 +37,8 @@ fn browse(edit app: App, key: Key) {
     :char('}') => app.nudge(fine_step)
     :char('<') => app.set_to_end(:low)
     :char('>') => app.set_to_end(:high)
+    :char('c') => app.go_to_next_conflict()
+    :tab => app.go_to_next_cell_in_conflict()
     :char('e') => app.export()
     :char('q') => if app.has_unexported_changes() { app.mode = :confirming_quit } else { ui.quit() }
     else => move_cursor(edit app, key)

@@ -9,7 +9,7 @@ pub fn verdict_line(app: App) {
   (badge, color, detail) = match check.verdict {
     :definite => (" VALID ", tui.Color.green, "")
     :singular => (" VALID ", tui.Color.yellow, "  Singular, so it has no Cholesky factor.")
-    :impossible => (" INVALID ", tui.Color.red, "  These can't all be true.")
+    :impossible => (" INVALID ", tui.Color.red, "  It can't be exported.")
   }
 
   ui.styled_text(

@@ -28,15 +28,25 @@ pub fn permitted(matrix: Matrix, cell: Cell) -> Range? {
   if are_ends_valid { outer } else { exact(matrix, cell) }
 }
 
-fn other_assets(matrix: Matrix, cell: Cell) -> List<Size> {
-  matrix.assets().filter(asset => asset != cell.row and asset != cell.column)
+// The range that the cell would have if these were the only assets.
+pub fn permitted_among(matrix: Matrix, cell: Cell, assets: [Size]) -> Range? {
+  permitted(matrix.block(cell_first(cell, assets)), Cell { row: 1, column: 0 })
+}
+
+fn cell_first(cell: Cell, assets: [Size]) -> List<Size> {
+  pair: List<Size> = [cell.row, cell.column]
+  pair + others(cell, assets)
+}
+
+fn others(cell: Cell, assets: [Size]) -> List<Size> {
+  assets.filter(asset => asset != cell.row and asset != cell.column)
 }
 
 // The range that the cell would have if `shift` were added to the diagonal.
 fn estimate(matrix: Matrix, cell: Cell, shift: F64) -> Range? {
-  others = try cholesky.factor(matrix, other_assets(matrix, cell), shift)
-  (a, b) = (others.loadings(matrix, cell.row), others.loadings(matrix, cell.column))
-  (own_a, own_b) = (others.own_variance(a), others.own_variance(b))
+  rest = try cholesky.factor(matrix, others(cell, matrix.assets()), shift)
+  (a, b) = (rest.loadings(matrix, cell.row), rest.loadings(matrix, cell.column))
+  (own_a, own_b) = (rest.own_variance(a), rest.own_variance(b))
   if not (own_a >= 0.0 and own_b >= 0.0) { return none }
 
   (middle, reach) = (dot(a, b), (own_a * own_b).sqrt())
@@ -47,8 +57,7 @@ fn estimate(matrix: Matrix, cell: Cell, shift: F64) -> Range? {
 }
 
 fn exact(matrix: Matrix, cell: Cell) -> Range? {
-  pair: List<Size> = [cell.row, cell.column]
-  reordered = matrix.with_value(cell, 0).block(pair + other_assets(matrix, cell))
+  reordered = matrix.with_value(cell, 0).block(cell_first(cell, matrix.assets()))
   left = try elimination.eliminate(reordered, 2)
   (own_a, own_b) = (left.rows[0][0], left.rows[1][1])
   if own_a.negative or own_b.negative { return none }

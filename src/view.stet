@@ -3,6 +3,7 @@ import extra/term_ui as ui
 import extra/tui { Style }
 import ./app { App }
 import ./cell_panel
+import ./conflict_panel
 import ./grid
 import ./keys
 import ./panels
@@ -12,6 +13,7 @@ pub fn show(edit app: App) {
   ui.intercept_keys(event => keys.handle(edit app, event))
   panels.verdict_line(app)
   ui.canvas((edit frame) => grid.draw(edit frame, app))
+  conflict_panel.show(app)
   cell_panel.show(app)
   notice_line(app)
   prompt_line(app)
@@ -27,8 +29,10 @@ fn notice_line(app: App) {
 
 fn prompt_line(app: App) {
   match app.mode {
-    :browsing =>
-      ui.label("0-9 type  [ ] nudge  < > range ends  e export  q quit", style: Style { dim: true })
+    :browsing => ui.label(
+      "0-9 type  [ ] nudge  < > range ends  c conflict  e export  q quit",
+      style: Style { dim: true },
+    )
     :typing(text) => ui.label("New value: {text}_   Enter sets it, Esc cancels")
     :confirming_replace => question("{app.out.display()} already exists. Replace it?")
     :confirming_quit => question("Your changes haven't been exported. Quit anyway?")

@@ -1,5 +1,6 @@
 // These tests type into the editor, with no terminal.
 import system { FakeDisk }
+import ./matrix { Matrix }
 import ./portfolio
 import ./scenario { Scenario }
 
@@ -31,7 +32,7 @@ fn uncorrelated(size: Size) -> Scenario { scenario.uncorrelated(List.filled_by(s
 
 test "a value that's typed is mirrored" {
   screen = screen_after("-.25\r")
-  expect screen.contains("US eq    1.0000  -0.2500") and screen.contains("EU eq   -0.2500   1.0000")
+  expect screen.contains("US eq    1.0000  -0.2500") and screen.contains("EU eq   -0.2500!  1.0000")
   expect screen_after("kl-.25\r").count("-0.2500") == screen.count("-0.2500")
 }
 
@@ -50,7 +51,7 @@ test "a value that's refused can be corrected" {
 
 expect screen_after("0.123456\r").contains("Rounded to 0.1235.")
 expect screen_after("]]\{").contains("EU eq    0.8199")
-expect screen_after("0.995\r]").contains("EU eq    1.0000   1.0000")
+expect screen_after("0.995\r]").contains("EU eq    1.0000!  1.0000")
 
 test "a large matrix scrolls to the cursor" {
   var editor = Editor(uncorrelated(40))
@@ -137,4 +138,35 @@ test "it shows what the cell does to the portfolio's risk" {
   expect screen.contains("Portfolio volatility: 17.32%, from 14.14% as opened.")
   expect screen.contains("0.00% at -1.0000, and 20.00% at 1.0000.")
   expect screen_after("-.9\r").contains("can't be trusted")
+}
+
+test "a conflict is listed, and its cells are marked" {
+  var editor = Editor(uncorrelated(4))
+  screen = editor.press(".9\rj.8\r")
+  expect screen.contains("▶ 1. A0 × A1 0.9000, A0 × A2 0.8000, A1 × A2 0.0000")
+  expect screen.contains("A0   1.0000   0.9000!  0.8000!  0.0000\n") and screen.count("!") == 6
+  expect not editor.press("<").contains("!")
+  expect editor.press("c").contains("There are no conflicts")
+}
+
+// Assets 0 to 2 are in one conflict, and assets 3 to 6 in another.
+fn two_conflicts() -> Scenario {
+  matrix = Matrix.filled_by(8, (row, column) => {
+    if row < 3 { -6000 } else if column >= 3 and row < 7 { -4000 } else { 0 }
+  })
+
+  Scenario { ..uncorrelated(8), matrix }
+}
+
+test "conflicts are mended one at a time" {
+  var editor = Editor(two_conflicts())
+  expect editor.press("c").contains("▶ 2. The correlations among these 4: A3, A4, A5, A6")
+  expect editor.press("c").contains("For its group alone: -0.2800 to 1.0000. It's 0.3200 too low.")
+  expect editor.press("<").contains("Can't all be true: 1 group")
+  expect editor.press("c<").starts_with(" VALID")
+}
+
+test "Tab goes round the cells of a group" {
+  var editor = Editor(two_conflicts())
+  for title in ["╭ A2 × A0", "╭ A2 × A1", "╭ A1 × A0"] { expect editor.press("\t").contains(title) }
 }
