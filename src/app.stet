@@ -2,22 +2,28 @@
 import ./assessment { Assessment }
 import ./correlation { Correlation, one }
 import ./export
-import ./matrix { Cell }
+import ./history { History }
+import ./matrix { Cell, Matrix }
 import ./portfolio { Portfolio }
 import ./range { Range }
 import ./scenario { Scenario }
 
 pub data Position { row: Size, column: Size }
 
-pub type Mode = browsing | typing(Text) | confirming_replace | confirming_quit
+pub type Mode = browsing | typing(Text) | confirming_replace | confirming_quit | showing_help
 
 // A message that stays until the next key.
 pub type Notice = info(Text) | warning(Text)
+
+// What undo brings back.
+type Version { matrix: Matrix, locks: Frozen<Set<Cell>>, cursor: Position }
 
 pub type App {
   pub readonly names: List<Text>,
   pub readonly portfolio: Portfolio,
   pub readonly current: Frozen<Assessment>,
+  pub readonly locks: Frozen<Set<Cell>> = Frozen.of(Set()),
+  history: History<Version> = History.new(),
   pub readonly cursor: Position,
   // The selected cell's, which is kept because the screen is drawn several times for each key.
   pub readonly range: Range? = none,
@@ -94,8 +100,8 @@ fn App.go_to(edit self, cell: Cell) {
   @update_range()
 }
 
-// Returns the selected cell, or else tells the user why it can't be changed.
-fn App.editable_cell(edit self) -> Cell? {
+// Returns the selected cell, or else tells the user that it's on the diagonal.
+fn App.selected_or_warn(edit self) -> Cell? {
   if @selected() is none {
     @notice = :warning("An asset's correlation with itself is always 1.")
   }
@@ -103,9 +109,48 @@ fn App.editable_cell(edit self) -> Cell? {
   @selected()
 }
 
-fn App.set(edit self, cell: Cell, value: Correlation) {
-  @current = Frozen.of(Assessment(@current.matrix.with_value(cell, value)))
+// Returns the selected cell, or else tells the user why it can't be changed.
+fn App.editable_cell(edit self) -> Cell? {
+  cell = try @selected_or_warn()
+  if not @locks.has(cell) { return cell }
+  @notice = :warning("This cell is locked. Space unlocks it.")
+  none
+}
+
+fn App.version(self) -> Version {
+  Version { matrix: @current.matrix, locks: @locks, cursor: @cursor }
+}
+
+fn App.show_matrix(edit self, take matrix: Matrix) {
+  if matrix != @current.matrix { @current = Frozen.of(Assessment(matrix)) }
   @update_range()
+}
+
+fn App.set(edit self, cell: Cell, value: Correlation) {
+  if value == @current.matrix.at(cell) { return }
+  @history.record(@version())
+  @show_matrix(@current.matrix.with_value(cell, value))
+}
+
+pub fn App.toggle_lock(edit self) {
+  cell = @selected_or_warn() else return
+  @history.record(@version())
+  @locks.edit_value(locks => {
+    if not locks.add(cell) { _ = locks.swap_remove(cell) }
+  })
+}
+
+pub fn App.undo(edit self) { @restore(@history.undo(@version()), "undo") }
+pub fn App.redo(edit self) { @restore(@history.redo(@version()), "redo") }
+
+fn App.restore(edit self, version: Frozen<Version>?, action: Str) {
+  restored = version else {
+    @notice = :warning("There's nothing to {action}.")
+    return
+  }
+
+  (@locks, @cursor) = (restored.locks, restored.cursor)
+  @show_matrix(restored.matrix)
 }
 
 pub fn App.start_typing(edit self, text: Str) {

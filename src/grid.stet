@@ -6,8 +6,7 @@ import ./correlation
 import ./matrix { Cell }
 
 // A value takes seven columns, and has a mark on each side.
-const value_width = 7
-const cell_width = value_width + 2
+const cell_width = 9
 const max_name_width = 14
 
 pub fn draw(edit frame: Frame, app: App) {
@@ -51,17 +50,19 @@ fn name_style(is_selected: Bool) -> Style {
   Style { bold: is_selected, color: if is_selected { :cyan } else { :usual } }
 }
 
+// Locks and conflicts have marks as well as colors, for terminals that have none.
 fn draw_cell(edit frame: Frame, x: Int, y: Int, app: App, row: Size, column: Size) {
   is_cursor = row == app.cursor.row and column == app.cursor.column
   is_mirror = row == app.cursor.column and column == app.cursor.row
-  is_in_conflict = Cell.at(row, column) is some(cell) and app.current.conflict_at(cell) is not none
-  style = Style {
-    color: if is_in_conflict { :red } else { :usual },
-    reverse: is_cursor,
-    underline: is_mirror and not is_cursor,
-    dim: Cell.at(row, column) is none,
+  var style = Style { reverse: is_cursor, underline: is_mirror and not is_cursor }
+  var before = " ", after = " "
+  if Cell.at(row, column) is some(cell) {
+    if app.locks.has(cell) { (before, style.color, style.bold) = ("*", :cyan, true) }
+    if app.current.conflict_at(cell) is not none { (after, style.color) = ("!", :red) }
+  } else {
+    style.dim = true
   }
 
-  value = correlation.text(app.current.matrix.get(row, column))
-  frame.put(x, y, " {value.pad_start(value_width)}{if is_in_conflict { "!" } else { " " }}", style)
+  value = before + correlation.text(app.current.matrix.get(row, column))
+  frame.put(x, y, value.pad_start(cell_width - 1) + after, style)
 }

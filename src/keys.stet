@@ -21,6 +21,7 @@ pub fn handle(edit app: App, event: Event) -> Bool {
     } else {
       app.mode = :browsing
     }
+    :showing_help => app.mode = :browsing
     :confirming_quit => if key is :char('y') { ui.quit() } else { app.mode = :browsing }
   }
 
@@ -39,6 +40,10 @@ fn browse(edit app: App, key: Key) {
     :char('>') => app.set_to_end(:high)
     :char('c') => app.go_to_next_conflict()
     :tab => app.go_to_next_cell_in_conflict()
+    :char(' ') => app.toggle_lock()
+    :char('u') => app.undo()
+    :char('U') => app.redo()
+    :char('?') => app.mode = :showing_help
     :char('e') => app.export()
     :char('q') => if app.has_unexported_changes() { app.mode = :confirming_quit } else { ui.quit() }
     else => move_cursor(edit app, key)

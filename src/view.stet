@@ -5,6 +5,7 @@ import ./app { App }
 import ./cell_panel
 import ./conflict_panel
 import ./grid
+import ./help
 import ./keys
 import ./panels
 
@@ -17,6 +18,7 @@ pub fn show(edit app: App) {
   cell_panel.show(app)
   notice_line(app)
   prompt_line(app)
+  if app.mode is :showing_help { help.show() }
 }
 
 fn notice_line(app: App) {
@@ -29,15 +31,15 @@ fn notice_line(app: App) {
 
 fn prompt_line(app: App) {
   match app.mode {
-    :browsing => ui.label(
-      "0-9 type  [ ] nudge  < > range ends  c conflict  e export  q quit",
-      style: Style { dim: true },
-    )
+    :browsing => hint("0-9 edit  Space lock  c conflict  u undo  e export  ? keys  q quit")
+    :showing_help => hint("Any key closes this.")
     :typing(text) => ui.label("New value: {text}_   Enter sets it, Esc cancels")
     :confirming_replace => question("{app.out.display()} already exists. Replace it?")
     :confirming_quit => question("Your changes haven't been exported. Quit anyway?")
   }
 }
+
+fn hint(text: Str) { ui.label(text, style: Style { dim: true }) }
 
 fn question(text: Str) {
   ui.text("{text} (y/n)", style: Style { color: :yellow, bold: true })

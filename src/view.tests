@@ -170,3 +170,29 @@ test "Tab goes round the cells of a group" {
   var editor = Editor(two_conflicts())
   for title in ["╭ A2 × A0", "╭ A2 × A1", "╭ A1 × A0"] { expect editor.press("\t").contains(title) }
 }
+
+test "a locked cell is marked on both sides, and can't be edited" {
+  var editor = Editor()
+  expect editor.press(" ").count("*0.8000") == 2
+  screen = editor.press(each("", "kl") + each("0", "\r", "]", "<"))
+  expect screen.contains("This cell is locked") and screen.count("*0.8000") == 2
+  expect editor.press(" ]").contains("EU eq    0.8100")
+}
+
+test "undo and redo go through edits and locks" {
+  var editor = Editor()
+  first = editor.press("")
+  second = editor.press("-.5\r")
+  third = editor.press(" ")
+  expect editor.press("u") == second and editor.press("u") == first
+  expect editor.press("u").contains("nothing to undo")
+  expect editor.press("U") == second and editor.press("U") == third
+  expect editor.press("u]U").contains("nothing to redo")
+}
+
+test "undo returns to the cell that it changes" {
+  expect screen_after("]jjju").contains("EU eq × US eq = 0.8000")
+}
+
+expect screen_after("?").contains("lock or unlock")
+expect screen_after("?q") == screen_after("")

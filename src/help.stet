@@ -1,0 +1,28 @@
+// The list of keys.
+import extra/term_ui as ui
+import extra/tui { Run, Style }
+
+const keys: List<(Text, Text)> = [
+  ("arrows, h j k l", "move, as do Home, End, Page Up and Page Down"),
+  ("0-9 - . Enter", "type a value"),
+  ("[ ]", "lower or raise it by 0.01"),
+  ("\{ }", "lower or raise it by 0.0001"),
+  ("< >", "set it to an end of its range"),
+  ("Space", "lock or unlock it (* marks a locked cell)"),
+  ("c", "go to the next conflict (! marks its cells)"),
+  ("Tab", "go to the next cell of this conflict"),
+  ("u U", "undo, redo"),
+  ("e", "export, if the matrix is valid"),
+  ("q", "quit"),
+]
+
+pub fn show() {
+  ui.dialog("help", "Keys", width: :fixed(70), () => {
+    for (key, meaning) in keys {
+      ui.styled_text([
+        Run { text: key.pad_end(17), style: Style { bold: true } },
+        Run { text: meaning },
+      ])
+    }
+  })
+}
