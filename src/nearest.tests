@@ -1,0 +1,28 @@
+import ./matrix { Matrix }
+import ./samples
+
+// Returns how it ended, and its estimate of each pair of three assets.
+fn solve(target: Matrix, fixed: [(Size, Size)], margin: F64 = 0.0) -> (Progress, Text) {
+  is_fixed =
+    List.filled_by(3, a => List.filled_by(3, b => a == b or fixed.has((min(a, b), max(a, b)))))
+  var solver = Solver(floats.of_matrix(target), is_fixed), progress = Progress.moving
+  while progress is :moving { progress = solver.step(margin) }
+  found = solver.estimate
+  (progress, [found[0][1], found[0][2], found[1][2]].map(value => value.to_fixed(3)).join(" "))
+}
+
+test "the example in Higham's paper of 2002" {
+  expect solve(samples.triple(10_000, 0, 10_000), []) == (:settled, "0.761 0.157 0.761")
+}
+
+test "with two entries fixed, the third goes to the end of its range" {
+  expect solve(samples.triple(9000, 9000, 0), [(0, 1), (0, 2)]) == (:settled, "0.900 0.900 0.620")
+}
+
+test "it leaves the margin that it's asked for" {
+  expect solve(samples.uniform(3, -9000), [], 0.1) == (:settled, "-0.450 -0.450 -0.450")
+}
+
+test "it gives up if the fixed entries are impossible" {
+  expect solve(samples.uniform(3, -9000), [(0, 1), (0, 2), (1, 2)]).0 == :stuck
+}
