@@ -33,4 +33,18 @@ pub fn add_scaled(edit target: [F64], factor: F64, source: [F64]) {
   for at in 0..target.size { target[at] += factor * source[at] }
 }
 
+pub fn inner_product(a: Square, b: Square) -> F64 {
+  var total = 0.0
+  for at, row in a { total += dot(row, b[at]) }
+  total
+}
+
+pub fn add_scaled_square(edit target: Square, factor: F64, source: Square) {
+  for at, edit row in target { add_scaled(edit row, factor, source[at]) }
+}
+
+pub fn add_outer_product(edit target: Square, factor: F64, down: [F64], across: [F64]) {
+  for at, edit row in target { add_scaled(edit row, factor * down[at], across) }
+}
+
 expect dot([1.0, 2.0, 3.0, 4.0, 5.0], [5.0, 4.0, 3.0, 2.0, 1.0]) == 35.0

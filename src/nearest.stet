@@ -1,93 +1,176 @@
-// Moves toward the matrix that's nearest to a target, by least squares, among those that keep the
-// target's fixed entries and have no eigenvalue below a margin. It's the alternating direction
-// method of multipliers (ADMM), which meets the two conditions in turn.
-import ./eigen
-import ./floats { Square, add_scaled }
+// Finds the matrix that's nearest to a target, by least squares, among those that keep the target's
+// fixed entries and have no eigenvalue below a floor.
+//
+// Lifting the low eigenvalues of the target would give the nearest such matrix, but would move the
+// fixed entries. So this looks for other values to put in their places, from which lifting moves
+// them to just where they should be. It's Newton's method on the dual problem (Qi and Sun, 2006).
+import ./eigen { Eigenpair }
+import ./floats { Square, add_scaled, dot, inner_product }
 
-// `estimate` always has the fixed entries. `pressure` adds up how far it has been from having the
-// margin, and `stiffness` is how much that counts against staying near the target.
+// No eigenvalue is left below `margin`. `barrier` pushes them further from it, but only where the
+// fixed entries leave room. It's the weight of the logarithm of the determinant, and isn't 0.
+pub data Floor { margin: F64, barrier: F64 }
+
+// `reach` limits the length of the next step.
 pub type Solver {
-  target: Square,
-  is_fixed: List<List<Bool>>,
-  pub readonly estimate: Square,
-  pressure: Square,
-  stiffness: F64 = 1.0,
+  problem: Problem,
+  pub readonly floor: Floor,
+  point: Point,
+  reach: F64 = 10.0,
   steps: Size = 0,
 }
 
-// It's stuck if the conditions seem to contradict each other, or it's taking too long to tell.
+// `is_fixed` is symmetric, and true on the diagonal.
+pub data Problem { target: Square, is_fixed: List<List<Bool>> }
+
+// `lifted` is `guess` with its eigenvalues lifted, and `error` is how far its fixed entries are
+// off.
+type Point { guess: Square, pairs: List<Eigenpair>, lifted: Square, error: Square }
+
+// It's stuck if the fixed entries don't allow the floor, or it's taking too long to tell.
 pub type Progress = moving | settled | stuck
 
-// These are well below the 0.0001 to which the answer is rounded.
-const settled_gap = 1e-5
-const settled_movement = 1e-4
+// It usually settles in under ten steps.
+const max_steps = 60
+const max_halvings = 30
+const max_conjugate_steps = 200
+const min_tolerance = 1e-10
 
-// The stiffness doubles without end if the conditions can't both be met.
-const max_stiffness = 1e6
-const max_steps = 1000
-
-// `is_fixed` has to be symmetric, and true on the diagonal.
-pub fn Solver.new(take target: Square, take is_fixed: List<List<Bool>>) -> Solver {
-  pressure = floats.square(target.size, (_, _) => 0.0)
-  Solver { estimate: target, target, is_fixed, pressure }
+pub fn Solver.new(take problem: Problem, floor: Floor) -> Solver {
+  point = problem.evaluate(problem.target, floor)
+  Solver { problem, floor, point }
 }
 
-// The margin may change from one step to the next.
-pub fn Solver.step(edit self, margin: F64) -> Progress {
-  lifted = lift_eigenvalues(
-    floats.square(@target.size, (row, column) => @estimate[row][column] - @pressure[row][column]),
-    margin,
-  )
+// The fixed entries are exact, and the others are the best so far.
+pub fn Solver.estimate(self, row: Size, column: Size) -> F64 {
+  if @problem.is_fixed[row][column] { return @problem.target[row][column] }
+  @point.lifted[row][column]
+}
 
-  (gap, movement) = @move_toward(lifted)
+// It carries on from the answer for the last floor.
+pub fn Solver.set_floor(edit self, floor: Floor) {
+  (@floor, @steps) = (floor, 0)
+  @point = @problem.evaluate(@point.guess, floor)
+}
+
+pub fn Solver.step(edit self) -> Progress {
+  error = inner_product(@point.error, @point.error).sqrt()
+  if error < max(@floor.margin / 100.0, min_tolerance) { return :settled }
+  if @steps == max_steps or @is_hopeless() { return :stuck }
   @steps += 1
-  if gap < settled_gap and movement < settled_movement { return :settled }
 
-  // It converges fastest when the two errors are about the same size.
-  if gap > 2.0 * movement { @scale_stiffness(2.0) }
-  if movement > 10.0 * gap { @scale_stiffness(0.5) }
-  if @stiffness > max_stiffness or @steps >= max_steps { :stuck } else { :moving }
+  // The step is halved until it no longer overshoots by much.
+  direction = @newton_direction(error / @reach)
+  slope = inner_product(@point.error, direction)
+  var length = 1.0
+  for _ in 0..max_halvings {
+    var guess = copy @point.guess
+    floats.add_scaled_square(edit guess, length, direction)
+    next = @problem.evaluate(guess, @floor)
+    if inner_product(next.error, direction) <= -0.3 * slope {
+      @point = next
+      @reach *= if length == 1.0 { 4.0 } else { length }
+      return :moving
+    }
+
+    length /= 2.0
+  }
+
+  :stuck
 }
 
-// Returns the nearest matrix that has no eigenvalue below `margin`.
-fn lift_eigenvalues(take matrix: Square, margin: F64) -> Square {
-  for pair in eigen.decompose(matrix) {
-    if pair.value >= margin { break }
-    for at, edit row in matrix {
-      add_scaled(edit row, (margin - pair.value) * pair.vector[at], pair.vector)
+// The height above the margin to which an eigenvalue is lifted. It's written in two ways, so that
+// neither subtracts numbers that are nearly equal.
+fn Floor.height(self, eigenvalue: F64) -> F64 {
+  (excess, spread) = (eigenvalue - @margin, @spread(eigenvalue))
+  if excess > 0.0 { (excess + spread) / 2.0 } else { 2.0 * @barrier / (spread - excess) }
+}
+
+fn Floor.spread(self, eigenvalue: F64) -> F64 {
+  ((eigenvalue - @margin).powi(2) + 4.0 * @barrier).sqrt()
+}
+
+// The share of a small change between two eigenvectors that lifting takes away again.
+fn Floor.loss(self, a: F64, b: F64) -> F64 {
+  1.0 - (@height(a) + @height(b)) / (@spread(a) + @spread(b))
+}
+
+fn Problem.evaluate(self, take guess: Square, floor: Floor) -> Point {
+  pairs = eigen.decompose(guess)
+  var lifted = floats.square(guess.size, (_, _) => 0.0)
+  for pair in pairs {
+    value = floor.margin + floor.height(pair.value)
+    floats.add_outer_product(edit lifted, value, pair.vector, pair.vector)
+  }
+
+  var error = copy lifted
+  floats.add_scaled_square(edit error, -1.0, @target)
+  Point { guess, pairs, lifted, error: @fixed_part(error) }
+}
+
+// The result is exactly symmetric, though rounding may have left `matrix` only nearly so.
+fn Problem.fixed_part(self, matrix: Square) -> Square {
+  floats.square(matrix.size, (row, column) => {
+    if @is_fixed[row][column] { matrix[max(row, column)][min(row, column)] } else { 0.0 }
+  })
+}
+
+// What lifting adds has no negative eigenvalue, so its inner product with any answer, less the
+// margin, is at least 0. There's no answer if that's negative even with the best free entries.
+fn Solver.is_hopeless(self) -> Bool {
+  var best = 0.0
+  for row, targets in @problem.target {
+    for column, target in targets {
+      added = @point.lifted[row][column] - @point.guess[row][column]
+      best += if @problem.is_fixed[row][column] { target * added } else { added.abs() }
+      if row == column { best -= @floor.margin * added }
     }
   }
 
-  matrix
+  best < -1e-6
 }
 
-// Returns how far the new estimate is from `lifted`, and how far it moved.
-fn Solver.move_toward(edit self, lifted: Square) -> (F64, F64) {
-  var gap = 0.0, movement = 0.0
-  for row in 0..lifted.size {
-    for column in 0..=row {
-      (wanted, pressure) = (@target[row][column], @pressure[row][column])
-      pulled = (wanted + @stiffness * (lifted[row][column] + pressure)) / (1.0 + @stiffness)
-      next = if @is_fixed[row][column] { wanted } else { pulled }
-      shortfall = lifted[row][column] - next
-      gap += shortfall.powi(2)
-      movement += (next - @estimate[row][column]).powi(2)
-      set_both(edit @estimate, row, column, next)
-      set_both(edit @pressure, row, column, pressure + shortfall)
+// Solves for the change that would cancel the error, roughly, by conjugate gradients.
+fn Solver.newton_direction(self, damping: F64) -> Square {
+  var direction = floats.square(@point.guess.size, (_, _) => 0.0)
+  var residual = @point.error.map(row => row.map(entry => -entry))
+  var search = copy residual, remaining = inner_product(residual, residual)
+  enough = remaining / 1000.0
+  for _ in 0..max_conjugate_steps {
+    var response = @response(search)
+    floats.add_scaled_square(edit response, damping, search)
+    curvature = inner_product(search, response)
+    if not curvature > 0.0 { break }
+    floats.add_scaled_square(edit direction, remaining / curvature, search)
+    floats.add_scaled_square(edit residual, -remaining / curvature, response)
+
+    before = replace(edit remaining, inner_product(residual, residual))
+    if remaining < enough { break }
+    previous = replace(edit search, copy residual)
+    floats.add_scaled_square(edit search, remaining / before, previous)
+  }
+
+  direction
+}
+
+// How the error responds to a small change in the guess. Lifting hardly touches the high
+// eigenvalues, so this takes time only for the low ones, which are usually few.
+fn Solver.response(self, change: Square) -> Square {
+  pairs = @point.pairs
+  low_count = pairs.partition_point(pair => @floor.loss(pair.value, pair.value) > 0.01)
+  var response = copy change
+  for low in pairs[..low_count] {
+    moved = change.map(row => dot(row, low.vector))
+    var lost = List.filled(pairs.size, 0.0)
+    for at, other in pairs {
+      // Two low eigenvalues meet twice.
+      share = @floor.loss(low.value, other.value) / if at < low_count { 2.0 } else { 1.0 }
+      add_scaled(edit lost, share * dot(moved, other.vector), other.vector)
     }
+
+    floats.add_outer_product(edit response, -1.0, low.vector, lost)
+    floats.add_outer_product(edit response, -1.0, lost, low.vector)
   }
 
-  (gap.sqrt(), @stiffness * movement.sqrt())
-}
-
-fn set_both(edit matrix: Square, row: Size, column: Size, value: F64) {
-  matrix[row][column] = value
-  matrix[column][row] = value
-}
-
-fn Solver.scale_stiffness(edit self, factor: F64) {
-  @stiffness *= factor
-  for edit row in @pressure {
-    for edit entry in row { entry /= factor }
-  }
+  @problem.fixed_part(response)
 }

@@ -5,10 +5,11 @@ import ./samples
 fn solve(target: Matrix, fixed: [(Size, Size)], margin: F64 = 0.0) -> (Progress, Text) {
   is_fixed =
     List.filled_by(3, a => List.filled_by(3, b => a == b or fixed.has((min(a, b), max(a, b)))))
-  var solver = Solver(floats.of_matrix(target), is_fixed), progress = Progress.moving
-  while progress is :moving { progress = solver.step(margin) }
-  found = solver.estimate
-  (progress, [found[0][1], found[0][2], found[1][2]].map(value => value.to_fixed(3)).join(" "))
+  problem = Problem { target: floats.of_matrix(target), is_fixed }
+  var solver = Solver(problem, Floor { margin, barrier: 1e-14 }), progress = Progress.moving
+  while progress is :moving { progress = solver.step() }
+  found = [solver.estimate(0, 1), solver.estimate(0, 2), solver.estimate(1, 2)]
+  (progress, found.map(value => value.to_fixed(3)).join(" "))
 }
 
 test "the example in Higham's paper of 2002" {
@@ -25,4 +26,9 @@ test "it leaves the margin that it's asked for" {
 
 test "it gives up if the fixed entries are impossible" {
   expect solve(samples.uniform(3, -9000), [(0, 1), (0, 2), (1, 2)]).0 == :stuck
+}
+
+test "it settles when a fixed entry leaves very little room" {
+  // By hand, the other two can differ by 0.0135 at most, and their best mean is 0.2989.
+  expect solve(samples.triple(9999, 8000, -2000), [(0, 1)]) == (:settled, "1.000 0.306 0.292")
 }
