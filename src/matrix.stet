@@ -37,6 +37,14 @@ pub fn Matrix.get(self, a: Size, b: Size) -> Correlation {
 
 pub fn Matrix.at(self, cell: Cell) -> Correlation { @get(cell.row, cell.column) }
 
+pub fn Matrix.cells(self) -> List<Cell> {
+  @assets().flat_map(row => List.filled_by(row, column => Cell { row, column }))
+}
+
+pub fn Matrix.differences(self, other: Matrix) -> List<Cell> {
+  @cells().filter(cell => @at(cell) != other.at(cell))
+}
+
 // The correlations among these assets, in this order.
 pub fn Matrix.block(self, assets: [Size]) -> Matrix {
   Matrix.filled_by(assets.size, (row, column) => @get(assets[row], assets[column]))

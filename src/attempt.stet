@@ -1,0 +1,84 @@
+// One try at a valid matrix, in four places, that keeps a given set of cells.
+import ./correlation { one }
+import ./floats
+import ./matrix { Cell, Matrix }
+import ./nearest { Floor, Problem, Solver }
+import ./twins { Families }
+import ./validity
+
+// The nearest valid matrix is singular, so rounding it usually makes it invalid again. The solver
+// therefore keeps the eigenvalues above a floor, which rises until the rounded matrix passes.
+pub type Attempt { solver: Solver, families: Families, room: Room }
+
+// How room is made for rounding. A margin changes the matrix less, but a barrier works even when
+// the fixed cells are themselves very near the edge.
+pub type Room = margin | barrier
+
+const first_margin = 0.000_05
+const negligible_barrier = 1e-14
+const min_useful_barrier = 1e-8
+const max_barrier = 0.1
+
+// A proposal still has to be checked, since fixed cells can contradict each other through twins.
+pub type Outcome = working | proposed(Matrix) | failed
+
+pub fn Attempt.new(original: Matrix, is_fixed: fn(Cell) -> Bool, room: Room) -> Attempt {
+  // Fixed twins leave no room for a margin, and their rows have to round alike. So each family of
+  // them is solved for as one asset.
+  families = twins.find(original, is_fixed)
+  size = families.distinct.size
+  var merged = List.filled(size, List.filled(size, Merged {}))
+  for a, first in families.origins {
+    for b, second in families.origins {
+      value = floats.of_correlation(first.sign * second.sign * original.get(a, b))
+      cell = Cell.at(a, b)
+      if cell is none or first.asset != second.asset {
+        merged[first.asset][second.asset].add(value, cell.map(pair => is_fixed(pair)) else true)
+      }
+    }
+  }
+
+  target = merged.map(row => row.map(entry => entry.fixed else (entry.total / F64(entry.count))))
+  fixed = merged.map(row => row.map(entry => entry.fixed is not none))
+  floor = Floor {
+    margin: if room is :margin { first_margin } else { 0.0 },
+    barrier: negligible_barrier,
+  }
+
+  Attempt { solver: Solver(Problem { target, is_fixed: fixed }, floor), families, room }
+}
+
+// The correlations between the members of two families. They become their mean, unless one is
+// fixed.
+type Merged { total: F64 = 0.0, count: Size = 0, fixed: F64? = none }
+
+fn Merged.add(edit self, value: F64, is_fixed: Bool) {
+  @total += value
+  @count += 1
+  if is_fixed { @fixed = value }
+}
+
+pub fn Attempt.step(edit self) -> Outcome {
+  progress = @solver.step()
+  if progress is :moving { return :working }
+
+  // An estimate that's stuck can be beyond 1, and then 1 is the nearest correlation.
+  rounded = Matrix.filled_by(@families.distinct.size, (row, column) => {
+    (@solver.estimate(row, column) * F64(one)).round().to_int_clamped(-one, one)
+  })
+
+  check = validity.check(rounded)
+  if check.verdict is :definite or (check.verdict is :singular and @room is :barrier) {
+    return :proposed(twins.expand(rounded, @families.origins))
+  }
+
+  var floor = copy @solver.floor
+  match @room {
+    :margin => floor.margin += first_margin - 1.5 * check.smallest.value
+    :barrier => floor.barrier = max(3.0 * floor.barrier, min_useful_barrier)
+  }
+
+  if progress is :stuck or floor.barrier > max_barrier { return :failed }
+  @solver.set_floor(floor)
+  :working
+}

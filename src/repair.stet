@@ -1,0 +1,75 @@
+// Looks for a valid matrix near an invalid one, without changing a locked cell. It works a step at
+// a time, so that the user can stop it.
+import ./assessment { Assessment }
+import ./attempt { Attempt, Room }
+import ./matrix { Cell, Matrix }
+import ./validity
+
+// Which of the unlocked cells a repair may change.
+pub table Scope | description: Str {
+  block         | "within the conflicts"
+  rows          | "in the conflicting assets' rows"
+  whole         | "anywhere in the matrix"
+}
+
+pub fn Scope.wider(self) -> Scope? { Scope.all.get(Int(self) + 1) }
+
+// A valid matrix that has every locked cell of the original.
+pub type Repair { pub readonly matrix: Matrix, pub readonly scope: Scope }
+
+pub type Outcome = working | found(Repair) | not_found
+
+pub type Search {
+  pub readonly original: Frozen<Assessment>,
+  pub readonly locks: Frozen<Set<Cell>>,
+  pub readonly scope: Scope,
+  pub readonly steps: Size = 0,
+  attempt: Attempt,
+  is_last_resort: Bool = false,
+}
+
+// It starts with `scope`, and goes on to the wider ones if it has to.
+pub fn Search.new(
+  take original: Frozen<Assessment>,
+  take locks: Frozen<Set<Cell>>,
+  scope: Scope,
+) -> Search {
+  attempt = start(original.value, locks.value, scope, :margin)
+  Search { original, locks, scope, attempt }
+}
+
+fn start(original: Assessment, locks: Set<Cell>, scope: Scope, room: Room) -> Attempt {
+  assets = Set.of(original.conflicts.flat_map(conflict => conflict.assets))
+  Attempt(
+    original.matrix,
+    cell => locks.has(cell) or match scope {
+      :block => original.conflict_at(cell) is none
+      :rows => not assets.has(cell.row) and not assets.has(cell.column)
+      :whole => false
+    },
+    room,
+  )
+}
+
+pub fn Search.step(edit self) -> Outcome {
+  @steps += 1
+  outcome = @attempt.step()
+  if outcome is :working { return :working }
+  if outcome is :proposed(matrix) and passes(matrix, @original.matrix, @locks.value) {
+    return :found(Repair { matrix, scope: @scope })
+  }
+
+  if @is_last_resort { return :not_found }
+
+  // The locked cells may leave no room for a margin, so the last try uses a barrier.
+  if @scope.wider() is some(wider) { @scope = wider } else { @is_last_resort = true }
+  room: Room = if @is_last_resort { :barrier } else { :margin }
+  @attempt = start(@original.value, @locks.value, @scope, room)
+  :working
+}
+
+fn passes(proposed: Matrix, original: Matrix, locks: Set<Cell>) -> Bool {
+  proposed.size() == original.size()
+    and locks.all(cell => proposed.at(cell) == original.at(cell))
+    and validity.is_valid(proposed)
+}

@@ -1,0 +1,100 @@
+import random
+import ./model
+import ./samples
+
+fn search(matrix: Matrix, locks: [Cell], scope: Scope = :block) -> Repair? {
+  var running = Search(Frozen.of(Assessment(matrix)), Frozen.of(Set.of(locks)), scope)
+  loop {
+    match running.step() {
+      :working => {}
+      :found(repair) => return repair
+      :not_found => return none
+    }
+  }
+}
+
+fn repaired(matrix: Matrix, locks: [Cell], scope: Scope = :block) -> Repair {
+  search(matrix, locks, scope) else panic("no repair was found")
+}
+
+fn cell(row: Size, column: Size) -> Cell { Cell { row, column } }
+
+test "a repair is valid and keeps the locks, and there's always one if nothing is locked" {
+  for seed in u64(0)..400 {
+    matrix = samples.small(seed)
+    if model.is_possible(matrix) { continue }
+    expect model.is_possible(repaired(matrix, []).matrix)
+
+    var rng = random.new(seed)
+    locks = matrix.cells().filter(_ => rng.below(3) == 0)
+    repair = search(matrix, locks) else continue
+    expect model.is_possible(repair.matrix)
+    expect locks.all(locked => repair.matrix.at(locked) == matrix.at(locked))
+  }
+}
+
+test "a repair is found if the locked cells come from a valid matrix with room to spare" {
+  for seed in u64(0)..60 {
+    var rng = random.new(seed)
+    size = 3 + rng.below(10)
+    valid = samples.from_factors(size, size + 3, seed)
+    share = 1 + rng.below(9)
+    locks = valid.cells().filter(_ => rng.below(10) < share)
+    spoiled = Matrix.filled_by(size, (row, column) => {
+      if locks.has(cell(row, column)) { valid.get(row, column) } else { rng.below(20_001) - 10_000 }
+    })
+
+    expect validity.check(repaired(spoiled, locks).matrix).verdict == :definite
+  }
+}
+
+test "it changes only the block if that's enough, and no more than it has to" {
+  matrix = Matrix.from_rows([[], [9000], [9000, 0], [1000, 1000, 1000]])
+  repair = repaired(matrix, [cell(1, 0), cell(2, 0)])
+  expect repair.scope == :block and matrix.differences(repair.matrix) == [cell(2, 1)]
+  expect 6200 < repair.matrix.get(2, 1) <= 6205
+}
+
+test "it goes on to the rows if the block isn't enough" {
+  matrix = samples.uniform(6, 8000).with_value(cell(1, 0), -5000)
+  repair = repaired(matrix, [cell(1, 0)])
+  expect repair.scope == :rows
+  expect matrix.differences(repair.matrix).all(changed => changed.column <= 2)
+}
+
+test "a correlation can be locked at 1 or -1, or very near" {
+  value = each(10_000, -10_000, 9999, -9999, 9990)
+  matrix = samples.from_factors(25, 40, 3).with_value(cell(7, 2), value)
+  expect repaired(matrix, [cell(7, 2), cell(9, 7)]).matrix.get(7, 2) == value
+}
+
+test "the locks may leave just one value" {
+  matrix = Matrix.from_rows([[], [-5000], [-5000, -5000], [2000, 1000, 0]])
+  locks = [cell(1, 0), cell(2, 0), cell(2, 1), cell(3, 0), cell(3, 1)]
+  expect repaired(matrix, locks).matrix.get(3, 2) == -3000
+}
+
+test "none is found if the locked cells are impossible" {
+  expect search(samples.uniform(3, -6000), [cell(1, 0), cell(2, 0), cell(2, 1)]) is none
+  expect search(samples.triple(10_000, 100, 101), [cell(1, 0), cell(2, 0), cell(2, 1)]) is none
+
+  // No three of these are a block, but they go round in a ring that can't close.
+  ring = Matrix.from_rows([[], [9000], [0, 9000], [-9000, 0, 9000]])
+  expect search(ring, [cell(1, 0), cell(2, 1), cell(3, 2), cell(3, 0)]) is none
+}
+
+test "a matrix that rounding has made invalid is barely changed" {
+  matrix = samples.from_factors(40, 10, 5)
+  repair = repaired(matrix, [], :whole)
+  expect matrix.cells().all(pair => (repair.matrix.at(pair) - matrix.at(pair)).abs() <= 10)
+}
+
+test "a locked block can be one last place inside the edge" {
+  // With 0.9 and 0.9, the edge is at 0.62.
+  matrix = samples.from_factors(12, 20, u64(each(0..6)))
+    .with_value(cell(1, 0), 9000)
+    .with_value(cell(2, 0), 9000)
+    .with_value(cell(2, 1), 6201)
+  repair = repaired(matrix, [cell(1, 0), cell(2, 0), cell(2, 1)])
+  expect validity.check(repair.matrix).verdict == :definite
+}
