@@ -6,14 +6,28 @@ import ./history { History }
 import ./matrix { Cell, Matrix }
 import ./portfolio { Portfolio }
 import ./range { Range }
+import ./repair { Repair, Scope, Search }
 import ./scenario { Scenario }
 
 pub data Position { row: Size, column: Size }
 
-pub type Mode = browsing | typing(Text) | confirming_replace | confirming_quit | showing_help
+// `changes` has the cells that the repair changes, with the largest change first.
+pub data Preview { repair: Repair, changes: List<Cell> }
+
+pub type Mode =
+  | browsing
+  | typing(Text)
+  | confirming_replace
+  | confirming_quit
+  | showing_help
+  | repairing(Search)
+  | previewing(Frozen<Preview>)
 
 // A message that stays until the next key.
 pub type Notice = info(Text) | warning(Text)
+
+const no_repair_found = "No valid repair was found, so nothing has changed. The locked cells may "
+  + "contradict each other, or leave no room for rounding. Unlock one, or ease it a little."
 
 // What undo brings back.
 type Version { matrix: Matrix, locks: Frozen<Set<Cell>>, cursor: Position }
@@ -191,6 +205,53 @@ pub fn App.set_to_end(edit self, end: End) {
     :low => ends.low
     :high => ends.high
   })
+}
+
+pub fn App.start_repair(edit self, scope: Scope) {
+  if @current.is_valid() {
+    @notice = :info("The matrix is valid already.")
+  } else if @locked_conflict() is some(at) {
+    @notice = :warning("No repair exists, since every cell of group {at + 1} is locked.")
+  } else {
+    @mode = :repairing(Search(@current, @locks, scope))
+  }
+}
+
+fn App.locked_conflict(self) -> Size? {
+  @current.conflicts.find_where(conflict => conflict.cells().all(cell => @locks.has(cell)))
+}
+
+// Takes one step of the search, if there is one.
+pub fn App.continue_repair(edit self) {
+  outcome = if edit @mode is :repairing(search) { search.step() } else { return }
+  match outcome {
+    :working => {}
+    :found(found) => {
+      before = @current.matrix
+      changes = before.differences(found.matrix)
+        .sorted_by(cell => -(found.matrix.at(cell) - before.at(cell)).abs())
+      @mode = :previewing(Frozen.of(Preview { repair: found, changes }))
+    }
+    :not_found => {
+      @mode = :browsing
+      @notice = :warning(no_repair_found)
+    }
+  }
+}
+
+pub fn App.widen_repair(edit self, preview: Preview) {
+  if preview.repair.scope.wider() is some(wider) {
+    @start_repair(wider)
+  } else {
+    @notice = :info("This repair may already change every cell that isn't locked.")
+  }
+}
+
+pub fn App.accept_repair(edit self, preview: Preview) {
+  @history.record(@version())
+  @mode = :browsing
+  @show_matrix(preview.repair.matrix)
+  @notice = :info("Changed {preview.changes.size.with_noun("cell", "cells")}. u undoes it.")
 }
 
 pub fn App.has_unexported_changes(self) -> Bool {

@@ -50,19 +50,24 @@ fn name_style(is_selected: Bool) -> Style {
   Style { bold: is_selected, color: if is_selected { :cyan } else { :usual } }
 }
 
-// Locks and conflicts have marks as well as colors, for terminals that have none.
+// Locks, conflicts and changes have marks as well as colors, for terminals that have none.
 fn draw_cell(edit frame: Frame, x: Int, y: Int, app: App, row: Size, column: Size) {
   is_cursor = row == app.cursor.row and column == app.cursor.column
   is_mirror = row == app.cursor.column and column == app.cursor.row
   var style = Style { reverse: is_cursor, underline: is_mirror and not is_cursor }
-  var before = " ", after = " "
+  var before = " ", after = " ", shown = app.current.matrix.get(row, column)
   if Cell.at(row, column) is some(cell) {
     if app.locks.has(cell) { (before, style.color, style.bold) = ("*", :cyan, true) }
-    if app.current.conflict_at(cell) is not none { (after, style.color) = ("!", :red) }
+    if app.mode is :previewing(preview) {
+      shown = preview.repair.matrix.at(cell)
+      if shown != app.current.matrix.at(cell) { (after, style.color) = ("~", :green) }
+    } else if app.current.conflict_at(cell) is not none {
+      (after, style.color) = ("!", :red)
+    }
   } else {
     style.dim = true
   }
 
-  value = before + correlation.text(app.current.matrix.get(row, column))
+  value = before + correlation.text(shown)
   frame.put(x, y, value.pad_start(cell_width - 1) + after, style)
 }

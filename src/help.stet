@@ -11,6 +11,7 @@ const keys: List<(Text, Text)> = [
   ("Space", "lock or unlock it (* marks a locked cell)"),
   ("c", "go to the next conflict (! marks its cells)"),
   ("Tab", "go to the next cell of this conflict"),
+  ("r", "preview a repair (~ marks what it changes)"),
   ("u U", "undo, redo"),
   ("e", "export, if the matrix is valid"),
   ("q", "quit"),

@@ -1,7 +1,7 @@
 // What each key does.
 import extra/term_ui as ui
 import extra/tui { Event, Key }
-import ./app { App }
+import ./app { App, Preview }
 
 // These are 0.01 and 0.0001.
 const coarse_step = 100
@@ -21,6 +21,8 @@ pub fn handle(edit app: App, event: Event) -> Bool {
     } else {
       app.mode = :browsing
     }
+    :repairing(_) => if key is :escape { app.mode = :browsing }
+    :previewing(preview) => review_repair(edit app, copy preview, key)
     :showing_help => app.mode = :browsing
     :confirming_quit => if key is :char('y') { ui.quit() } else { app.mode = :browsing }
   }
@@ -44,8 +46,18 @@ fn browse(edit app: App, key: Key) {
     :char('u') => app.undo()
     :char('U') => app.redo()
     :char('?') => app.mode = :showing_help
+    :char('r') => app.start_repair(:block)
     :char('e') => app.export()
     :char('q') => if app.has_unexported_changes() { app.mode = :confirming_quit } else { ui.quit() }
+    else => move_cursor(edit app, key)
+  }
+}
+
+fn review_repair(edit app: App, preview: Frozen<Preview>, key: Key) {
+  match key {
+    :enter => app.accept_repair(preview.value)
+    :char('w') => app.widen_repair(preview.value)
+    :escape | :char('q') => app.mode = :browsing
     else => move_cursor(edit app, key)
   }
 }

@@ -7,15 +7,23 @@ import ./conflict_panel
 import ./grid
 import ./help
 import ./keys
-import ./panels
+import ./repair_panel
+import ./verdict_line
 
 // This runs again after every key or timer, so it changes the state only inside a handler.
 pub fn show(edit app: App) {
   ui.intercept_keys(event => keys.handle(edit app, event))
-  panels.verdict_line(app)
+  if app.mode is :repairing(_) and ui.every("repair", 1ms) { app.continue_repair() }
+
+  verdict_line.show(app)
   ui.canvas((edit frame) => grid.draw(edit frame, app))
-  conflict_panel.show(app)
-  cell_panel.show(app)
+  if app.mode is :previewing(preview) {
+    repair_panel.show(app, preview.value)
+  } else {
+    conflict_panel.show(app)
+    cell_panel.show(app)
+  }
+
   notice_line(app)
   prompt_line(app)
   if app.mode is :showing_help { help.show() }
@@ -31,7 +39,12 @@ fn notice_line(app: App) {
 
 fn prompt_line(app: App) {
   match app.mode {
-    :browsing => hint("0-9 edit  Space lock  c conflict  u undo  e export  ? keys  q quit")
+    :browsing =>
+      hint("0-9 edit  Space lock  c conflict  r repair  u undo  e export  ? keys  q quit")
+    :repairing(search) =>
+      ui.label("Looking for a repair {search.scope.description}, step {search.steps}. Esc stops.")
+    :previewing(_) =>
+      ui.label("Enter accepts  Esc cancels  w spreads it over more cells  arrows look around")
     :showing_help => hint("Any key closes this.")
     :typing(text) => ui.label("New value: {text}_   Enter sets it, Esc cancels")
     :confirming_replace => question("{app.out.display()} already exists. Replace it?")

@@ -23,6 +23,17 @@ fn Editor.press(edit self, typed: Str) -> Text {
   @session.render((edit provider) => with ui.View = edit provider { show(edit @app) }).text()
 }
 
+// The same, but it lets a search for a repair run to its end.
+fn Editor.press_and_wait(edit self, typed: Str) -> Text {
+  var screen = @press(typed)
+  while @app.mode is :repairing(_) {
+    @session.advance(1ms)
+    screen = @press("")
+  }
+
+  screen
+}
+
 fn screen_after(typed: Str) -> Text {
   var editor = Editor()
   editor.press(typed)
@@ -196,3 +207,46 @@ test "undo returns to the cell that it changes" {
 
 expect screen_after("?").contains("lock or unlock")
 expect screen_after("?q") == screen_after("")
+
+test "a repair is previewed, and changes nothing until it's accepted" {
+  var editor = Editor(uncorrelated(3))
+  before = editor.press(".9\r j.9\r ")
+  preview = editor.press_and_wait("r")
+  expect preview.starts_with(" PREVIEW") and preview.contains("Repair: 1 cell within the conflicts")
+  expect preview.contains("A1 × A2 0.0000 → 0.6201 (+0.6201)") and preview.count("0.6201~") == 2
+  expect editor.press("e") == preview and not Fs.files.has("out.csv")
+  expect editor.press(escape) == before
+
+  _ = editor.press_and_wait("r")
+  after = editor.press("\r")
+  expect after.starts_with(" VALID") and after.count("*0.9000") == 4 and after.contains("0.6201")
+  expect editor.press("u") == before
+}
+
+test "w spreads a repair over more cells" {
+  var editor = Editor()
+  expect editor.press_and_wait("0.1\rr").contains("6 cells within the conflicts")
+  expect editor.press_and_wait("w").contains("in the conflicting assets' rows")
+  expect editor.press_and_wait("w").contains("anywhere in the matrix")
+  expect editor.press_and_wait("w").contains("may already change every cell")
+}
+
+test "Esc stops a search" {
+  var editor = Editor()
+  before = editor.press("-.9\r")
+  expect editor.press("r").contains("Looking for a repair")
+  expect editor.press_and_wait(escape) == before
+}
+
+test "it says so when there's no repair, and changes nothing" {
+  var block = Editor(uncorrelated(3))
+  expect block.press_and_wait(".9\r j.9\r l r").contains("every cell of group 1 is locked")
+
+  var ring = Editor(uncorrelated(4))
+  _ = ring.press(".9\r jl.9\r jl.9\r hh-.9\r ")
+  before = ring.app.current.matrix
+  expect ring.press_and_wait("r").contains("No valid repair was found")
+  expect ring.app.current.matrix == before and ring.app.mode is :browsing
+}
+
+expect screen_after("r").contains("valid already")
