@@ -3,6 +3,7 @@
 import ./correlation { one }
 import ./eigen { Eigenpair }
 import ./matrix { Matrix }
+import ./variance { entry, is_possible, is_semidefinite, triangle }
 
 // Evidence is scaled up by this much, which keeps nearly all of a float's digits.
 const precision = 1_000_000_000_000_000
@@ -18,17 +19,33 @@ fn scaled(vector: [F64], factor: F64) -> List<Int> {
 
 // Returns true if holding the assets in the proportions of `vector` has a negative variance.
 pub fn shows_impossible(matrix: Matrix, vector: [F64]) -> Bool {
+  claim if result { not is_possible(matrix) }
+
   has_negative_variance(matrix, scaled(vector, 1.0))
 }
 
 fn has_negative_variance(matrix: Matrix, weights: [Int]) -> Bool {
   require weights.size == matrix.size()
+  claim if result { not is_possible(matrix) }
 
   var total: i128 = 0
   for row, weight in weights {
+    invariant total == variance.variance(triangle(matrix), weights, row)
+
     var exposure: i128 = 0
-    for column in 0..row { exposure += i128(matrix.get(row, column)) * weights[column] }
+    for column in 0..row {
+      invariant exposure == variance.dot(variance.row(triangle(matrix), row), weights, column)
+
+      prove entry(triangle(matrix), row, column) == matrix.get(row, column)
+      exposure += i128(matrix.get(row, column)) * weights[column]
+    }
+
+    prove entry(triangle(matrix), row, row) == matrix.get(row, row)
     total += (2 * exposure + i128(matrix.get(row, row)) * weight) * weight
+  }
+
+  proof if total < 0 {
+    variance.negative_variance_refutes(triangle(matrix), weights, matrix.size())
   }
 
   total < 0
@@ -37,6 +54,8 @@ fn has_negative_variance(matrix: Matrix, weights: [Int]) -> Bool {
 // Returns true if `pairs` show that every eigenvalue is above 0. They can't if the smallest is
 // within about 1e-10 of it.
 pub fn shows_definite(matrix: Matrix, pairs: [Eigenpair]) -> Bool {
+  claim if result { is_possible(matrix) }
+
   smallest = pairs[0].value
   if smallest <= 0.0 { return false }
 
@@ -47,31 +66,83 @@ pub fn shows_definite(matrix: Matrix, pairs: [Eigenpair]) -> Bool {
 // No variance is negative under an outer product. So it's enough that what's left of the matrix,
 // when each factor's is taken away, has a diagonal that outweighs the rest.
 fn is_sum_of_squares(matrix: Matrix, factors: [List<Int>]) -> Bool {
+  claim if result { is_possible(matrix) }
+
   var rest = List.filled_by(matrix.size(), row => {
     List.filled_by(row + 1, column => product_scale * matrix.get(row, column))
   })
 
-  for factor in factors { subtract_outer_product(edit rest, factor) }
+  spec size = matrix.size()
+  prove variance.splits(product_scale, triangle(matrix), 1, values(rest), [], size)
+  proof variance.split_is_semidefinite(product_scale, triangle(matrix), values(rest), [], size)
+
+  for factor in factors {
+    invariant rest.size == size and is_triangle(rest)
+    invariant if is_semidefinite(values(rest), size) { is_possible(matrix) }
+
+    spec before = values(rest)
+    subtract_outer_product(edit rest, factor)
+    proof variance.split_is_semidefinite(1, before, values(rest), factor, size)
+  }
+
   is_dominated_by_diagonal(rest)
 }
 
-fn subtract_outer_product(edit triangle: List<List<i128>>, factor: [Int]) {
-  for row, edit entries in triangle {
-    for column, edit entry in entries { entry -= i128(factor[row]) * factor[column] }
+fn subtract_outer_product(edit rows: List<List<i128>>, factor: [Int]) {
+  require factor.size == rows.size
+  proved require is_triangle(rows)
+  claim rows.size == old rows.size and is_triangle(rows)
+  claim variance.splits(1, values(old rows), 1, values(rows), factor, rows.size)
+
+  for row, edit entries in rows { subtract_multiple(edit entries, factor[row], factor) }
+  prove every i in 0..rows.size, j in 0..=i {
+    rows[i][j] == (old rows)[i][j] - factor[i] * factor[j]
   }
 }
 
-fn is_dominated_by_diagonal(triangle: [List<i128>]) -> Bool {
+fn subtract_multiple(edit entries: List<i128>, multiple: Int, factor: [Int]) {
+  require entries.size <= factor.size
+  claim entries.size == old entries.size
+  claim every j in 0..entries.size { entries[j] == (old entries)[j] - multiple * factor[j] }
+
+  for column in 0..entries.size { entries[column] -= i128(multiple) * factor[column] }
+}
+
+fn is_dominated_by_diagonal(rows: [List<i128>]) -> Bool {
+  proved require is_triangle(rows)
+  claim if result { is_semidefinite(values(rows), rows.size) }
+
   var largest: i128 = 0
-  for row, entries in triangle {
-    for column in 0..row {
-      largest = max(largest, max(entries[column], -entries[column]))
-    }
+  for row, entries in rows {
+    invariant largest >= 0 and every i in 0..row, j in 0..i { -largest <= rows[i][j] <= largest }
+
+    largest = max(largest, largest_magnitude(entries[..row]))
   }
 
-  for row, entries in triangle {
-    if entries[row] / triangle.size <= largest { return false }
+  for row, entries in rows {
+    invariant every i in 0..row { rows[i][i] >= largest * rows.size }
+
+    if entries[row] / rows.size <= largest { return false }
   }
 
+  proof variance.dominated_is_semidefinite(values(rows), largest, rows.size)
   true
+}
+
+fn largest_magnitude(entries: [i128]) -> i128 {
+  claim every at in 0..entries.size { -result <= entries[at] <= result }
+
+  var largest: i128 = 0
+  for value in entries { largest = max(largest, max(value, -value)) }
+  largest
+}
+
+spec fn is_triangle(rows: [List<i128>]) -> Bool {
+  every i in 0..rows.size { rows[i].size == i + 1 }
+}
+
+spec fn values(rows: [List<i128>]) -> [List<Int>] {
+  claim every i in 0..rows.size, j in 0..rows[i].size { entry(result, i, j) == rows[i][j] }
+
+  rows.map(entries => entries.map(value => Int(value)))
 }

@@ -15,6 +15,9 @@ pub type Matrix { rows: List<List<Correlation>> }
 
 // Builds a matrix from its lower triangle, as `value(row, column)`.
 pub fn Matrix.filled_by(size: Size, value: fn(Size, Size) -> Correlation) -> Matrix {
+  claim result.size() == size
+  claim every row in 0..size, column in 0..row { result.get(row, column) == value(row, column) }
+
   var rows = List<List<Correlation>>()
   for row in 0..size { rows.push(List.filled_by(row, column => value(row, column))) }
   Matrix { rows }
@@ -63,6 +66,14 @@ pub fn Matrix.with_value(self, cell: Cell, value: Correlation) -> Matrix {
   var changed = copy self
   changed.set(cell, value)
   changed
+}
+
+pub spec fn Matrix.lower_triangle(self) -> [List<Int>] {
+  claim result.size == @size()
+  claim every i in 0..@size() { result[i].size == i + 1 }
+  claim every i in 0..@size(), j in 0..=i { result[i][j] == @get(i, j) }
+
+  @rows.map(row => row.map(value => Int(value)) + [one])
 }
 
 pub proof fn is_symmetric_with_unit_diagonal(matrix: Matrix, a: Size, b: Size) {

@@ -1,0 +1,110 @@
+// Algebra about variances.
+part of variance
+
+proof fn dot_is_linear(a: [Int], b: [Int], v: [Int], w: [Int], p: Int, d: Int, s: Int, count: Int) {
+  require every j in 0..count { p * item(a, j) == d * item(b, j) + s * item(v, j) }
+  claim p * dot(a, w, count) == d * dot(b, w, count) + s * dot(v, w, count)
+
+  if count > 0 {
+    dot_is_linear(a, b, v, w, p, d, s, count - 1)
+    prove p * item(a, count - 1) == d * item(b, count - 1) + s * item(v, count - 1)
+  }
+}
+
+// Whether `p` times `a` is `d` times `b`, plus the outer product of `v` with itself.
+pub spec fn splits(p: Int, a: [List<Int>], d: Int, b: [List<Int>], v: [Int], count: Int) -> Bool {
+  every i in 0..count, j in 0..=i {
+    p * entry(a, i, j) == d * entry(b, i, j) + item(v, i) * item(v, j)
+  }
+}
+
+// An outer product adds a square to every variance.
+pub proof fn adds_square(
+  p: Int,
+  a: [List<Int>],
+  d: Int,
+  b: [List<Int>],
+  v: [Int],
+  w: [Int],
+  count: Int,
+) {
+  require splits(p, a, d, b, v, count)
+  claim p * variance(a, w, count) == d * variance(b, w, count) + dot(v, w, count) * dot(v, w, count)
+
+  if count > 0 {
+    last = count - 1
+    adds_square(p, a, d, b, v, w, last)
+    prove every j in 0..last {
+      p * entry(a, last, j) == d * entry(b, last, j) + item(v, last) * item(v, j)
+    }
+
+    dot_is_linear(row(a, last), row(b, last), v, w, p, d, item(v, last), last)
+    prove p * entry(a, last, last) == d * entry(b, last, last) + item(v, last) * item(v, last)
+  }
+}
+
+pub proof fn split_is_semidefinite(p: Int, a: [List<Int>], b: [List<Int>], v: [Int], count: Int) {
+  require p > 0, splits(p, a, 1, b, v, count)
+  claim if is_semidefinite(b, count) { is_semidefinite(a, count) }
+  prove every held: Holdings {
+    if variance(b, held.weights, count) >= 0 { variance(a, held.weights, count) >= 0 }
+  } by {
+    adds_square(p, a, 1, b, v, held.weights, count)
+  }
+}
+
+pub proof fn negative_variance_refutes(a: [List<Int>], w: [Int], count: Int) {
+  require variance(a, w, count) < 0
+  claim not is_semidefinite(a, count)
+
+  held = Holdings { weights: w }
+  prove variance(a, held.weights, count) < 0
+}
+
+// Since (x + y)² and (x - y)² aren't negative.
+proof fn cross_term_is_bounded(e: Int, x: Int, y: Int, bound: Int) {
+  require -bound <= e <= bound
+  claim 2 * x * e * y >= -bound * (x * x + y * y)
+  prove (bound + e) * ((x + y) * (x + y)) >= 0
+  prove (bound - e) * ((x - y) * (x - y)) >= 0
+}
+
+proof fn cross_terms_are_bounded(a: [Int], w: [Int], x: Int, bound: Int, count: Int) {
+  require count >= 0, every j in 0..count { -bound <= item(a, j) <= bound }
+  claim 2 * x * dot(a, w, count) >= -bound * (count * x * x + dot(w, w, count))
+
+  if count > 0 {
+    cross_terms_are_bounded(a, w, x, bound, count - 1)
+    cross_term_is_bounded(item(a, count - 1), x, item(w, count - 1), bound)
+  }
+}
+
+pub spec fn is_dominated(a: [List<Int>], bound: Int, count: Int) -> Bool {
+  bound >= 0
+    and every i in 0..count { entry(a, i, i) >= bound * count }
+    and every i in 0..count, j in 0..i { -bound <= entry(a, i, j) <= bound }
+}
+
+// Each asset that's added uses up `bound` of every earlier asset's diagonal.
+proof fn diagonal_outweighs(a: [List<Int>], w: [Int], bound: Int, size: Int, count: Int) {
+  require is_dominated(a, bound, size), 0 <= count <= size
+  claim variance(a, w, count) >= bound * (size - count + 1) * dot(w, w, count)
+  claim dot(w, w, count) >= 0
+
+  if count > 0 {
+    last = count - 1
+    x = item(w, last)
+    diagonal_outweighs(a, w, bound, size, last)
+    prove every j in 0..last { -bound <= entry(a, last, j) <= bound }
+    cross_terms_are_bounded(row(a, last), w, x, bound, last)
+    prove (entry(a, last, last) - bound * size) * (x * x) >= 0
+  }
+}
+
+pub proof fn dominated_is_semidefinite(a: [List<Int>], bound: Int, count: Int) {
+  require is_dominated(a, bound, count), count >= 0
+  claim is_semidefinite(a, count)
+  prove every held: Holdings { variance(a, held.weights, count) >= 0 } by {
+    diagonal_outweighs(a, held.weights, bound, count, count)
+  }
+}

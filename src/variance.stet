@@ -1,0 +1,52 @@
+// What the proofs mean by a possible matrix: no portfolio has a negative variance under it. That's
+// the same as having no negative eigenvalue. Nothing here runs.
+part proofs/variance
+
+import ./matrix { Matrix }
+
+// How much of each asset is held. These are whole numbers of any size, which stand for fractions
+// too, since scaling a portfolio doesn't change the sign of its variance.
+pub spec data Holdings { weights: List<Int> }
+
+pub spec fn is_possible(matrix: Matrix) -> Bool { is_semidefinite(triangle(matrix), matrix.size()) }
+
+// Whether the first `count` assets of this lower triangle give no portfolio a negative variance.
+pub spec fn is_semidefinite(rows: [List<Int>], count: Int) -> Bool {
+  every held: Holdings { variance(rows, held.weights, count) >= 0 }
+}
+
+// The sum of `weights[i] * weights[j] * rows[i][j]` over all i and j below `count`.
+pub spec fn variance(rows: [List<Int>], weights: [Int], count: Int) -> Int {
+  if count <= 0 { return 0 }
+  last = count - 1
+  weight = item(weights, last)
+  variance(rows, weights, last)
+    + 2 * weight * dot(row(rows, last), weights, last)
+    + entry(rows, last, last) * weight * weight
+}
+
+pub spec fn dot(a: [Int], b: [Int], count: Int) -> Int {
+  if count <= 0 {
+    0
+  } else {
+    dot(a, b, count - 1) + item(a, count - 1) * item(b, count - 1)
+  }
+}
+
+// The lower triangle, with the diagonal.
+pub spec fn triangle(matrix: Matrix) -> [List<Int>] {
+  claim every i in 0..matrix.size(), j in 0..=i { entry(result, i, j) == matrix.get(i, j) }
+
+  matrix.lower_triangle()
+}
+
+// Lists are taken to go on with zeros, which spares the lemmas from stating their sizes.
+pub spec fn item(items: [Int], at: Int) -> Int {
+  if 0 <= at < items.size { items[at] } else { 0 }
+}
+
+pub spec fn row(rows: [List<Int>], i: Int) -> [Int] {
+  if 0 <= i < rows.size { rows[i] } else { [] }
+}
+
+pub spec fn entry(rows: [List<Int>], i: Int, j: Int) -> Int { item(row(rows, i), j) }
