@@ -2,6 +2,7 @@
 // that are too close for floats, such as an eigenvalue of exactly 0.
 import big { Integer, Nat }
 import ./matrix { Matrix }
+import ./variance { entry, is_possible, is_semidefinite, splits, triangle }
 
 // What's left of a matrix once its last assets have been hedged away (their Schur complement). It's
 // a lower triangle with its diagonal, whose entries are `rows[i][j] / denominator` in the units of
@@ -11,10 +12,22 @@ pub type Remainder {
   pub readonly denominator: Nat,
   pub readonly is_singular: Bool,
 }
+  claim every i in 0..@rows.size { @rows[i].size == i + 1 }
+
+pub spec fn Remainder.is_possible(self) -> Bool { is_semidefinite(values(@rows), @rows.size) }
+
+spec fn values(rows: [List<Integer>]) -> [List<Int>] {
+  claim every i in 0..rows.size, j in 0..rows[i].size { entry(result, i, j) == rows[i][j].value() }
+
+  rows.map(row => row.map(number => number.value()))
+}
 
 // Eliminates all but the first `kept` assets. Returns none if that shows the matrix to be
 // impossible. Otherwise it's possible exactly if the remainder is.
 pub fn eliminate(matrix: Matrix, kept: Size) -> Remainder? {
+  claim is_possible(matrix) == (result is some(left) and left.is_possible())
+  claim if result is some(left) { left.rows.size <= kept }
+
   var remainder = Remainder {
     rows: List.filled_by(matrix.size(), row => {
       List.filled_by(row + 1, column => Integer.from_int(matrix.get(row, column)))
@@ -23,20 +36,53 @@ pub fn eliminate(matrix: Matrix, kept: Size) -> Remainder? {
     is_singular: false,
   }
 
-  while remainder.rows.size > kept { remainder = try remainder.without_last() }
+  proof variance.split_is_semidefinite(
+    1,
+    triangle(matrix),
+    values(remainder.rows),
+    [],
+    matrix.size(),
+  )
+  proof variance.split_is_semidefinite(
+    1,
+    values(remainder.rows),
+    triangle(matrix),
+    [],
+    matrix.size(),
+  )
+
+  while remainder.rows.size > kept {
+    invariant is_possible(matrix) == remainder.is_possible()
+
+    remainder = try remainder.without_last()
+  }
+
   remainder
 }
 
 fn Remainder.without_last(self) -> Remainder? {
+  require @rows.size > 0
+  claim @is_possible() == (result is some(left) and left.is_possible())
+
   size = @rows.size - 1
   last = @rows[size]
   pivot = last[size]
-  if pivot.negative { return none }
+  prove entry(values(@rows), size, size) == pivot.value()
+  if pivot.compare(Integer.from_int(0)) < 0 {
+    proof variance.negative_pivot(values(@rows), size)
+    return none
+  }
 
   // An asset with no variance can't move with any other.
   if pivot.is_zero() {
-    if not last.all(entry => entry.is_zero()) { return none }
-    return Remainder { rows: copy @rows[..size], denominator: copy @denominator, is_singular: true }
+    if last.find_where(number => not number.is_zero()) is some(_other) {
+      proof variance.zero_pivot_with_covariance(values(@rows), size, _other)
+      return none
+    }
+
+    rows = copy @rows[..size]
+    proof variance.zero_row(values(@rows), values(rows), size)
+    return Remainder { rows, denominator: copy @denominator, is_singular: true }
   }
 
   hedged = List.filled_by(size, row => List.filled_by(row + 1, column => {
@@ -46,18 +92,42 @@ fn Remainder.without_last(self) -> Remainder? {
   // Without lowest terms, the numbers would double in length at each step.
   denominator = @denominator.mul(pivot.magnitude)
   divisor = common_divisor(denominator, hedged).to_integer()
-  Remainder {
-    rows: hedged.map(row => row.map(entry => divide_exactly(entry, divisor))),
-    denominator: divide_exactly(denominator.to_integer(), divisor).magnitude,
-    is_singular: @is_singular,
+  rows = hedged.map(row => row.map(number => divide_exactly(number, divisor)))
+  prove every i in 0..size, j in 0..=i {
+    hedged[i][j].value() == pivot.value() * @rows[i][j].value() - last[i].value() * last[j].value()
   }
+
+  prove every i in 0..size, j in 0..=i {
+    hedged[i][j].value() == divisor.value() * rows[i][j].value()
+  }
+
+  prove every i in 0..size {
+    variance.item(variance.row(values(@rows), size), i) == last[i].value()
+  }
+
+  lowest = divide_exactly(denominator.to_integer(), divisor).magnitude
+  prove every i in 0..size, j in 0..=i {
+    entry(values(@rows), i, j) == @rows[i][j].value()
+      and entry(values(rows), i, j) == rows[i][j].value()
+  }
+
+  prove splits(
+    pivot.value(),
+    values(@rows),
+    divisor.value(),
+    values(rows),
+    variance.row(values(@rows), size),
+    size,
+  )
+  proof variance.positive_pivot(values(@rows), divisor.value(), values(rows), size)
+  Remainder { rows, denominator: lowest, is_singular: @is_singular }
 }
 
 fn common_divisor(first: Nat, rows: [List<Integer>]) -> Nat {
   var divisor = copy first
   for row in rows {
-    for entry in row {
-      division = entry.magnitude.div_rem(divisor) else panic("a denominator isn't zero")
+    for number in row {
+      division = number.magnitude.div_rem(divisor) else panic("a denominator isn't zero")
       if not division.remainder.is_zero() { divisor = divisor.gcd(division.remainder) }
     }
   }
@@ -66,6 +136,8 @@ fn common_divisor(first: Nat, rows: [List<Integer>]) -> Nat {
 }
 
 fn divide_exactly(number: Integer, divisor: Integer) -> Integer {
+  claim divisor.value() != 0 and number.value() == divisor.value() * result.value()
+
   division = number.div_rem_floor(divisor) else panic("a common divisor isn't zero")
   if not division.remainder.is_zero() { panic("a common divisor leaves no remainder") }
   division.quotient

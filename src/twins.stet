@@ -1,6 +1,7 @@
 // Two assets are twins if their correlation is 1 or -1, so that one is a copy of the other.
 import ./correlation { one }
 import ./matrix { Cell, Matrix }
+import ./variance { is_possible, triangle }
 
 // Which of the distinct assets an asset is a copy of. `sign` is -1 if it moves the opposite way.
 pub data Origin { asset: Size, sign: Sign }
@@ -36,7 +37,31 @@ pub fn find(matrix: Matrix, counts: fn(Cell) -> Bool) -> Families {
 
 // Returns the matrix of all the assets, given that of the distinct ones.
 pub fn expand(distinct: Matrix, origins: [Origin]) -> Matrix {
-  Matrix.filled_by(origins.size, (a, b) => {
+  require origins.all(origin => origin.asset < distinct.size())
+  claim if is_possible(distinct) { is_possible(result) }
+
+  expanded = Matrix.filled_by(origins.size, (a, b) => {
     origins[a].sign * origins[b].sign * distinct.get(origins[a].asset, origins[b].asset)
   })
+
+  spec sources = origins.map(origin => Int(origin.asset))
+  spec signs = origins.map(origin => Int(origin.sign))
+  prove every i in 0..distinct.size(), j in 0..distinct.size() {
+    variance.mirrored(triangle(distinct), i, j) == distinct.get(i, j)
+  }
+
+  prove every i in 0..origins.size, j in 0..=i {
+    expanded.get(i, j)
+      == origins[i].sign * origins[j].sign * distinct.get(origins[i].asset, origins[j].asset)
+  }
+
+  proof variance.copies_are_semidefinite(
+    triangle(expanded),
+    triangle(distinct),
+    distinct.size(),
+    sources,
+    signs,
+    origins.size,
+  )
+  expanded
 }
