@@ -2,6 +2,7 @@
 import ./conflicts { Conflict }
 import ./matrix { Cell, Matrix }
 import ./validity { Check }
+import ./variance { is_possible }
 
 pub type Assessment {
   pub readonly matrix: Matrix,
@@ -9,6 +10,7 @@ pub type Assessment {
   pub readonly conflicts: List<Conflict>,
   conflict_by_cell: Map<Cell, Size>,
 }
+  claim @check.verdict.is_valid == is_possible(@matrix)
 
 pub fn Assessment.new(take matrix: Matrix) -> Assessment {
   check = validity.check(matrix)

@@ -3,6 +3,7 @@ import ./cholesky
 import ./correlation { one }
 import ./matrix { Cell, Matrix }
 import ./validity
+import ./variance { is_possible }
 
 // The block of these assets is impossible, and it wouldn't be if any one of them were left out.
 pub data Conflict { assets: List<Size> }
@@ -22,11 +23,13 @@ pub fn Conflict.cells(self) -> List<Cell> {
 // common. Each of them needs a change of its own. Groups of three are the easiest to understand,
 // and come first. Larger ones are looked for among the assets that are in no group yet.
 pub fn find(matrix: Matrix) -> List<Conflict> {
+  claim every conflict in result { not is_possible(matrix.block(conflict.assets)) }
+
   var found = triples(matrix)
   loop {
     listed = Set.of(found.flat_map(conflict => conflict.assets))
     others = matrix.assets().filter(asset => not listed.has(asset))
-    if is_possible(matrix, others) { break }
+    if can_hold(matrix, others) { break }
     found.push(shrink(matrix, others))
   }
 
@@ -83,17 +86,17 @@ fn shrink(matrix: Matrix, assets: [Size]) -> Conflict {
     List.filled_by(assets.size, at => at).sorted_by(at => -weights[at].abs()).map(at => assets[at])
 
   counts = List.filled_by(ranked.size, count => count)
-  var kept = copy ranked[..counts.partition_point(count => is_possible(matrix, ranked[..count]))]
+  var kept = copy ranked[..counts.partition_point(count => can_hold(matrix, ranked[..count]))]
   for at in reverse 0..kept.size {
     asset = kept.remove(at)
-    if is_possible(matrix, kept) { kept.insert(at, asset) }
+    if can_hold(matrix, kept) { kept.insert(at, asset) }
   }
 
   Conflict { assets: kept.sorted() }
 }
 
 // The same as `validity.is_valid` of their block, but quicker unless it's very near the edge.
-fn is_possible(matrix: Matrix, assets: [Size]) -> Bool {
+fn can_hold(matrix: Matrix, assets: [Size]) -> Bool {
   slack = cholesky.slack(assets.size)
   if cholesky.factor(matrix, assets, -slack) is not none { return true }
   cholesky.factor(matrix, assets, slack) is not none and validity.is_valid(matrix.block(assets))

@@ -3,12 +3,15 @@ import io
 import ./matrix_file
 import ./scenario { Scenario }
 import ./validity
+import ./variance { is_possible }
 
 pub type Outcome = saved | invalid | already_exists
 
 // Saves the scenario if it's valid. What's judged is the text of the file, read back, and not
 // anything that the editor worked out earlier.
 pub fn save(path: Path, exported: Scenario, may_replace: Bool) -> Outcome {
+  claim if succeeds { (result is :invalid) == not is_possible(exported.matrix) }
+
   text = matrix_file.encode(exported)
   loaded = matrix_file.decode(text) catch _ { panic("an export can be read back") }
   if loaded.scenario != exported { panic("an export reads back unchanged") }

@@ -14,7 +14,23 @@ import ./csv_file { BadFile }
 import ./matrix_file { Loaded }
 import ./portfolio { Portfolio }
 import ./scenario
+import ./variance { is_possible }
 import ./view
+
+// Whatever the user does, each file that's written reads back as a possible matrix.
+claim before io.save(_, bytes, _) {
+  any matrix_file.decode(text) returned loaded {
+    text.bytes == bytes and is_possible(loaded.scenario.matrix)
+  }
+}
+
+claim before io.save_new(_, bytes, _) {
+  any matrix_file.decode(text) returned loaded {
+    text.bytes == bytes and is_possible(loaded.scenario.matrix)
+  }
+}
+
+claim never uses files except [io.read_text, io.save, io.save_new]
 
 // Edits a correlation matrix. With no MATRIX and no --assets, it opens a sample.
 data Options {

@@ -4,6 +4,7 @@ import ./assessment { Assessment }
 import ./attempt { Attempt, Room }
 import ./matrix { Cell, Matrix }
 import ./validity
+import ./variance { is_possible }
 
 // Which of the unlocked cells a repair may change.
 pub table Scope | description: Str {
@@ -14,8 +15,8 @@ pub table Scope | description: Str {
 
 pub fn Scope.wider(self) -> Scope? { Scope.all.get(Int(self) + 1) }
 
-// A valid matrix that has every locked cell of the original.
 pub type Repair { pub readonly matrix: Matrix, pub readonly scope: Scope }
+  claim is_possible(@matrix)
 
 pub type Outcome = working | found(Repair) | not_found
 
@@ -52,6 +53,11 @@ fn start(original: Assessment, locks: Set<Cell>, scope: Scope, room: Room) -> At
 }
 
 pub fn Search.step(edit self) -> Outcome {
+  claim @original.matrix == (old self).original.matrix and identical(@locks, old @locks)
+  claim if result is :found(repair) {
+    every cell in @locks.value { repair.matrix.at(cell) == @original.matrix.at(cell) }
+  }
+
   @steps += 1
   outcome = @attempt.step()
   if outcome is :working { return :working }
