@@ -8,6 +8,9 @@ import ./correlation
 // The list turns a page when the cursor moves to a group that isn't on this one.
 const groups_per_page = 3
 
+// Only the selected group wraps, if its names are long or many.
+const selected_rows = 3
+
 pub fn show(app: App) {
   conflicts = app.current.conflicts
   if conflicts.is_empty() { return }
@@ -17,10 +20,14 @@ pub fn show(app: App) {
   title = "Can't all be true: {conflicts.size.with_noun("group", "groups")}"
   ui.panel(title, padding: (1, 0), border_style: Style { color: :red }, () => {
     for at in first..min(first + groups_per_page, conflicts.size) {
-      mark = if at == selected { "▶" } else { " " }
-      ui.label("{mark} {at + 1}. {describe(app, conflicts[at])}", style: Style {
-        bold: at == selected,
-      })
+      line = "{at + 1}. {describe(app, conflicts[at])}"
+      if at == selected {
+        ui.column(height: :at_most(selected_rows), () => ui.text("▶ {line}", style: Style {
+          bold: true,
+        }))
+      } else {
+        ui.label("  {line}")
+      }
     }
   })
 }

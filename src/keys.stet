@@ -11,6 +11,12 @@ const page = 10
 
 // Returns false for an event that's left to the terminal library, such as Ctrl-Z.
 pub fn handle(edit app: App, event: Event) -> Bool {
+  if event is :paste(pasted) {
+    if app.mode is :browsing { app.start_typing("") }
+    if app.mode is :typing(text) { app.mode = :typing(text + pasted.trim()) }
+    return true
+  }
+
   :key(key, :plain) = event else return false
   app.notice = none
   match app.mode {

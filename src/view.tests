@@ -250,3 +250,11 @@ test "it says so when there's no repair, and changes nothing" {
 }
 
 expect screen_after("r").contains("valid already")
+
+expect screen_after("\x1b[200~0.75\r\n\x1b[201~\r").contains("EU eq × US eq = 0.7500")
+
+test "the selected group wraps, so that long names don't hide its values" {
+  names: List<Text> = ["US investment grade", "European high yield", "Emerging sovereign"]
+  var editor = Editor(scenario.uncorrelated(names))
+  expect editor.press(".9\rj.8\r").contains("sovereign 0.0000")
+}
