@@ -1,7 +1,12 @@
 // These tests type into the editor, with no terminal.
+import random
 import system { FakeDisk }
 import ./matrix { Matrix }
+import ./matrix_file
+import ./model
 import ./portfolio
+import ./range
+import ./samples
 import ./scenario { Scenario }
 
 with Fs, Disk, FileInfo, FileControl = FakeDisk.new()
@@ -257,4 +262,39 @@ test "the selected group wraps, so that long names don't hide its values" {
   names: List<Text> = ["US investment grade", "European high yield", "Emerging sovereign"]
   var editor = Editor(scenario.uncorrelated(names))
   expect editor.press(".9\rj.8\r").contains("sovereign 0.0000")
+}
+
+const moves = ["h", "j", "k", "l", "c", "\t", " ", " ", "[", "}", "<", ">", "1\r", "-.9\r", ".9\r"]
+const commands = ["r", "r\r", "w", "\r", escape, "u", "U", "e", "y", "?", "é", "\x7f"]
+
+test "the rules hold whatever keys are pressed, on a screen of any size" {
+  seed = u64(each(0..30))
+  var rng = random.new(seed)
+  matrix = samples.small(seed)
+  start = Scenario { ..uncorrelated(matrix.size()), matrix }
+  var editor = Editor(start, (1 + rng.below(90), 1 + rng.below(30)))
+  for _ in 0..60 {
+    typed = if rng.below(3) > 0 {
+      moves[rng.below(moves.size)]
+    } else {
+      commands[rng.below(commands.size)]
+    }
+
+    (before, locks) = (editor.app.current.matrix, editor.app.locks)
+    for key in typed.chars { _ = editor.press_and_wait("{key}") }
+
+    now = editor.app.current.matrix
+    expect editor.app.current.is_valid() == model.is_possible(now)
+    if typed != "u" and typed != "U" { expect locks.all(cell => now.at(cell) == before.at(cell)) }
+    if editor.app.selected() is some(cell) { expect editor.app.range == range.permitted(now, cell) }
+    if Fs.files.get("out.csv") is some(saved) {
+      expect model.is_possible(matrix_file.decode(saved.utf8_lossy()).scenario.matrix)
+    }
+  }
+}
+
+test "a single asset has nothing to edit, but can be exported" {
+  var editor = Editor(uncorrelated(1))
+  expect editor.press("jl<r ce").contains("Exported")
+    and Fs.files["out.csv"] == "asset,A0\nA0,1.0000\n"
 }
