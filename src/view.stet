@@ -10,23 +10,29 @@ import ./keys
 import ./repair_panel
 import ./verdict_line
 
+// On a short screen, the panels are cut before the matrix is.
+const min_grid_rows = 4
+
 // This runs again after every key or timer, so it changes the state only inside a handler.
 pub fn show(edit app: App) {
   ui.intercept_keys(event => keys.handle(edit app, event))
   if app.mode is :repairing(_) and ui.every("repair", 1ms) { app.continue_repair() }
 
   verdict_line.show(app)
-  ui.canvas((edit frame) => grid.draw(edit frame, app))
-  if app.mode is :previewing(preview) {
-    repair_panel.show(app, preview.value)
-  } else {
-    conflict_panel.show(app)
-    cell_panel.show(app)
-  }
+  ui.with_size((_, rows) => {
+    ui.canvas((edit frame) => grid.draw(edit frame, app))
+    ui.column(height: :at_most(max(rows - min_grid_rows, 0)), () => panels(app))
+  })
 
   notice_line(app)
   prompt_line(app)
   if app.mode is :showing_help { help.show() }
+}
+
+fn panels(app: App) {
+  if app.mode is :previewing(preview) { return repair_panel.show(app, preview.value) }
+  conflict_panel.show(app)
+  cell_panel.show(app)
 }
 
 fn notice_line(app: App) {

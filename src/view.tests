@@ -298,3 +298,8 @@ test "a single asset has nothing to edit, but can be exported" {
   expect editor.press("jl<r ce").contains("Exported")
     and Fs.files["out.csv"] == "asset,A0\nA0,1.0000\n"
 }
+
+test "a short screen still shows the cursor's row" {
+  var editor = Editor(size: (50, 12))
+  expect editor.press("-.9\r").contains("EU eq   -0.9000!")
+}
