@@ -15,3 +15,21 @@
 5. A repair that I'm offered is valid. If none is found, I'm told, and nothing changes.
 6. Every value in the range that I'm shown makes the matrix valid, and no value outside it does.
 7. The assumptions in a group that I'm shown really can't all be true.
+
+## Other rules
+- A tie in the fifth place is rounded away from zero.
+- A file is refused, with exit code 2, if its two triangles differ after rounding, its diagonal isn't
+  1, or its names are blank, repeated or in a different order down the side. An invalid matrix opens.
+- An asset that the portfolio leaves out isn't held. Weights needn't add up to 1, and may be negative.
+- A cell's range assumes that every other cell stays as it is. If no value mends the whole matrix, a
+  cell in a conflict shows the range that would mend its own group.
+- Listed groups share no cell, so one wrong cell is listed once. Mending one may uncover another.
+- A locked cell refuses typing and nudges too. Undo covers locks as well as values.
+- Editing a cell doesn't lock it, so a repair may move a value that was just typed.
+- A repair mends the whole matrix. It tries the conflicts' own cells first, then their assets' rows,
+  and then every unlocked cell, and changes them as little as it can by least squares.
+- A repair isn't singular, unless cells that it has to keep leave no room, as a correlation of 1 does.
+- If locked cells are exactly singular in some other way, as 0.9, 0.9 and 0.62 are, a repair is seldom
+  found, since the other rows would have to fit exactly in four places. Easing one by 0.0001 helps.
+- An export asks before it replaces a file, unless this session has exported there already.
+- `q` asks first if there are changes that haven't been exported. Ctrl-C doesn't, and exits with 130.
