@@ -36,16 +36,10 @@ fn has_negative_variance(matrix: Matrix, weights: [Int]) -> Bool {
     for column in 0..row {
       invariant exposure == variance.dot(variance.row(triangle(matrix), row), weights, column)
 
-      prove entry(triangle(matrix), row, column) == matrix.get(row, column)
       exposure += i128(matrix.get(row, column)) * weights[column]
     }
 
-    prove entry(triangle(matrix), row, row) == matrix.get(row, row)
     total += (2 * exposure + i128(matrix.get(row, row)) * weight) * weight
-  }
-
-  proof if total < 0 {
-    variance.negative_variance_refutes(triangle(matrix), weights, matrix.size())
   }
 
   total < 0
@@ -73,15 +67,15 @@ fn is_sum_of_squares(matrix: Matrix, factors: [List<Int>]) -> Bool {
   })
 
   spec size = matrix.size()
-  prove variance.splits(product_scale, triangle(matrix), 1, values(rest), [], size)
   proof variance.split_is_semidefinite(product_scale, triangle(matrix), values(rest), [], size)
 
   for factor in factors {
-    invariant rest.size == size and is_triangle(rest)
     invariant if is_semidefinite(values(rest), size) { is_possible(matrix) }
 
     spec before = values(rest)
     subtract_outer_product(edit rest, factor)
+
+    // If what's left is possible, so is what it was taken from.
     proof variance.split_is_semidefinite(1, before, values(rest), factor, size)
   }
 
@@ -95,9 +89,6 @@ fn subtract_outer_product(edit rows: List<List<i128>>, factor: [Int]) {
   claim variance.splits(1, values(old rows), 1, values(rows), factor, rows.size)
 
   for row, edit entries in rows { subtract_multiple(edit entries, factor[row], factor) }
-  prove every i in 0..rows.size, j in 0..=i {
-    rows[i][j] == (old rows)[i][j] - factor[i] * factor[j]
-  }
 }
 
 fn subtract_multiple(edit entries: List<i128>, multiple: Int, factor: [Int]) {
@@ -120,8 +111,6 @@ fn is_dominated_by_diagonal(rows: [List<i128>]) -> Bool {
   }
 
   for row, entries in rows {
-    invariant every i in 0..row { rows[i][i] >= largest * rows.size }
-
     if entries[row] / rows.size <= largest { return false }
   }
 

@@ -67,7 +67,6 @@ fn Remainder.without_last(self) -> Remainder? {
   size = @rows.size - 1
   last = @rows[size]
   pivot = last[size]
-  prove entry(values(@rows), size, size) == pivot.value()
   if pivot.compare(Integer.from_int(0)) < 0 {
     proof variance.negative_pivot(values(@rows), size)
     return none

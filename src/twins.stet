@@ -46,14 +46,6 @@ pub fn expand(distinct: Matrix, origins: [Origin]) -> Matrix {
 
   spec sources = origins.map(origin => Int(origin.asset))
   spec signs = origins.map(origin => Int(origin.sign))
-  prove every i in 0..distinct.size(), j in 0..distinct.size() {
-    variance.mirrored(triangle(distinct), i, j) == distinct.get(i, j)
-  }
-
-  prove every i in 0..origins.size, j in 0..=i {
-    expanded.get(i, j)
-      == origins[i].sign * origins[j].sign * distinct.get(origins[i].asset, origins[j].asset)
-  }
 
   proof variance.copies_are_semidefinite(
     triangle(expanded),

@@ -161,9 +161,7 @@ proof fn netting_keeps_variance(
   require is_copied(a, b, size, sources, signs, count)
   claim variance(a, w, count) == variance(b, netted(w, size, sources, signs, count), size)
 
-  if count <= 0 {
-    nothing_held(b, [], 0, size)
-  } else {
+  if count > 0 {
     last = count - 1
     netting_keeps_variance(a, b, size, sources, signs, w, last)
     netting_keeps_covariance(a, b, size, sources, signs, w, last, last)
@@ -189,7 +187,5 @@ pub proof fn copies_are_semidefinite(
     if is_semidefinite(b, size) { variance(a, held.weights, count) >= 0 }
   } by {
     netting_keeps_variance(a, b, size, sources, signs, held.weights, count)
-    net = netted(held.weights, size, sources, signs, count)
-    if variance(b, net, size) < 0 { negative_variance_refutes(b, net, size) }
   }
 }

@@ -17,10 +17,7 @@ proof fn scaling_dot(x: [Int], after: [Int], w: [Int], factor: Int, count: Int) 
   require is_scaled(after, w, factor, count)
   claim dot(x, after, count) == factor * dot(x, w, count)
 
-  if count > 0 {
-    scaling_dot(x, after, w, factor, count - 1)
-    prove item(after, count - 1) == factor * item(w, count - 1)
-  }
+  if count > 0 { scaling_dot(x, after, w, factor, count - 1) }
 }
 
 proof fn scaling_variance(a: [List<Int>], after: [Int], w: [Int], factor: Int, count: Int) {
@@ -30,7 +27,6 @@ proof fn scaling_variance(a: [List<Int>], after: [Int], w: [Int], factor: Int, c
   if count > 0 {
     scaling_variance(a, after, w, factor, count - 1)
     scaling_dot(row(a, count - 1), after, w, factor, count - 1)
-    prove item(after, count - 1) == factor * item(w, count - 1)
   }
 }
 
@@ -50,7 +46,6 @@ pub proof fn negative_pivot(a: [List<Int>], k: Int) {
   claim not is_semidefinite(a, k + 1)
 
   variance_of_extended(a, [], 0, k, 1)
-  negative_variance_refutes(a, extended([], 0, k, 1), k + 1)
 }
 
 // Holding enough of an asset that has no variance outweighs the variance of asset j.
@@ -65,8 +60,6 @@ pub proof fn zero_pivot_with_covariance(a: [List<Int>], k: Int, j: Int) {
   enough = entry(a, j, j).abs() + 1
   last = if entry(a, k, j) > 0 { -enough } else { enough }
   variance_of_extended(a, w, 1, k, last)
-  prove last * entry(a, k, j) <= -enough
-  negative_variance_refutes(a, extended(w, 1, k, last), k + 1)
 }
 
 // `b` is `a` without its last row, which is all zeros.
@@ -103,8 +96,9 @@ proof fn pivot_backward(a: [List<Int>], d: Int, b: [List<Int>], w: [Int], k: Int
     hedge = -dot(row(a, k), w, k)
     adds_square(pivot, a, d, b, row(a, k), w, k)
     variance_of_extended(a, w, pivot, k, hedge)
+
+    // Both factors are positive, so this portfolio's variance is negative too.
     prove variance(a, extended(w, pivot, k, hedge), k + 1) == pivot * (d * variance(b, w, k))
-    negative_variance_refutes(a, extended(w, pivot, k, hedge), k + 1)
   }
 }
 

@@ -5,10 +5,7 @@ proof fn dot_is_linear(a: [Int], b: [Int], v: [Int], w: [Int], p: Int, d: Int, s
   require every j in 0..count { p * item(a, j) == d * item(b, j) + s * item(v, j) }
   claim p * dot(a, w, count) == d * dot(b, w, count) + s * dot(v, w, count)
 
-  if count > 0 {
-    dot_is_linear(a, b, v, w, p, d, s, count - 1)
-    prove p * item(a, count - 1) == d * item(b, count - 1) + s * item(v, count - 1)
-  }
+  if count > 0 { dot_is_linear(a, b, v, w, p, d, s, count - 1) }
 }
 
 // Whether `p` times `a` is `d` times `b`, plus the outer product of `v` with itself.
@@ -34,9 +31,6 @@ pub proof fn adds_square(
   if count > 0 {
     last = count - 1
     adds_square(p, a, d, b, v, w, last)
-    prove every j in 0..last {
-      p * entry(a, last, j) == d * entry(b, last, j) + item(v, last) * item(v, j)
-    }
 
     dot_is_linear(row(a, last), row(b, last), v, w, p, d, item(v, last), last)
     prove p * entry(a, last, last) == d * entry(b, last, last) + item(v, last) * item(v, last)
@@ -53,20 +47,12 @@ pub proof fn split_is_semidefinite(p: Int, a: [List<Int>], b: [List<Int>], v: [I
   }
 }
 
-pub proof fn negative_variance_refutes(a: [List<Int>], w: [Int], count: Int) {
-  require variance(a, w, count) < 0
-  claim not is_semidefinite(a, count)
-
-  held = Holdings { weights: w }
-  prove variance(a, held.weights, count) < 0
-}
-
-// Since (x + y)² and (x - y)² aren't negative.
 proof fn cross_term_is_bounded(e: Int, x: Int, y: Int, bound: Int) {
   require -bound <= e <= bound
   claim 2 * x * e * y >= -bound * (x * x + y * y)
-  prove (bound + e) * ((x + y) * (x + y)) >= 0
-  prove (bound - e) * ((x - y) * (x - y)) >= 0
+
+  // Adding these two gives the claim.
+  prove (bound + e) * ((x + y) * (x + y)) >= 0, (bound - e) * ((x - y) * (x - y)) >= 0
 }
 
 proof fn cross_terms_are_bounded(a: [Int], w: [Int], x: Int, bound: Int, count: Int) {
@@ -95,9 +81,7 @@ proof fn diagonal_outweighs(a: [List<Int>], w: [Int], bound: Int, size: Int, cou
     last = count - 1
     x = item(w, last)
     diagonal_outweighs(a, w, bound, size, last)
-    prove every j in 0..last { -bound <= entry(a, last, j) <= bound }
     cross_terms_are_bounded(row(a, last), w, x, bound, last)
-    prove (entry(a, last, last) - bound * size) * (x * x) >= 0
   }
 }
 
