@@ -1,7 +1,8 @@
-// Checks, in whole numbers, what a matrix's eigenvalues say about it. Floats only propose the
+// Checks, in whole numbers, what floats say about a matrix. They only propose the
 // evidence, so their rounding can cost time, but can't give a wrong verdict.
 import ./correlation { one }
 import ./eigen { Eigenpair }
+import ./floats
 import ./matrix { Matrix }
 import ./variance { entry, is_possible, is_semidefinite, triangle }
 
@@ -13,7 +14,7 @@ const product_scale: i128 = i128(precision) * (precision / one)
 
 fn scaled(vector: [F64], factor: F64) -> List<Int> {
   vector.map(part => {
-    (part * factor * F64(precision)).round().to_int() else panic("eigenvectors are small")
+    (part * factor * F64(precision)).round().to_int() else panic("evidence is small")
   })
 }
 
@@ -21,7 +22,7 @@ fn scaled(vector: [F64], factor: F64) -> List<Int> {
 pub fn shows_impossible(matrix: Matrix, vector: [F64]) -> Bool {
   claim if result { not is_possible(matrix) }
 
-  has_negative_variance(matrix, scaled(vector, 1.0))
+  has_negative_variance(matrix, scaled(vector, 1.0 / floats.dot(vector, vector).sqrt()))
 }
 
 fn has_negative_variance(matrix: Matrix, weights: [Int]) -> Bool {
@@ -55,6 +56,14 @@ pub fn shows_definite(matrix: Matrix, pairs: [Eigenpair]) -> Bool {
 
   // The matrix is `smallest` times the identity, plus the outer product of each of these.
   is_sum_of_squares(matrix, pairs.map(pair => scaled(pair.vector, (pair.value - smallest).sqrt())))
+}
+
+// Returns true if the matrix is the sum of the outer products of `columns`, and a little more on
+// its diagonal.
+pub fn shows_possible(matrix: Matrix, columns: [List<F64>]) -> Bool {
+  claim if result { is_possible(matrix) }
+
+  is_sum_of_squares(matrix, columns.map(column => scaled(column, 1.0)))
 }
 
 // No variance is negative under an outer product. So it's enough that what's left of the matrix,
@@ -96,7 +105,9 @@ fn subtract_multiple(edit entries: List<i128>, multiple: Int, factor: [Int]) {
   claim entries.size == old entries.size
   claim every j in 0..entries.size { entries[j] == (old entries)[j] - multiple * factor[j] }
 
-  for column in 0..entries.size { entries[column] -= i128(multiple) * factor[column] }
+  // A column of a Cholesky factor starts with zeros.
+  first = factor[..entries.size].find_where(part => part != 0) else return
+  for column in first..entries.size { entries[column] -= i128(multiple) * factor[column] }
 }
 
 fn is_dominated_by_diagonal(rows: [List<i128>]) -> Bool {

@@ -10,19 +10,36 @@ pub type Factor { assets: List<Size> = [], rows: List<List<F64>> = [], shift: F6
 // subtracting it, the block is valid.
 pub fn slack(size: Size) -> F64 { 4.0 * F64(size + 2).powi(2) * F64.epsilon() }
 
+// A smaller shift, which is enough for `certificate` in practice. An answer that rests on it has to
+// be checked there.
+pub fn margin(size: Size) -> F64 { 32.0 * F64(size + 2) * F64.epsilon() }
+
 // Returns none unless every eigenvalue of the shifted block is above 0.
 pub fn factor(matrix: Matrix, assets: [Size], shift: F64) -> Factor? {
+  lower = leading(matrix, assets, shift)
+  if lower.size() == assets.size { lower } else { none }
+}
+
+// The factor of as many of the first assets as have one.
+pub fn leading(matrix: Matrix, assets: [Size], shift: F64) -> Factor {
   var lower = Factor { shift }
   for asset in assets {
     var row = lower.loadings(matrix, asset)
     variance = lower.own_variance(row)
-    if not variance > 0.0 { return none }
+    if not variance > 0.0 { break }
     row.push(variance.sqrt())
     lower.rows.push(row)
     lower.assets.push(asset)
   }
 
   lower
+}
+
+pub fn Factor.size(self) -> Size { @rows.size }
+
+// Their outer products add up to the shifted block.
+pub fn Factor.columns(self) -> List<List<F64>> {
+  floats.square(@size(), (column, row) => if row < column { 0.0 } else { @rows[row][column] })
 }
 
 // The part of another asset that the factor's assets explain.
@@ -38,3 +55,16 @@ pub fn Factor.loadings(self, matrix: Matrix, asset: Size) -> List<F64> {
 
 // The variance that an asset with these loadings has left.
 pub fn Factor.own_variance(self, loadings: [F64]) -> F64 { 1.0 + @shift - dot(loadings, loadings) }
+
+// The portfolio that holds 1 of another asset, and hedges it as well as the factor's assets can.
+pub fn Factor.hedged(self, matrix: Matrix, asset: Size) -> List<F64> {
+  var weights = List.filled(matrix.size(), 0.0), unhedged = @loadings(matrix, asset)
+  weights[asset] = 1.0
+  for at, row in reverse @rows {
+    weight = -unhedged[at] / row[at]
+    weights[@assets[at]] = weight
+    floats.add_scaled(edit unhedged[..at], weight, row[..at])
+  }
+
+  weights
+}

@@ -1,5 +1,6 @@
 // Whether a matrix is valid, which it is if it has no negative eigenvalue. There's no tolerance.
 import ./certificate
+import ./cholesky
 import ./eigen { Eigenpair }
 import ./elimination
 import ./floats
@@ -25,10 +26,11 @@ pub fn check(matrix: Matrix) -> Check {
   Check { verdict: judge(matrix, pairs), smallest: pairs[0] }
 }
 
+// The verdict alone, which is quicker without the eigenvalues.
 pub fn is_valid(matrix: Matrix) -> Bool {
   claim result == is_possible(matrix)
 
-  check(matrix).verdict.is_valid
+  settle(matrix).is_valid
 }
 
 fn judge(matrix: Matrix, pairs: [Eigenpair]) -> Verdict {
@@ -36,10 +38,37 @@ fn judge(matrix: Matrix, pairs: [Eigenpair]) -> Verdict {
 
   if certificate.shows_definite(matrix, pairs) { return :definite }
   if certificate.shows_impossible(matrix, pairs[0].vector) { return :impossible }
+  settle(matrix)
+}
+
+fn settle(matrix: Matrix) -> Verdict {
+  claim result.is_valid == is_possible(matrix)
+
+  if judge_by_factors(matrix) is some(verdict) { return verdict }
   if is_singular_only_by_twins(matrix) { return :singular }
 
   remainder = elimination.eliminate(matrix, 0) else return :impossible
   if remainder.is_singular { :singular } else { :definite }
+}
+
+// Returns none if the smallest eigenvalue is too near 0 for a Cholesky factor to show its sign.
+fn judge_by_factors(matrix: Matrix) -> Verdict? {
+  claim if result is some(verdict) { verdict.is_valid == is_possible(matrix) }
+
+  margin = cholesky.margin(matrix.size())
+  if cholesky.factor(matrix, matrix.assets(), -margin) is some(lower) {
+    if certificate.shows_possible(matrix, lower.columns()) { return :definite }
+  }
+
+  // The first asset that has no factor is left with a negative variance once it's hedged.
+  leading = cholesky.leading(matrix, matrix.assets(), margin)
+  if leading.size() < matrix.size() {
+    if certificate.shows_impossible(matrix, leading.hedged(matrix, leading.size())) {
+      return :impossible
+    }
+  }
+
+  none
 }
 
 // Twins are the usual reason for an eigenvalue of 0, and this is far quicker than elimination.

@@ -11,6 +11,7 @@ test "the verdict agrees with the determinants" {
   for seed in u64(0)..3000 {
     matrix = samples.small(seed)
     expect check(matrix).verdict == expected_verdict(matrix)
+    expect settle(matrix) == expected_verdict(matrix)
     seen.increment(check(matrix).verdict)
   }
 
@@ -41,4 +42,9 @@ test "a large matrix is settled without elimination, even if it has twins" {
 
   rounded = samples.from_factors(80, 70, 1)
   expect certificate.shows_impossible(rounded, check(rounded).smallest.vector)
+}
+
+test "Cholesky factors settle a large matrix on either side of the edge" {
+  matrix = samples.from_factors(80, each(3, 70, 79, 80, 81, 200), u64(each(0..4)))
+  expect judge_by_factors(matrix) == check(matrix).verdict
 }
