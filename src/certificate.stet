@@ -4,6 +4,7 @@ import ./correlation { one }
 import ./eigen { Eigenpair }
 import ./floats
 import ./matrix { Matrix }
+import ./riskless { Riskless }
 import ./variance { entry, is_possible, is_semidefinite, triangle }
 
 // Evidence is scaled up by this much, which keeps nearly all of a float's digits.
@@ -55,31 +56,96 @@ pub fn shows_definite(matrix: Matrix, pairs: [Eigenpair]) -> Bool {
   if smallest <= 0.0 { return false }
 
   // The matrix is `smallest` times the identity, plus the outer product of each of these.
-  is_sum_of_squares(matrix, pairs.map(pair => scaled(pair.vector, (pair.value - smallest).sqrt())))
+  factors = pairs.map(pair => scaled(pair.vector, (pair.value - smallest).sqrt()))
+  is_sum_of_squares(lower_rows(matrix), factors)
 }
 
 // Returns true if the matrix is the sum of the outer products of `columns`, and a little more on
-// its diagonal.
-pub fn shows_possible(matrix: Matrix, columns: [List<F64>]) -> Bool {
+// its diagonal. A singular matrix never is, so first the asset of each of the `portfolios` is given
+// 1 more on the diagonal. If they really are riskless, that can't make a matrix possible.
+pub fn shows_possible(matrix: Matrix, portfolios: [Riskless], columns: [List<F64>]) -> Bool {
   claim if result { is_possible(matrix) }
 
-  is_sum_of_squares(matrix, columns.map(column => scaled(column, 1.0)))
+  var rows = lower_rows(matrix)
+  spec size = matrix.size()
+  for portfolio in portfolios {
+    invariant rows.size == size and is_triangle(rows)
+    invariant if is_semidefinite(values(rows), size) { is_possible(matrix) }
+
+    (asset, weights) = (portfolio.asset, portfolio.weights)
+    if weights[asset] == 0 or not is_riskless(rows, weights) { return false }
+
+    spec before = values(rows)
+    raise(edit rows, asset)
+    proof variance.riskless_asset_can_be_raised(values(rows), before, asset, one, weights, size)
+  }
+
+  is_sum_of_squares(rows, columns.map(column => scaled(column, 1.0)))
+}
+
+fn lower_rows(matrix: Matrix) -> List<List<i128>> {
+  claim result.size == matrix.size() and is_triangle(result)
+  claim if is_semidefinite(values(result), result.size) { is_possible(matrix) }
+
+  rows = List.filled_by(matrix.size(), row => {
+    List.filled_by(row + 1, column => i128(matrix.get(row, column)))
+  })
+
+  proof variance.split_is_semidefinite(1, triangle(matrix), values(rows), [], rows.size)
+  rows
+}
+
+fn raise(edit rows: List<List<i128>>, asset: Size) {
+  proved require is_triangle(rows)
+  claim rows.size == old rows.size and is_triangle(rows)
+  claim variance.is_bumped(values(rows), values(old rows), asset, asset, one, rows.size)
+
+  rows[asset][asset] += one
+}
+
+// Returns true if the portfolio has no covariance with any asset.
+fn is_riskless(rows: [List<i128>], weights: [Int]) -> Bool {
+  require weights.size == rows.size
+  proved require is_triangle(rows)
+  claim if result { variance.is_riskless(values(rows), weights, rows.size) }
+
+  var covariances = List.filled(rows.size, i128(0))
+  for held, weight in weights {
+    invariant covariances.size == rows.size and every asset in 0..rows.size {
+      covariances[asset] == variance.covariance(values(rows), asset, weights, held)
+    }
+
+    if weight != 0 { add_covariances(edit covariances, rows, held, weight) }
+  }
+
+  covariances.all(covariance => covariance == 0)
+}
+
+fn add_covariances(edit covariances: List<i128>, rows: [List<i128>], held: Size, weight: Int) {
+  require covariances.size == rows.size, held < rows.size
+  proved require is_triangle(rows)
+  claim covariances.size == rows.size and every asset in 0..rows.size {
+    covariances[asset]
+      == (old covariances)[asset] + variance.mirrored(values(rows), asset, held) * weight
+  }
+
+  for asset in 0..rows.size {
+    covariances[asset] += rows[max(asset, held)][min(asset, held)] * weight
+  }
 }
 
 // No variance is negative under an outer product. So it's enough that what's left of the matrix,
 // when each factor's is taken away, has a diagonal that outweighs the rest.
-fn is_sum_of_squares(matrix: Matrix, factors: [List<Int>]) -> Bool {
-  claim if result { is_possible(matrix) }
+fn is_sum_of_squares(rows: [List<i128>], factors: [List<Int>]) -> Bool {
+  proved require is_triangle(rows)
+  claim if result { is_semidefinite(values(rows), rows.size) }
 
-  var rest = List.filled_by(matrix.size(), row => {
-    List.filled_by(row + 1, column => product_scale * matrix.get(row, column))
-  })
-
-  spec size = matrix.size()
-  proof variance.split_is_semidefinite(product_scale, triangle(matrix), values(rest), [], size)
+  var rest = rows.map(entries => entries.map(value => product_scale * value))
+  spec size = rows.size
+  proof variance.split_is_semidefinite(product_scale, values(rows), values(rest), [], size)
 
   for factor in factors {
-    invariant if is_semidefinite(values(rest), size) { is_possible(matrix) }
+    invariant if is_semidefinite(values(rest), size) { is_semidefinite(values(rows), size) }
 
     spec before = values(rest)
     subtract_outer_product(edit rest, factor)

@@ -14,25 +14,32 @@ pub fn slack(size: Size) -> F64 { 4.0 * F64(size + 2).powi(2) * F64.epsilon() }
 // be checked there.
 pub fn margin(size: Size) -> F64 { 32.0 * F64(size + 2) * F64.epsilon() }
 
-// Returns none unless every eigenvalue of the shifted block is above 0.
-pub fn factor(matrix: Matrix, assets: [Size], shift: F64) -> Factor? {
-  lower = leading(matrix, assets, shift)
+// Returns none unless every eigenvalue of the shifted block is above 0. Each asset in `raised` has
+// 1 more on the diagonal.
+pub fn factor(matrix: Matrix, assets: [Size], shift: F64, raised: [Size] = []) -> Factor? {
+  lower = leading(matrix, assets, shift, raised)
   if lower.size() == assets.size { lower } else { none }
 }
 
 // The factor of as many of the first assets as have one.
-pub fn leading(matrix: Matrix, assets: [Size], shift: F64) -> Factor {
-  var lower = Factor { shift }
+pub fn leading(matrix: Matrix, assets: [Size], shift: F64, raised: [Size] = []) -> Factor {
+  var lower = Factor.new(shift)
   for asset in assets {
-    var row = lower.loadings(matrix, asset)
-    variance = lower.own_variance(row)
+    loadings = lower.loadings(matrix, asset)
+    variance = lower.own_variance(loadings) + if raised.has(asset) { 1.0 } else { 0.0 }
     if not variance > 0.0 { break }
-    row.push(variance.sqrt())
-    lower.rows.push(row)
-    lower.assets.push(asset)
+    lower.add(asset, loadings, variance)
   }
 
   lower
+}
+
+pub fn Factor.new(shift: F64) -> Factor { Factor { shift } }
+
+pub fn Factor.add(edit self, asset: Size, take loadings: List<F64>, own_variance: F64) {
+  loadings.push(own_variance.sqrt())
+  @rows.push(loadings)
+  @assets.push(asset)
 }
 
 pub fn Factor.size(self) -> Size { @rows.size }

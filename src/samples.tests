@@ -43,3 +43,52 @@ fn with_copies(base: Matrix, size: Size, edit rng: random.Rng) -> Matrix {
   copies = List.filled_by(size, _ => (rng.below(base.size()), 1 - 2 * rng.below(2)))
   Matrix.filled_by(size, (a, b) => copies[a].1 * copies[b].1 * base.get(copies[a].0, copies[b].0))
 }
+
+// Ways for a large matrix to be valid and exactly singular.
+pub type Singular =
+  | trio_alone       // three assets have -0.5 with each other, and every other cell is 0
+  | trio_in_market   // the same three, whose correlations with each other asset add up to 0
+  | edge_in_market   // 0.9, 0.9 and 0.62, beside a market
+  | twins_in_market  // a third of the assets are copies
+  | all_equal        // `size - 1` has to divide 10,000
+  | two_factors      // all but two eigenvalues are 0
+
+const unit_vectors = [(100, 0), (0, 100), (60, 80), (-80, 60), (28, 96), (96, -28), (-60, 80)]
+
+// The assets are shuffled.
+pub fn large_singular(kind: Singular, size: Size, seed: u64) -> Matrix {
+  var rng = random.new(seed)
+  market = from_factors(size, 2 * size, seed)
+  matrix = match kind {
+    :trio_alone => Matrix.filled_by(size, (row, _) => if row < 3 { -5000 } else { 0 })
+    :trio_in_market => Matrix.filled_by(size, (row, column) => {
+      (first, second) = (market.get(row, 0) / 20, market.get(row, 1) / 20)
+      if row < 3 {
+        -5000
+      } else if column < 3 {
+        [first, second, -first - second][column]
+      } else {
+        market.get(row, column)
+      }
+    })
+    :edge_in_market => Matrix.filled_by(size, (row, column) => {
+      if row < 3 {
+        triple(9000, 9000, 6200).get(row, column)
+      } else if column < 3 {
+        0
+      } else {
+        market.get(row, column)
+      }
+    })
+    :twins_in_market => market.block(List.filled_by(size, at => at % (size * 2 / 3)))
+    :all_equal => uniform(size, -one / (size - 1))
+    :two_factors => {
+      loads = List.filled_by(size, _ => unit_vectors[rng.below(unit_vectors.size)])
+      Matrix.filled_by(size, (a, b) => loads[a].0 * loads[b].0 + loads[a].1 * loads[b].1)
+    }
+  }
+
+  var order = matrix.assets()
+  rng.shuffle(edit order)
+  matrix.block(order)
+}

@@ -5,7 +5,7 @@ import ./eigen { Eigenpair }
 import ./elimination
 import ./floats
 import ./matrix { Matrix }
-import ./twins
+import ./riskless
 import ./variance { is_possible }
 
 // A singular matrix is valid, but has an eigenvalue of exactly 0.
@@ -45,40 +45,34 @@ fn settle(matrix: Matrix) -> Verdict {
   claim result.is_valid == is_possible(matrix)
 
   if judge_by_factors(matrix) is some(verdict) { return verdict }
-  if is_singular_only_by_twins(matrix) { return :singular }
 
   remainder = elimination.eliminate(matrix, 0) else return :impossible
   if remainder.is_singular { :singular } else { :definite }
 }
 
-// Returns none if the smallest eigenvalue is too near 0 for a Cholesky factor to show its sign.
+// Returns none if the smallest eigenvalue is too near 0 for a Cholesky factor to show its sign, and
+// no simple portfolio shows that it's exactly 0.
 fn judge_by_factors(matrix: Matrix) -> Verdict? {
   claim if result is some(verdict) { verdict.is_valid == is_possible(matrix) }
 
-  margin = cholesky.margin(matrix.size())
-  if cholesky.factor(matrix, matrix.assets(), -margin) is some(lower) {
-    if certificate.shows_possible(matrix, lower.columns()) { return :definite }
-  }
+  if has_factor(matrix, []) { return :definite }
 
   // The first asset that has no factor is left with a negative variance once it's hedged.
-  leading = cholesky.leading(matrix, matrix.assets(), margin)
+  leading = cholesky.leading(matrix, matrix.assets(), cholesky.margin(matrix.size()))
   if leading.size() < matrix.size() {
     if certificate.shows_impossible(matrix, leading.hedged(matrix, leading.size())) {
       return :impossible
     }
   }
 
-  none
+  portfolios = try riskless.find(matrix)
+  if not portfolios.is_empty() and has_factor(matrix, portfolios) { :singular } else { none }
 }
 
-// Twins are the usual reason for an eigenvalue of 0, and this is far quicker than elimination.
-fn is_singular_only_by_twins(matrix: Matrix) -> Bool {
+fn has_factor(matrix: Matrix, portfolios: [riskless.Riskless]) -> Bool {
   claim if result { is_possible(matrix) }
 
-  families = twins.find(matrix, _ => true)
-  if families.distinct.size == matrix.size() { return false }
-
-  distinct = matrix.block(families.distinct)
-  twins.expand(distinct, families.origins) == matrix
-    and certificate.shows_definite(distinct, eigen.decompose(floats.of_matrix(distinct)))
+  raised = portfolios.map(portfolio => portfolio.asset)
+  cholesky.factor(matrix, matrix.assets(), -cholesky.margin(matrix.size()), raised) is some(lower)
+    and certificate.shows_possible(matrix, portfolios, lower.columns())
 }

@@ -38,7 +38,7 @@ test "wrong eigenvalues can't change the verdict" (seed: u64, other_seed: u64) {
 test "a large matrix is settled without elimination, even if it has twins" {
   matrix = samples.from_factors(80, 100, 1)
   expect certificate.shows_definite(matrix, eigen.decompose(floats.of_matrix(matrix)))
-  expect is_singular_only_by_twins(matrix.block(List.filled_by(90, at => at % 80)))
+  expect judge_by_factors(matrix.block(List.filled_by(90, at => at % 80))) == :singular
 
   rounded = samples.from_factors(80, 70, 1)
   expect certificate.shows_impossible(rounded, check(rounded).smallest.vector)
@@ -47,4 +47,17 @@ test "a large matrix is settled without elimination, even if it has twins" {
 test "Cholesky factors settle a large matrix on either side of the edge" {
   matrix = samples.from_factors(80, each(3, 70, 79, 80, 81, 200), u64(each(0..4)))
   expect judge_by_factors(matrix) == check(matrix).verdict
+}
+
+test "a large matrix that's exactly singular is settled without elimination" {
+  matrix = samples.large_singular(each(samples.Singular.all), 51, u64(each(0..3)))
+  expect judge_by_factors(matrix) == :singular
+}
+
+test "a portfolio that's only riskless within its own block doesn't make a matrix pass" {
+  matrix = samples.uniform(3, -5000)
+  spoiled = Matrix.from_rows([[], [-5000], [-5000, -5000], [1, 0, 0]])
+  expect has_factor(matrix, [riskless.Riskless { asset: 2, weights: [1, 1, 1] }])
+  expect not has_factor(spoiled, [riskless.Riskless { asset: 2, weights: [1, 1, 1, 0] }])
+  expect not has_factor(spoiled, [riskless.Riskless { asset: 2, weights: [0, 0, 0, 0] }])
 }

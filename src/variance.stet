@@ -1,6 +1,6 @@
 // What the proofs mean by a possible matrix: no portfolio has a negative variance under it. That's
 // the same as having no negative eigenvalue. Nothing here runs.
-part proofs/variance, proofs/holdings, proofs/pivots
+part proofs/variance, proofs/holdings, proofs/pivots, proofs/entries, proofs/riskless
 
 import ./matrix { Matrix }
 

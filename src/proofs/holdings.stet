@@ -6,7 +6,7 @@ pub spec fn mirrored(a: [List<Int>], i: Int, j: Int) -> Int {
 }
 
 // The covariance of one asset with the first `count` holdings.
-spec fn covariance(a: [List<Int>], asset: Int, w: [Int], count: Int) -> Int {
+pub spec fn covariance(a: [List<Int>], asset: Int, w: [Int], count: Int) -> Int {
   if count <= 0 { return 0 }
   covariance(a, asset, w, count - 1) + mirrored(a, asset, count - 1) * item(w, count - 1)
 }

@@ -1,0 +1,58 @@
+// Looks for the portfolios that make a matrix exactly singular, such as equal amounts of three
+// assets that have -0.5 with each other. They're guesses from floats, for `certificate` to check.
+import ./cholesky { Factor }
+import ./matrix { Matrix }
+
+// A portfolio that has no variance. It holds `asset`, and hedges it with earlier assets.
+pub data Riskless { asset: Size, weights: List<Int> }
+
+// A variance below this is taken to be 0, but for rounding.
+const negligible_variance = 1e-9
+
+// A float can't tell fractions apart if their denominators are much larger than this.
+const max_denominator = 1_000_000
+
+// How far a weight may be from its fraction, for each unit of the portfolio's largest weight.
+const tolerance = 1e-12
+
+// Returns one for each asset that the earlier ones explain fully, or none if the weights of one
+// aren't simple fractions.
+pub fn find(matrix: Matrix) -> List<Riskless>? {
+  var basis = Factor.new(0.0), found = List<Riskless>()
+  for asset in matrix.assets() {
+    loadings = basis.loadings(matrix, asset)
+    variance = basis.own_variance(loadings)
+    if variance > negligible_variance {
+      basis.add(asset, loadings, variance)
+    } else {
+      found.push(Riskless { asset, weights: try whole_numbers(basis.hedged(matrix, asset)) })
+    }
+  }
+
+  found
+}
+
+// Multiplies the weights by their common denominator.
+fn whole_numbers(weights: [F64]) -> List<Int>? {
+  largest = weights.map(weight => weight.abs()).max() else 0.0
+  if not largest <= F64(max_denominator) { return none }
+
+  var common = 1
+  for weight in weights {
+    common *= try denominator(weight * F64(common), tolerance * largest * F64(common))
+    if common > max_denominator { return none }
+  }
+
+  weights.map(weight => (weight * F64(common)).round().to_int() else panic("both are limited"))
+}
+
+// The denominator of the first convergent of `number` that's within `error` of it.
+fn denominator(number: F64, error: F64) -> Int? {
+  var earlier = 0.0, latest = 1.0, rest = number - number.floor()
+  while (number * latest - (number * latest).round()).abs() > error * latest {
+    term = (1.0 / rest).floor()
+    (earlier, latest, rest) = (latest, term * latest + earlier, 1.0 / rest - term)
+  }
+
+  latest.to_int(1, max_denominator)
+}
