@@ -2,7 +2,7 @@
 // that are too close for floats, such as an eigenvalue of exactly 0.
 import big { Integer, Nat }
 import ./matrix { Matrix }
-import ./variance { entry, is_possible, is_semidefinite, splits, triangle }
+import ./variance { bumped, entry, is_possible, is_semidefinite, splits, triangle }
 
 // What's left of a matrix once its last assets have been hedged away (their Schur complement). It's
 // a lower triangle with its diagonal, whose entries are `rows[i][j] / denominator` in the units of
@@ -13,20 +13,39 @@ pub type Remainder {
   pub readonly is_singular: Bool,
 }
   claim every i in 0..@rows.size { @rows[i].size == i + 1 }
+  claim @denominator.value() > 0
 
-pub spec fn Remainder.is_possible(self) -> Bool { is_semidefinite(values(@rows), @rows.size) }
+// Whether it would be possible if `extra` were added to the correlation of its first two assets.
+pub spec fn Remainder.allows(self, extra: Int) -> Bool {
+  is_semidefinite(@bumped(extra), @rows.size)
+}
 
-spec fn values(rows: [List<Integer>]) -> [List<Int>] {
+pub spec fn Remainder.bumped(self, extra: Int) -> [List<Int>] {
+  bumped(values(@rows), 1, 0, extra * @denominator.value(), @rows.size)
+}
+
+pub spec fn values(rows: [List<Integer>]) -> [List<Int>] {
   claim every i in 0..rows.size, j in 0..rows[i].size { entry(result, i, j) == rows[i][j].value() }
 
   rows.map(row => row.map(number => number.value()))
 }
 
+pub spec fn allows(matrix: Matrix, extra: Int) -> Bool {
+  is_semidefinite(bumped(triangle(matrix), 1, 0, extra, matrix.size()), matrix.size())
+}
+
 // Eliminates all but the first `kept` assets. Returns none if that shows the matrix to be
-// impossible. Otherwise it's possible exactly if the remainder is.
+// impossible. Otherwise it's possible exactly if the remainder is. If the first two assets are
+// kept, that holds for any other correlation between them too.
 pub fn eliminate(matrix: Matrix, kept: Size) -> Remainder? {
-  claim is_possible(matrix) == (result is some(left) and left.is_possible())
-  claim if result is some(left) { left.rows.size <= kept }
+  claim is_possible(matrix) == (result is some(left) and left.allows(0))
+  claim every extra: Int {
+    if kept >= 2 {
+      allows(matrix, extra) == (result is some(left) and left.allows(extra))
+    }
+  }
+
+  claim if result is some(left) { left.rows.size == min(kept, matrix.size()) }
 
   var remainder = Remainder {
     rows: List.filled_by(matrix.size(), row => {
@@ -36,23 +55,21 @@ pub fn eliminate(matrix: Matrix, kept: Size) -> Remainder? {
     is_singular: false,
   }
 
-  proof variance.split_is_semidefinite(
-    1,
-    triangle(matrix),
-    values(remainder.rows),
-    [],
-    matrix.size(),
-  )
-  proof variance.split_is_semidefinite(
-    1,
-    values(remainder.rows),
-    triangle(matrix),
-    [],
-    matrix.size(),
-  )
+  proof variance.equals_are_semidefinite(triangle(matrix), remainder.bumped(0), matrix.size())
+  prove every extra: Int { allows(matrix, extra) == remainder.allows(extra) } by {
+    variance.equals_are_semidefinite(
+      bumped(triangle(matrix), 1, 0, extra, matrix.size()),
+      remainder.bumped(extra),
+      matrix.size(),
+    )
+  }
 
   while remainder.rows.size > kept {
-    invariant is_possible(matrix) == remainder.is_possible()
+    invariant min(kept, matrix.size()) <= remainder.rows.size <= matrix.size()
+    invariant is_possible(matrix) == remainder.allows(0)
+    invariant every extra: Int {
+      if kept >= 2 { allows(matrix, extra) == remainder.allows(extra) }
+    }
 
     remainder = try remainder.without_last()
   }
@@ -62,26 +79,50 @@ pub fn eliminate(matrix: Matrix, kept: Size) -> Remainder? {
 
 fn Remainder.without_last(self) -> Remainder? {
   require @rows.size > 0
-  claim @is_possible() == (result is some(left) and left.is_possible())
+  spec has_pair_left = @rows.size > 2
+  claim if result is some(left) { left.rows.size == @rows.size - 1 }
+  claim every extra: Int {
+    if extra == 0 or has_pair_left {
+      @allows(extra) == (result is some(left) and left.allows(extra))
+    }
+  }
 
   size = @rows.size - 1
   last = @rows[size]
   pivot = last[size]
   if pivot.compare(Integer.from_int(0)) < 0 {
-    proof variance.negative_pivot(values(@rows), size)
+    prove every extra: Int { not @allows(extra) } by {
+      variance.negative_pivot(@bumped(extra), size)
+    }
+
     return none
   }
 
   // An asset with no variance can't move with any other.
   if pivot.is_zero() {
     if last.find_where(number => not number.is_zero()) is some(_other) {
-      proof variance.zero_pivot_with_covariance(values(@rows), size, _other)
+      prove every extra: Int {
+        if extra == 0 or has_pair_left { not @allows(extra) }
+      } by {
+        variance.zero_pivot_with_covariance(@bumped(extra), size, _other)
+      }
+
       return none
     }
 
-    rows = copy @rows[..size]
-    proof variance.zero_row(values(@rows), values(rows), size)
-    return Remainder { rows, denominator: copy @denominator, is_singular: true }
+    left = Remainder { rows: copy @rows[..size], denominator: copy @denominator, is_singular: true }
+    prove every j in 0..=size { entry(values(@rows), size, j) == 0 }
+    prove every i in 0..size, j in 0..=i {
+      entry(values(@rows), i, j) == entry(values(left.rows), i, j)
+    }
+
+    prove every extra: Int {
+      if extra == 0 or has_pair_left { @allows(extra) == left.allows(extra) }
+    } by {
+      variance.zero_row(@bumped(extra), left.bumped(extra), size)
+    }
+
+    return left
   }
 
   hedged = List.filled_by(size, row => List.filled_by(row + 1, column => {
@@ -118,8 +159,24 @@ fn Remainder.without_last(self) -> Remainder? {
     variance.row(values(@rows), size),
     size,
   )
-  proof variance.positive_pivot(values(@rows), divisor.value(), values(rows), size)
-  Remainder { rows, denominator: lowest, is_singular: @is_singular }
+  prove divisor.value() > 0
+  prove @denominator.value() * pivot.value() == divisor.value() * lowest.value()
+    and lowest.value() > 0
+  left = Remainder { rows, denominator: lowest, is_singular: @is_singular }
+  prove every extra: Int {
+    if extra == 0 or has_pair_left { @allows(extra) == left.allows(extra) }
+  } by {
+    variance.pivot_keeps_bumps(
+      values(@rows),
+      divisor.value(),
+      values(left.rows),
+      size,
+      extra * @denominator.value(),
+      extra * left.denominator.value(),
+    )
+  }
+
+  left
 }
 
 fn common_divisor(first: Nat, rows: [List<Integer>]) -> Nat {

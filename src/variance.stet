@@ -1,14 +1,21 @@
 // What the proofs mean by a possible matrix: no portfolio has a negative variance under it. That's
 // the same as having no negative eigenvalue. Nothing here runs.
-part proofs/variance, proofs/holdings, proofs/pivots, proofs/entries, proofs/riskless
+part proofs/variance, proofs/holdings, proofs/pivots, proofs/entries, proofs/riskless, proofs/ranges
 
-import ./matrix { Matrix }
+import ./matrix { Cell, Matrix }
 
 // How much of each asset is held. These are whole numbers of any size, which stand for fractions
 // too, since scaling a portfolio doesn't change the sign of its variance.
 pub spec data Holdings { weights: List<Int> }
 
 pub spec fn is_possible(matrix: Matrix) -> Bool { is_semidefinite(triangle(matrix), matrix.size()) }
+
+// Whether the matrix would be possible with this value in this cell.
+pub spec fn is_possible_with(matrix: Matrix, cell: Cell, value: Int) -> Bool {
+  rows = triangle(matrix)
+  extra = value - entry(rows, cell.row, cell.column)
+  is_semidefinite(bumped(rows, cell.row, cell.column, extra, matrix.size()), matrix.size())
+}
 
 // Whether the first `count` assets of this lower triangle give no portfolio a negative variance.
 pub spec fn is_semidefinite(rows: [List<Int>], count: Int) -> Bool {
@@ -38,6 +45,15 @@ pub spec fn triangle(matrix: Matrix) -> [List<Int>] {
   claim every i in 0..matrix.size(), j in 0..=i { entry(result, i, j) == matrix.get(i, j) }
 
   matrix.lower_triangle()
+}
+
+// The first `count` rows, with `extra` added to the entry in row `r` and column `c`.
+pub spec fn bumped(rows: [List<Int>], r: Int, c: Int, extra: Int, count: Int) -> [List<Int>] {
+  claim is_bumped(result, rows, r, c, extra, count)
+
+  range_list(0, count).map(i => {
+    range_list(0, i + 1).map(j => entry(rows, i, j) + if i == r and j == c { extra } else { 0 })
+  })
 }
 
 // Lists are taken to go on with zeros, which spares the lemmas from stating their sizes.

@@ -117,3 +117,28 @@ pub proof fn positive_pivot(a: [List<Int>], d: Int, b: [List<Int>], k: Int) {
     pivot_backward(a, d, b, held.weights, k)
   }
 }
+
+// Adding to an entry that's outside the pivot's row adds to the same entry of what's left.
+pub proof fn pivot_keeps_bumps(
+  a: [List<Int>],
+  d: Int,
+  b: [List<Int>],
+  k: Int,
+  before: Int,
+  after: Int,
+) {
+  require k >= 0, entry(a, k, k) > 0, d > 0, splits(entry(a, k, k), a, d, b, row(a, k), k)
+  require k >= 2 or before == 0, entry(a, k, k) * before == d * after
+  claim is_semidefinite(bumped(a, 1, 0, before, k + 1), k + 1)
+    == is_semidefinite(bumped(b, 1, 0, after, k), k)
+
+  (whole, left) = (bumped(a, 1, 0, before, k + 1), bumped(b, 1, 0, after, k))
+  prove every j in 0..=k { entry(whole, k, j) == entry(a, k, j) }
+  prove every i in 0..k, j in 0..=i {
+    entry(a, k, k) * entry(whole, i, j) == d * entry(left, i, j) + entry(a, k, i) * entry(a, k, j)
+  } by {
+    cases i == 1 and j == 0
+  }
+
+  positive_pivot(whole, d, left, k)
+}

@@ -92,3 +92,11 @@ pub proof fn dominated_is_semidefinite(a: [List<Int>], bound: Int, count: Int) {
     diagonal_outweighs(a, held.weights, bound, count, count)
   }
 }
+
+pub proof fn equals_are_semidefinite(a: [List<Int>], b: [List<Int>], count: Int) {
+  require every i in 0..count, j in 0..=i { entry(a, i, j) == entry(b, i, j) }
+  claim is_semidefinite(a, count) == is_semidefinite(b, count)
+
+  split_is_semidefinite(1, a, b, [], count)
+  split_is_semidefinite(1, b, a, [], count)
+}
