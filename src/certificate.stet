@@ -1,11 +1,11 @@
 // Checks, in whole numbers, what floats say about a matrix. They only propose the
 // evidence, so their rounding can cost time, but can't give a wrong verdict.
-import ./correlation { one }
+import ./correlation { Correlation, one }
 import ./eigen { Eigenpair }
 import ./floats
-import ./matrix { Matrix }
+import ./matrix { Cell, Matrix }
 import ./riskless { Riskless }
-import ./variance { entry, is_possible, is_semidefinite, triangle }
+import ./variance { entry, is_possible, is_possible_with, is_semidefinite, triangle }
 
 // Evidence is scaled up by this much, which keeps nearly all of a float's digits.
 const precision = 1_000_000_000_000_000
@@ -23,12 +23,52 @@ fn scaled(vector: [F64], factor: F64) -> List<Int> {
 pub fn shows_impossible(matrix: Matrix, vector: [F64]) -> Bool {
   claim if result { not is_possible(matrix) }
 
-  has_negative_variance(matrix, scaled(vector, 1.0 / floats.dot(vector, vector).sqrt()))
+  variance_of(matrix, whole_weights(vector)) < 0
 }
 
-fn has_negative_variance(matrix: Matrix, weights: [Int]) -> Bool {
+// A portfolio's variance is `now`, and grows by `slope` for each last place that a cell grows by.
+pub data Line { now: i128, slope: i128 }
+
+// The variance of holding the assets in the proportions of `vector`, as this cell changes.
+pub fn variance_line(matrix: Matrix, cell: Cell, vector: [F64]) -> Line {
+  require cell.row < matrix.size()
+  claim every value: Correlation {
+    if is_possible_with(matrix, cell, value) {
+      result.now + result.slope * (value - matrix.at(cell)) >= 0
+    }
+  }
+
+  weights = whole_weights(vector)
+  line = Line {
+    now: variance_of(matrix, weights),
+    slope: 2 * i128(weights[cell.row]) * weights[cell.column],
+  }
+
+  prove every value: Correlation {
+    variance.variance(variance.with_value(matrix, cell, value), weights, matrix.size())
+      == line.now + line.slope * (value - matrix.at(cell))
+  } by {
+    variance.bump_changes_variance(
+      variance.with_value(matrix, cell, value),
+      triangle(matrix),
+      cell.row,
+      cell.column,
+      value - matrix.at(cell),
+      weights,
+      matrix.size(),
+    )
+  }
+
+  line
+}
+
+fn whole_weights(vector: [F64]) -> List<Int> {
+  scaled(vector, 1.0 / floats.dot(vector, vector).sqrt())
+}
+
+fn variance_of(matrix: Matrix, weights: [Int]) -> i128 {
   require weights.size == matrix.size()
-  claim if result { not is_possible(matrix) }
+  claim result == variance.variance(triangle(matrix), weights, matrix.size())
 
   var total: i128 = 0
   for row, weight in weights {
@@ -44,7 +84,7 @@ fn has_negative_variance(matrix: Matrix, weights: [Int]) -> Bool {
     total += (2 * exposure + i128(matrix.get(row, row)) * weight) * weight
   }
 
-  total < 0
+  total
 }
 
 // Returns true if `pairs` show that every eigenvalue is above 0. They can't if the smallest is

@@ -69,6 +69,11 @@ pub fn Matrix.set(edit self, cell: Cell, value: Correlation) {
 }
 
 pub fn Matrix.with_value(self, cell: Cell, value: Correlation) -> Matrix {
+  claim result.size() == @size()
+  claim every a in 0..@size(), b in 0..@size() {
+    result.get(a, b) == if Cell.at(a, b) == cell { value } else { @get(a, b) }
+  }
+
   var changed = copy self
   changed.set(cell, value)
   changed

@@ -1,12 +1,13 @@
 // The values that a cell can take while the others stay as they are.
 //
 // The other assets explain part of each of the cell's two. Those parts fix the middle of the range,
-// and the variances that are left fix its width.
+// and the variances that are left fix its width. Floats only propose where its ends are, and whole
+// numbers check them. If they're wrong, it's worked out in fractions, which is far slower.
 import big { Integer, Nat }
+import ./certificate { Line }
 import ./cholesky
 import ./correlation { Correlation, one }
 import ./elimination { Remainder }
-import ./floats { dot }
 import ./matrix { Cell, Matrix }
 import ./validity
 import ./variance { is_possible_with, triangle }
@@ -28,16 +29,43 @@ spec fn is_within(range: Range?, value: Int) -> Bool {
 
 // Returns none if no value of this cell makes the matrix valid.
 pub fn permitted(matrix: Matrix, cell: Cell) -> Range? {
-  slack = cholesky.slack(matrix.size())
-  outer = try estimate(matrix, cell, slack)
-  inner = estimate(matrix, cell, -slack)
+  require cell.row < matrix.size()
+  claim is_exact(result, matrix, cell)
 
-  // Nothing outside `outer` is valid, and the values between two valid ones are valid too.
-  are_ends_valid = [outer.low, outer.high].all(end => {
-    inner?.has(end) == true or validity.is_valid(matrix.with_value(cell, end))
-  })
+  outer = try outer_bounds(matrix, cell)
+  if not are_ends_valid(matrix, cell, outer) { return exact(matrix, cell) }
 
-  if are_ends_valid { outer } else { exact(matrix, cell) }
+  // The values between two valid ones are valid too.
+  prove every value: Correlation {
+    if outer.low <= value <= outer.high { is_possible_with(matrix, cell, value) }
+  } by {
+    variance.possible_between(matrix, cell, outer.low, value, outer.high)
+  }
+
+  outer
+}
+
+fn are_ends_valid(matrix: Matrix, cell: Cell, range: Range) -> Bool {
+  require cell.row < matrix.size()
+  claim if result {
+    is_possible_with(matrix, cell, range.low) and is_possible_with(matrix, cell, range.high)
+  }
+
+  is_valid_with(matrix, cell, range.low)
+    and (range.high == range.low or is_valid_with(matrix, cell, range.high))
+}
+
+fn is_valid_with(matrix: Matrix, cell: Cell, value: Correlation) -> Bool {
+  require cell.row < matrix.size()
+  claim result == is_possible_with(matrix, cell, value)
+
+  changed = matrix.with_value(cell, value)
+  proof variance.equals_are_semidefinite(
+    triangle(changed),
+    variance.with_value(matrix, cell, value),
+    matrix.size(),
+  )
+  validity.is_valid(changed)
 }
 
 // The range that the cell would have if these were the only assets.
@@ -54,18 +82,65 @@ fn others(cell: Cell, assets: [Size]) -> List<Size> {
   assets.filter(asset => asset != cell.row and asset != cell.column)
 }
 
-// The range that the cell would have if `shift` were added to the diagonal.
-fn estimate(matrix: Matrix, cell: Cell, shift: F64) -> Range? {
-  rest = try cholesky.factor(matrix, others(cell, matrix.assets()), shift)
-  (a, b) = (rest.loadings(matrix, cell.row), rest.loadings(matrix, cell.column))
-  (own_a, own_b) = (rest.own_variance(a), rest.own_variance(b))
-  if not (own_a >= 0.0 and own_b >= 0.0) { return none }
+// No value outside these bounds is valid, since it gives one of the probes a negative variance.
+fn outer_bounds(matrix: Matrix, cell: Cell) -> Range? {
+  require cell.row < matrix.size()
+  claim every value: Correlation {
+    if is_possible_with(matrix, cell, value) { is_within(result, value) }
+  }
 
-  (middle, reach) = (dot(a, b), (own_a * own_b).sqrt())
-  between(
-    ((middle - reach) * F64(one)).ceil().to_int() else panic("it's a correlation"),
-    ((middle + reach) * F64(one)).floor().to_int() else panic("it's a correlation"),
-  )
+  var bounds = Range { low: -one, high: one }
+  for probe in probes(matrix, cell) {
+    invariant every value: Correlation {
+      if is_possible_with(matrix, cell, value) { is_within(bounds, value) }
+    }
+
+    bounds = try narrowed(bounds, matrix.at(cell), certificate.variance_line(matrix, cell, probe))
+  }
+
+  bounds
+}
+
+// The part of `range` where the line isn't below 0.
+fn narrowed(range: Range, current: Correlation, line: Line) -> Range? {
+  claim every value: Correlation {
+    is_within(result, value)
+      == (is_within(range, value) and line.now + line.slope * (value - current) >= 0)
+  }
+
+  if line.slope == 0 {
+    return if line.now < 0 { none } else { range }
+  }
+
+  room = steps_within(line.now, line.slope.abs())
+  low = if line.slope > 0 { max(current - room, range.low) } else { range.low }
+  high = if line.slope < 0 { min(current + room, range.high) } else { range.high }
+  if low <= high { Range { low: Int(low), high: Int(high) } } else { none }
+}
+
+fn steps_within(total: i128, step: i128) -> i128 {
+  require step > 0
+  claim every n: Int { (n <= result) == (n * step <= total) }
+
+  total.floor_div(step)
+}
+
+// The portfolios whose variances, by floats, are the first to go below 0 as the cell moves each
+// way. If one is negative whatever the cell's value, that one is enough.
+fn probes(matrix: Matrix, cell: Cell) -> List<List<F64>> {
+  assets = others(cell, matrix.assets())
+  rest = cholesky.leading(matrix, assets, cholesky.margin(matrix.size()))
+  if rest.size() < assets.size { return [rest.hedged(matrix, assets[rest.size()])] }
+
+  (a, b) = (rest.hedged(matrix, cell.row), rest.hedged(matrix, cell.column))
+  own_a = rest.own_variance(rest.loadings(matrix, cell.row))
+  own_b = rest.own_variance(rest.loadings(matrix, cell.column))
+  if not own_a > 0.0 { return [a] }
+  if not own_b > 0.0 { return [b] }
+
+  // Each side is given the same risk.
+  ratio = (own_a / own_b).sqrt()
+  [ratio, -ratio].map(amount => List.filled_by(a.size, at => a[at] + amount * b[at]))
 }
 
 fn exact(matrix: Matrix, cell: Cell) -> Range? {

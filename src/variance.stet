@@ -2,6 +2,7 @@
 // the same as having no negative eigenvalue. Nothing here runs.
 part proofs/variance, proofs/holdings, proofs/pivots, proofs/entries, proofs/riskless, proofs/ranges
 
+import ./correlation { Correlation }
 import ./matrix { Cell, Matrix }
 
 // How much of each asset is held. These are whole numbers of any size, which stand for fractions
@@ -12,9 +13,19 @@ pub spec fn is_possible(matrix: Matrix) -> Bool { is_semidefinite(triangle(matri
 
 // Whether the matrix would be possible with this value in this cell.
 pub spec fn is_possible_with(matrix: Matrix, cell: Cell, value: Int) -> Bool {
-  rows = triangle(matrix)
-  extra = value - entry(rows, cell.row, cell.column)
-  is_semidefinite(bumped(rows, cell.row, cell.column, extra, matrix.size()), matrix.size())
+  is_semidefinite(with_value(matrix, cell, value), matrix.size())
+}
+
+// It means just what `is_possible` does of the matrix that an edit would make.
+pub proof fn editing_gives_possible_with(matrix: Matrix, cell: Cell, value: Correlation) {
+  require cell.row < matrix.size()
+  claim is_possible(matrix.with_value(cell, value)) == is_possible_with(matrix, cell, value)
+
+  equals_are_semidefinite(
+    triangle(matrix.with_value(cell, value)),
+    with_value(matrix, cell, value),
+    matrix.size(),
+  )
 }
 
 // Whether the first `count` assets of this lower triangle give no portfolio a negative variance.
@@ -45,6 +56,11 @@ pub spec fn triangle(matrix: Matrix) -> [List<Int>] {
   claim every i in 0..matrix.size(), j in 0..=i { entry(result, i, j) == matrix.get(i, j) }
 
   matrix.lower_triangle()
+}
+
+pub spec fn with_value(matrix: Matrix, cell: Cell, value: Int) -> [List<Int>] {
+  rows = triangle(matrix)
+  bumped(rows, cell.row, cell.column, value - entry(rows, cell.row, cell.column), matrix.size())
 }
 
 // The first `count` rows, with `extra` added to the entry in row `r` and column `c`.

@@ -1,6 +1,48 @@
 // Algebra about the values that one entry can take.
 part of variance
 
+// Each portfolio's variance is a straight line in the cell's value.
+pub proof fn possible_between(matrix: Matrix, cell: Cell, low: Int, value: Int, high: Int) {
+  require cell.row < matrix.size(), low <= value <= high
+  require is_possible_with(matrix, cell, low), is_possible_with(matrix, cell, high)
+  claim is_possible_with(matrix, cell, value)
+  prove every held: Holdings {
+    variance(with_value(matrix, cell, value), held.weights, matrix.size()) >= 0
+  } by {
+    variance_is_line(matrix, cell, low, held.weights)
+    variance_is_line(matrix, cell, value, held.weights)
+    variance_is_line(matrix, cell, high, held.weights)
+    line_is_between(slope(cell, held.weights), low, value, high)
+    prove variance(with_value(matrix, cell, low), held.weights, matrix.size()) >= 0
+    prove variance(with_value(matrix, cell, high), held.weights, matrix.size()) >= 0
+  }
+}
+
+spec fn slope(cell: Cell, w: [Int]) -> Int { 2 * item(w, cell.row) * item(w, cell.column) }
+
+proof fn variance_is_line(matrix: Matrix, cell: Cell, value: Int, w: [Int]) {
+  require cell.row < matrix.size()
+  claim variance(with_value(matrix, cell, value), w, matrix.size())
+    == variance(triangle(matrix), w, matrix.size())
+      + slope(cell, w) * value
+      - slope(cell, w) * matrix.at(cell)
+
+  bump_changes_variance(
+    with_value(matrix, cell, value),
+    triangle(matrix),
+    cell.row,
+    cell.column,
+    value - matrix.at(cell),
+    w,
+    matrix.size(),
+  )
+}
+
+proof fn line_is_between(rate: Int, low: Int, value: Int, high: Int) {
+  require low <= value <= high
+  claim rate * value >= rate * low or rate * value >= rate * high
+}
+
 // A pair of assets is possible exactly if it has no negative variance or determinant.
 pub proof fn pair_is_semidefinite(a: [List<Int>]) {
   claim is_semidefinite(a, 2)
