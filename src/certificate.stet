@@ -1,5 +1,6 @@
 // Checks, in whole numbers, what floats say about a matrix. They only propose the
 // evidence, so their rounding can cost time, but can't give a wrong verdict.
+import ./cholesky { Factor }
 import ./correlation { Correlation, one }
 import ./eigen { Eigenpair }
 import ./floats
@@ -97,13 +98,14 @@ pub fn shows_definite(matrix: Matrix, pairs: [Eigenpair]) -> Bool {
 
   // The matrix is `smallest` times the identity, plus the outer product of each of these.
   factors = pairs.map(pair => scaled(pair.vector, (pair.value - smallest).sqrt()))
-  is_sum_of_squares(lower_rows(matrix), factors)
+  loadings = matrix.assets().map(asset => factors.map(factor => factor[asset]))
+  is_sum_of_squares(lower_rows(matrix), loadings)
 }
 
-// Returns true if the matrix is the sum of the outer products of `columns`, and a little more on
+// Returns true if the matrix is `factor` times its own transpose, and a little more on
 // its diagonal. A singular matrix never is, so first the asset of each of the `portfolios` is given
 // 1 more on the diagonal. If they really are riskless, that can't make a matrix possible.
-pub fn shows_possible(matrix: Matrix, portfolios: [Riskless], columns: [List<F64>]) -> Bool {
+pub fn shows_possible(matrix: Matrix, portfolios: [Riskless], factor: Factor) -> Bool {
   claim if result { is_possible(matrix) }
 
   var rows = lower_rows(matrix)
@@ -120,7 +122,7 @@ pub fn shows_possible(matrix: Matrix, portfolios: [Riskless], columns: [List<F64
     proof variance.riskless_asset_can_be_raised(values(rows), before, asset, one, weights, size)
   }
 
-  is_sum_of_squares(rows, columns.map(column => scaled(column, 1.0)))
+  is_sum_of_squares(rows, factor.rows.map(row => scaled(row, 1.0)))
 }
 
 fn lower_rows(matrix: Matrix) -> List<List<i128>> {
@@ -174,46 +176,50 @@ fn add_covariances(edit covariances: List<i128>, rows: [List<i128>], held: Size,
   }
 }
 
-// No variance is negative under an outer product. So it's enough that what's left of the matrix,
-// when each factor's is taken away, has a diagonal that outweighs the rest.
-fn is_sum_of_squares(rows: [List<i128>], factors: [List<Int>]) -> Bool {
+// `loadings` has each asset's loadings on some uncorrelated factors, which give no portfolio a
+// negative variance. So it's enough that what they leave of the matrix has a diagonal that
+// outweighs the rest. An asset has at least as many loadings as those before it.
+fn is_sum_of_squares(rows: [List<i128>], loadings: [List<Int>]) -> Bool {
+  require loadings.size == rows.size, loadings.all(parts => parts.size <= rows.size)
   proved require is_triangle(rows)
   claim if result { is_semidefinite(values(rows), rows.size) }
 
-  var rest = rows.map(entries => entries.map(value => product_scale * value))
+  rest = List.filled_by(rows.size, row => List.filled_by(row + 1, column => {
+    product_scale * rows[row][column] - explained(loadings[row], loadings[column])
+  }))
+
   spec size = rows.size
-  proof variance.split_is_semidefinite(product_scale, values(rows), values(rest), [], size)
-
-  for factor in factors {
-    invariant if is_semidefinite(values(rest), size) { is_semidefinite(values(rows), size) }
-
-    spec before = values(rest)
-    subtract_outer_product(edit rest, factor)
-
-    // If what's left is possible, so is what it was taken from.
-    proof variance.split_is_semidefinite(1, before, values(rest), factor, size)
+  prove every i in 0..size, j in 0..=i {
+    product_scale * entry(values(rows), i, j)
+      == entry(values(rest), i, j)
+        + variance.dot(variance.row(loadings, i), variance.row(loadings, j), size)
+  } by {
+    variance.dot_stops(loadings[i], loadings[j], size)
   }
 
+  proof variance.factors_are_semidefinite(
+    product_scale,
+    values(rows),
+    values(rest),
+    loadings,
+    size,
+    size,
+  )
   is_dominated_by_diagonal(rest)
 }
 
-fn subtract_outer_product(edit rows: List<List<i128>>, factor: [Int]) {
-  require factor.size == rows.size
-  proved require is_triangle(rows)
-  claim rows.size == old rows.size and is_triangle(rows)
-  claim variance.splits(1, values(old rows), 1, values(rows), factor, rows.size)
+fn explained(later: [Int], earlier: [Int]) -> i128 {
+  require earlier.size <= later.size
+  claim result == variance.dot(later, earlier, earlier.size)
 
-  for row, edit entries in rows { subtract_multiple(edit entries, factor[row], factor) }
-}
+  var total: i128 = 0
+  for at in 0..earlier.size {
+    invariant total == variance.dot(later, earlier, at)
 
-fn subtract_multiple(edit entries: List<i128>, multiple: Int, factor: [Int]) {
-  require entries.size <= factor.size
-  claim entries.size == old entries.size
-  claim every j in 0..entries.size { entries[j] == (old entries)[j] - multiple * factor[j] }
+    total += i128(later[at]) * earlier[at]
+  }
 
-  // A column of a Cholesky factor starts with zeros.
-  first = factor[..entries.size].find_where(part => part != 0) else return
-  for column in first..entries.size { entries[column] -= i128(multiple) * factor[column] }
+  total
 }
 
 fn is_dominated_by_diagonal(rows: [List<i128>]) -> Bool {

@@ -3,7 +3,7 @@ import ./floats { dot }
 import ./matrix { Matrix }
 
 // The factor of the block of `assets`, with `shift` added to its diagonal.
-pub type Factor { assets: List<Size> = [], rows: List<List<F64>> = [], shift: F64 }
+pub type Factor { assets: List<Size> = [], pub readonly rows: List<List<F64>> = [], shift: F64 }
 
 // A shift that's several times larger than anything that rounding can do to an eigenvalue. So if
 // there's no factor after adding it, the block is impossible, and if there's still one after
@@ -43,11 +43,6 @@ pub fn Factor.add(edit self, asset: Size, take loadings: List<F64>, own_variance
 }
 
 pub fn Factor.size(self) -> Size { @rows.size }
-
-// Their outer products add up to the shifted block.
-pub fn Factor.columns(self) -> List<List<F64>> {
-  floats.square(@size(), (column, row) => if row < column { 0.0 } else { @rows[row][column] })
-}
 
 // The part of another asset that the factor's assets explain.
 pub fn Factor.loadings(self, matrix: Matrix, asset: Size) -> List<F64> {

@@ -4,6 +4,7 @@
 // and the variances that are left fix its width. Floats only propose where its ends are, and whole
 // numbers check them. If they're wrong, it's worked out in fractions, which is far slower.
 import big { Integer, Nat }
+import parallel
 import ./certificate { Line }
 import ./cholesky
 import ./correlation { Correlation, one }
@@ -51,8 +52,13 @@ fn are_ends_valid(matrix: Matrix, cell: Cell, range: Range) -> Bool {
     is_possible_with(matrix, cell, range.low) and is_possible_with(matrix, cell, range.high)
   }
 
-  is_valid_with(matrix, cell, range.low)
-    and (range.high == range.low or is_valid_with(matrix, cell, range.high))
+  // These take most of the time that a move of the cursor does.
+  (is_low_valid, is_high_valid) = parallel.both_complete(
+    () => is_valid_with(matrix, cell, range.low),
+    () => is_valid_with(matrix, cell, range.high),
+  )
+
+  is_low_valid and is_high_valid
 }
 
 fn is_valid_with(matrix: Matrix, cell: Cell, value: Correlation) -> Bool {

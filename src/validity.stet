@@ -74,5 +74,5 @@ fn has_factor(matrix: Matrix, portfolios: [riskless.Riskless]) -> Bool {
 
   raised = portfolios.map(portfolio => portfolio.asset)
   cholesky.factor(matrix, matrix.assets(), -cholesky.margin(matrix.size()), raised) is some(lower)
-    and certificate.shows_possible(matrix, portfolios, lower.columns())
+    and certificate.shows_possible(matrix, portfolios, lower)
 }

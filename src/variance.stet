@@ -19,7 +19,9 @@ pub spec fn is_possible_with(matrix: Matrix, cell: Cell, value: Int) -> Bool {
 // It means just what `is_possible` does of the matrix that an edit would make.
 pub proof fn editing_gives_possible_with(matrix: Matrix, cell: Cell, value: Correlation) {
   require cell.row < matrix.size()
-  claim is_possible(matrix.with_value(cell, value)) == is_possible_with(matrix, cell, value)
+  claim if matrix.with_value(cell, value) returns changed {
+    is_possible(changed) == is_possible_with(matrix, cell, value)
+  }
 
   equals_are_semidefinite(
     triangle(matrix.with_value(cell, value)),

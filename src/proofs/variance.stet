@@ -100,3 +100,44 @@ pub proof fn equals_are_semidefinite(a: [List<Int>], b: [List<Int>], count: Int)
   split_is_semidefinite(1, a, b, [], count)
   split_is_semidefinite(1, b, a, [], count)
 }
+
+pub proof fn dot_stops(a: [Int], b: [Int], count: Int) {
+  require count >= b.size
+  claim dot(a, b, count) == dot(a, b, b.size)
+
+  if count > b.size { dot_stops(a, b, count - 1) }
+}
+
+// `p` times `a` is `b`, plus the outer product of each of the first `width` columns of `loadings`.
+pub proof fn factors_are_semidefinite(
+  p: Int,
+  a: [List<Int>],
+  b: [List<Int>],
+  loadings: [List<Int>],
+  width: Int,
+  count: Int,
+) {
+  require p > 0,
+    every i in 0..count, j in 0..=i {
+      p * entry(a, i, j) == entry(b, i, j) + dot(row(loadings, i), row(loadings, j), width)
+    }
+
+  claim if is_semidefinite(b, count) { is_semidefinite(a, count) }
+
+  if width <= 0 {
+    split_is_semidefinite(p, a, b, [], count)
+  } else {
+    column = range_list(0, count).map(i => entry(loadings, i, width - 1))
+    fuller = with_outer_product(b, column, count)
+    split_is_semidefinite(1, fuller, b, column, count)
+    prove every i in 0..count { item(column, i) == entry(loadings, i, width - 1) }
+    factors_are_semidefinite(p, a, fuller, loadings, width - 1, count)
+  }
+}
+
+spec fn with_outer_product(b: [List<Int>], v: [Int], count: Int) -> [List<Int>] {
+  claim splits(1, result, 1, b, v, count)
+
+  range_list(0, count)
+    .map(i => range_list(0, i + 1).map(j => entry(b, i, j) + item(v, i) * item(v, j)))
+}
