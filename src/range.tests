@@ -1,3 +1,4 @@
+import random
 import ./model
 import ./samples
 
@@ -43,5 +44,59 @@ test "floats and fractions agree on a larger matrix that's near the edge" {
   matrix = samples.from_factors(30, each(29, 30, 31, 60), 7)
   for row in 1..8 {
     expect permitted(matrix, Cell { row, column: 0 }) == exact(matrix, Cell { row, column: 0 })
+  }
+}
+
+// Large matrices that are valid, near the edge or exactly on it, and the same with one cell
+// changed.
+fn large_matrices(size: Size, seed: u64) -> List<Matrix> {
+  var rng = random.new(seed)
+  starts = samples.Singular.all.map(kind => samples.large_singular(kind, size, seed))
+    + [size - 2, size, 2 * size].map(factors => samples.from_factors(size, factors, seed))
+  starts + starts.map(matrix => {
+    cell = matrix.cells()[rng.below(matrix.cells().size)]
+    matrix.with_value(cell, (matrix.at(cell) + [1, -1, 100, -3000][rng.below(4)]).clamp(-one, one))
+  })
+}
+
+test "the probes find the exact range of a large matrix, so that fractions aren't needed" {
+  for matrix in large_matrices(51, u64(each(0..2))) {
+    for at, cell in matrix.cells() {
+      if at % 7 != 0 { continue }
+      if outer_bounds(matrix, cell) is some(bounds) {
+        expect validity.judge_by_factors(matrix.with_value(cell, bounds.low))?.is_valid == true
+        expect validity.judge_by_factors(matrix.with_value(cell, bounds.high))?.is_valid == true
+      }
+    }
+  }
+}
+
+test "the probes and the fractions agree on every cell of a singular matrix" {
+  for matrix in large_matrices(11, u64(each(0..3))) {
+    for cell in matrix.cells() { expect permitted(matrix, cell) == exact(matrix, cell) }
+  }
+}
+
+test "a wrong probe can't rule out a valid value" (seed: u64, weights: [i8; 6]) {
+  matrix = samples.small(seed)
+  cell = Cell { row: matrix.size() - 1, column: 0 }
+  probe = List.filled_by(matrix.size(), at => F64(weights[at]) + 0.5)
+  if exact(matrix, cell) is some(range) {
+    expect narrowed(range, matrix.at(cell), certificate.variance_line(matrix, cell, probe)) == range
+  }
+}
+
+test "a group's range is the one that mends its own assets" {
+  for seed in u64(0)..500 {
+    matrix = samples.small(seed)
+    if matrix.size() < 4 { continue }
+    (cell, group) = (Cell { row: 3, column: 1 }, matrix.assets().filter(asset => asset != 2))
+    range = permitted_among(matrix, cell, group)
+    expect (range?.has(matrix.at(cell)) == true) == model.is_possible_among(matrix, group)
+    ends = range else continue
+    for value in [ends.low - 1, ends.low, ends.high, ends.high + 1] {
+      if value.abs() > one { continue }
+      expect model.is_possible_among(matrix.with_value(cell, value), group) == ends.has(value)
+    }
   }
 }

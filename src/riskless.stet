@@ -12,8 +12,10 @@ const negligible_variance = 1e-9
 // A float can't tell fractions apart if their denominators are much larger than this.
 const max_denominator = 1_000_000
 
-// How far a weight may be from its fraction, for each unit of the portfolio's largest weight.
-const tolerance = 1e-12
+// How far a weight may be from its fraction, for each unit of the portfolio's largest weight. A
+// coarse one bears with the rounding of a basis that's near the edge, and a fine one tells more
+// fractions apart.
+const tolerances = [1e-6, 1e-8, 1e-10, 1e-12]
 
 // Returns one for each asset that the earlier ones explain fully, or none if the weights of one
 // aren't simple fractions.
@@ -25,15 +27,28 @@ pub fn find(matrix: Matrix) -> List<Riskless>? {
     if variance > negligible_variance {
       basis.add(asset, loadings, variance)
     } else {
-      found.push(Riskless { asset, weights: try whole_numbers(basis.hedged(matrix, asset)) })
+      found.push(Riskless {
+        asset,
+        weights: try exact_weights(matrix, basis.hedged(matrix, asset)),
+      })
     }
   }
 
   found
 }
 
+fn exact_weights(matrix: Matrix, estimates: [F64]) -> List<Int>? {
+  for tolerance in tolerances {
+    weights = whole_numbers(estimates, tolerance) else continue
+    held = matrix.assets().filter(asset => weights[asset] != 0)
+    if held.all(a => held.sum(b => i128(matrix.get(a, b)) * weights[b]) == 0) { return weights }
+  }
+
+  none
+}
+
 // Multiplies the weights by their common denominator.
-fn whole_numbers(weights: [F64]) -> List<Int>? {
+fn whole_numbers(weights: [F64], tolerance: F64) -> List<Int>? {
   largest = weights.map(weight => weight.abs()).max() else 0.0
   if not largest <= F64(max_denominator) { return none }
 

@@ -15,10 +15,10 @@ test "known riskless portfolios" {
 test "every simple fraction is recognized, and other numbers aren't" {
   for below in 1..200 {
     for above in -200..200 {
-      expect denominator(F64(above) / F64(below), tolerance) == below / above.gcd(below)
+      expect denominator(F64(above) / F64(below), 1e-12) == below / above.gcd(below)
     }
   }
 
-  expect whole_numbers([1.0, each(1e-9, 1e9, F64.infinity(), 0.0 / 0.0)]) is none
-  expect whole_numbers([1.0, 1.0 / 1009.0, 1.0 / 1013.0]) is none
+  expect whole_numbers([1.0, each(1e-9, 1e9, F64.infinity(), 0.0 / 0.0)], 1e-12) is none
+  expect whole_numbers([1.0, 1.0 / 1009.0, 1.0 / 1013.0], 1e-12) is none
 }

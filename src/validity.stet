@@ -52,7 +52,7 @@ fn settle(matrix: Matrix) -> Verdict {
 
 // Returns none if the smallest eigenvalue is too near 0 for a Cholesky factor to show its sign, and
 // no simple portfolio shows that it's exactly 0.
-fn judge_by_factors(matrix: Matrix) -> Verdict? {
+pub fn judge_by_factors(matrix: Matrix) -> Verdict? {
   claim if result is some(verdict) { verdict.is_valid == is_possible(matrix) }
 
   if has_factor(matrix, []) { return :definite }
