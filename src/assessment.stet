@@ -11,8 +11,13 @@ pub type Assessment {
   conflict_by_cell: Map<Cell, Size>,
 }
   claim @check.verdict.is_valid == is_possible(@matrix)
+  // An impossible matrix has a group to show, and each group really is impossible.
+  claim @conflicts.is_empty() == is_possible(@matrix)
+  claim conflicts.are_impossible(@conflicts, @matrix)
 
 pub fn Assessment.new(take matrix: Matrix) -> Assessment {
+  claim result.matrix == old matrix
+
   check = validity.check(matrix)
   found: List<Conflict> = if check.verdict.is_valid { [] } else { conflicts.find(matrix) }
   var conflict_by_cell = Map<Cell, Size>()

@@ -3,7 +3,7 @@ import ./cholesky
 import ./correlation { one }
 import ./matrix { Cell, Matrix }
 import ./validity
-import ./variance { is_possible }
+import ./variance { is_possible, is_possible_among, triangle }
 
 // The block of these assets is impossible, and it wouldn't be if any one of them were left out.
 pub data Conflict { assets: List<Size> }
@@ -23,21 +23,60 @@ pub fn Conflict.cells(self) -> List<Cell> {
 // common. Each of them needs a change of its own. Groups of three are the easiest to understand,
 // and come first. Larger ones are looked for among the assets that are in no group yet.
 pub fn find(matrix: Matrix) -> List<Conflict> {
-  claim every conflict in result { not is_possible(matrix.block(conflict.assets)) }
+  claim result.is_empty() == is_possible(matrix)
+  claim are_impossible(result, matrix)
 
   var found = triples(matrix)
   loop {
-    listed = Set.of(found.flat_map(conflict => conflict.assets))
-    others = matrix.assets().filter(asset => not listed.has(asset))
-    if can_hold(matrix, others) { break }
+    others = unlisted(matrix, found)
+    if is_valid_among(matrix, others) { break }
     found.push(shrink(matrix, others))
   }
 
-  for conflict in found {
-    if validity.is_valid(matrix.block(conflict.assets)) { panic("a conflict is impossible") }
+  for at, conflict in found {
+    invariant are_impossible(found[..at], matrix) and (at == 0 or not is_possible(matrix))
+
+    if is_valid_among(matrix, conflict.assets) { panic("a conflict is impossible") }
   }
 
   found
+}
+
+pub spec fn are_impossible(found: [Conflict], matrix: Matrix) -> Bool {
+  every conflict in found { not is_possible_among(matrix, conflict.assets) }
+}
+
+fn unlisted(matrix: Matrix, found: [Conflict]) -> List<Size> {
+  claim if found.is_empty() {
+    every asset in 0..matrix.size() { result.has(asset) }
+  }
+
+  matrix.assets().filter(asset => not found.any(conflict => conflict.assets.has(asset)))
+}
+
+fn is_valid_among(matrix: Matrix, assets: [Size]) -> Bool {
+  require assets.all(asset => asset < matrix.size())
+  claim result == is_possible_among(matrix, assets)
+  claim if is_possible(matrix) { result }
+  claim if result and every asset in 0..matrix.size() { assets.has(asset) } { is_possible(matrix) }
+
+  block = matrix.block(assets)
+  spec places = assets.map(asset => Int(asset))
+  proof variance.equals_are_semidefinite(
+    triangle(block),
+    variance.picked(triangle(matrix), assets),
+    assets.size,
+  )
+  prove variance.is_block(triangle(block), triangle(matrix), matrix.size(), places)
+  proof variance.block_is_semidefinite(triangle(block), triangle(matrix), matrix.size(), places)
+  prove if every asset in 0..matrix.size() { assets.has(asset) } {
+    is_possible(block) == is_possible(matrix)
+  } by {
+    prove every asset in 0..matrix.size() { places.has(asset) } by { prove assets.has(asset) }
+    variance.order_is_ignored(triangle(block), triangle(matrix), matrix.size(), places)
+  }
+
+  validity.is_valid(block)
 }
 
 type Triple { conflict: Conflict, determinant: Int }
@@ -95,9 +134,9 @@ fn shrink(matrix: Matrix, assets: [Size]) -> Conflict {
   Conflict { assets: kept.sorted() }
 }
 
-// The same as `validity.is_valid` of their block, but quicker unless it's very near the edge.
+// The same as `is_valid_among`, but quicker, since it trusts floats unless it's very near the edge.
 fn can_hold(matrix: Matrix, assets: [Size]) -> Bool {
   slack = cholesky.slack(assets.size)
   if cholesky.factor(matrix, assets, -slack) is not none { return true }
-  cholesky.factor(matrix, assets, slack) is not none and validity.is_valid(matrix.block(assets))
+  cholesky.factor(matrix, assets, slack) is not none and is_valid_among(matrix, assets)
 }

@@ -1,3 +1,4 @@
+import ./elimination
 import ./model
 import ./samples
 
@@ -46,4 +47,17 @@ test "groups are found in which every three assets are possible" {
 
 test "a group isn't cut down to one that's only singular" {
   expect groups(samples.uniform(60, -200)).map(group => group.size) == [52]
+}
+
+test "a large matrix that's one last place outside the edge has a group, with no asset to spare" {
+  start = samples.large_singular(each(samples.Singular.all), 26, 0)
+  for cell in start.cells().filter(cell => (cell.row + cell.column) % 5 == 0) {
+    matrix = start.with_value(cell, max(start.at(cell) - 1, -one))
+    found = find(matrix)
+    expect found.is_empty() == (elimination.eliminate(matrix, 0) is not none)
+    group = found.first() else continue
+    for spare in group.assets {
+      expect validity.is_valid(matrix.block(group.assets.filter(asset => asset != spare)))
+    }
+  }
 }

@@ -11,6 +11,11 @@ pub spec data Holdings { weights: List<Int> }
 
 pub spec fn is_possible(matrix: Matrix) -> Bool { is_semidefinite(triangle(matrix), matrix.size()) }
 
+// Whether the correlations of these assets with each other can all be true.
+pub spec fn is_possible_among(matrix: Matrix, assets: [Size]) -> Bool {
+  is_semidefinite(picked(triangle(matrix), assets), assets.size)
+}
+
 // Whether the matrix would be possible with this value in this cell.
 pub spec fn is_possible_with(matrix: Matrix, cell: Cell, value: Int) -> Bool {
   is_semidefinite(with_value(matrix, cell, value), matrix.size())
@@ -58,6 +63,16 @@ pub spec fn triangle(matrix: Matrix) -> [List<Int>] {
   claim every i in 0..matrix.size(), j in 0..=i { entry(result, i, j) == matrix.get(i, j) }
 
   matrix.lower_triangle()
+}
+
+// The lower triangle of these assets, in this order.
+pub spec fn picked(rows: [List<Int>], assets: [Size]) -> [List<Int>] {
+  claim every i in 0..assets.size, j in 0..=i {
+    entry(result, i, j) == mirrored(rows, assets[i], assets[j])
+  }
+
+  range_list(0, assets.size)
+    .map(i => range_list(0, i + 1).map(j => mirrored(rows, assets[i], assets[j])))
 }
 
 pub spec fn with_value(matrix: Matrix, cell: Cell, value: Int) -> [List<Int>] {
