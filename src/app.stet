@@ -6,7 +6,7 @@ import ./history { History }
 import ./matrix { Cell, Matrix }
 import ./portfolio { Portfolio }
 import ./range { Range }
-import ./repair { Repair, Scope, Search }
+import ./repair { Repair, Scope, Search, keeps_locks }
 import ./scenario { Scenario }
 
 pub data Position { row: Size, column: Size }
@@ -40,30 +40,47 @@ pub type App {
   history: History<Version> = History.new(),
   pub readonly cursor: Position,
   // The selected cell's, which is kept because the screen is drawn several times for each key.
-  pub readonly range: Range? = none,
+  pub readonly range: Range?,
   // If no value of the cell mends the whole matrix, these are the ones that mend its own group.
-  pub readonly group_range: Range? = none,
+  pub readonly group_range: Range?,
   pub readonly out: Path,
   // What was last exported to `out` in this session.
   exported: Frozen<Assessment>? = none,
   pub readonly opened: Frozen<Assessment>,
-  pub mode: Mode = :browsing,
+  pub readonly mode: Mode = :browsing,
   pub notice: Notice? = none,
 }
+  // The range is the selected cell's, in the matrix as it is now.
+  claim if Cell.at(@cursor.row, @cursor.column) is some(cell) {
+    range.is_exact(@range, @current.matrix, cell)
+  }
+
+  // A search is for the user's own matrix and locks, and a preview keeps them.
+  claim if @mode is :repairing(search) { search.is_for(@current.matrix, @locks.value) }
+  claim if @mode is :previewing(preview) {
+    keeps_locks(preview.repair.matrix, @current.matrix, @locks.value)
+  }
+
+  // Only going back through the history can change a locked cell, or lose a lock unasked.
+  claim every pub method except [undo, redo] {
+    keeps_locks(@current.matrix, old @current.matrix, old @locks.value)
+  }
+  claim every pub method except [undo, redo, toggle_lock] { identical(@locks, old @locks) }
 
 pub fn App.new(scenario: Scenario, take portfolio: Portfolio, take out: Path) -> App {
   opened = Frozen.of(Assessment(scenario.matrix))
-  var app = App {
+  cursor = Position { row: min(1, scenario.names.size - 1), column: 0 }
+  (whole, within_group) = ranges_at(opened.value, cursor)
+  App {
     names: scenario.names,
     portfolio,
     current: opened,
     opened,
     out,
-    cursor: Position { row: min(1, scenario.names.size - 1), column: 0 },
+    cursor,
+    range: whole,
+    group_range: within_group,
   }
-
-  app.update_range()
-  app
 }
 
 // Returns none on the diagonal.
@@ -72,21 +89,30 @@ pub fn App.selected(self) -> Cell? { Cell.at(@cursor.row, @cursor.column) }
 // The cursor stops at the edges.
 pub fn App.move_by(edit self, rows: Int, columns: Int) {
   last = @names.size - 1
-  @cursor = Position {
+  @go_to(Position {
     row: (@cursor.row + rows).clamp(0, last),
     column: (@cursor.column + columns).clamp(0, last),
-  }
-
-  @update_range()
+  })
 }
 
-fn App.update_range(edit self) {
-  (@range, @group_range) = (none, none)
-  cell = @selected() else return
-  @range = range.permitted(@current.matrix, cell)
-  if @range is none and @selected_conflict() is some(at) {
-    @group_range = range.permitted_among(@current.matrix, cell, @current.conflicts[at].assets)
+fn App.go_to(edit self, cursor: Position) {
+  @cursor = cursor
+  (@range, @group_range) = ranges_at(@current.value, cursor)
+}
+
+// Returns the range of the cell that's there, and if it has none, its range within its group.
+fn ranges_at(current: Assessment, cursor: Position) -> (Range?, Range?) {
+  claim if Cell.at(cursor.row, cursor.column) is some(cell) {
+    range.is_exact(result.0, current.matrix, cell)
   }
+
+  cell = Cell.at(cursor.row, cursor.column) else return (none, none)
+  whole = range.permitted(current.matrix, cell)
+  if whole is none and current.conflict_at(cell) is some(at) {
+    return (none, range.permitted_among(current.matrix, cell, current.conflicts[at].assets))
+  }
+
+  (whole, none)
 }
 
 pub fn App.selected_conflict(self) -> Size? { @current.conflict_at(try @selected()) }
@@ -99,20 +125,17 @@ pub fn App.go_to_next_conflict(edit self) {
   }
 
   next = if @selected_conflict() is some(at) { (at + 1) % conflicts.size } else { 0 }
-  @go_to(conflicts[next].cells()[0])
+  @go_to_cell(conflicts[next].cells()[0])
 }
 
 pub fn App.go_to_next_cell_in_conflict(edit self) {
   at = @selected_conflict() else return @go_to_next_conflict()
   cells = @current.conflicts[at].cells()
   here = cells.find_where(cell => cell == @selected()) else panic("it's the selected conflict")
-  @go_to(cells[(here + 1) % cells.size])
+  @go_to_cell(cells[(here + 1) % cells.size])
 }
 
-fn App.go_to(edit self, cell: Cell) {
-  @cursor = Position { row: cell.row, column: cell.column }
-  @update_range()
-}
+fn App.go_to_cell(edit self, cell: Cell) { @go_to(Position { row: cell.row, column: cell.column }) }
 
 // Returns the selected cell, or else tells the user that it's on the diagonal.
 fn App.selected_or_warn(edit self) -> Cell? {
@@ -135,20 +158,29 @@ fn App.version(self) -> Version {
   Version { matrix: @current.matrix, locks: @locks, cursor: @cursor }
 }
 
-fn App.show_matrix(edit self, take matrix: Matrix) {
+// A search or a preview would be for the old matrix, so this ends it.
+fn App.show_matrix(edit self, take matrix: Matrix, cursor: Position) {
+  claim @current.matrix == old matrix and @mode is :browsing and identical(@locks, old @locks)
+
+  (@cursor, @mode) = (cursor, :browsing)
   if matrix != @current.matrix { @current = Frozen.of(Assessment(matrix)) }
-  @update_range()
+  (@range, @group_range) = ranges_at(@current.value, @cursor)
 }
 
 fn App.set(edit self, cell: Cell, value: Correlation) {
   if value == @current.matrix.at(cell) { return }
   @history.record(@version())
-  @show_matrix(@current.matrix.with_value(cell, value))
+  @show_matrix(@current.matrix.with_value(cell, value), @cursor)
 }
 
 pub fn App.toggle_lock(edit self) {
+  claim every other: Cell {
+    @locks.has(other) == ((old @locks).has(other) != (other == @selected()))
+  }
+
   cell = @selected_or_warn() else return
   @history.record(@version())
+  @mode = :browsing
   @locks.edit_value(locks => {
     if not locks.add(cell) { _ = locks.swap_remove(cell) }
   })
@@ -163,11 +195,18 @@ fn App.restore(edit self, version: Frozen<Version>?, action: Str) {
     return
   }
 
-  (@locks, @cursor) = (restored.locks, restored.cursor)
-  @show_matrix(restored.matrix)
+  (@locks, @mode) = (restored.locks, :browsing)
+  @show_matrix(restored.matrix, restored.cursor)
 }
 
-pub fn App.start_typing(edit self, text: Str) {
+// Leaves a question, a search, a preview or a value that's being typed.
+pub fn App.cancel(edit self) { @mode = :browsing }
+
+pub fn App.show_help(edit self) { @mode = :showing_help }
+pub fn App.ask_before_quitting(edit self) { @mode = :confirming_quit }
+
+// `text` is all that has been typed so far.
+pub fn App.show_typed(edit self, text: Str) {
   if @editable_cell() is not none { @mode = :typing(text) }
 }
 
@@ -223,6 +262,12 @@ fn App.locked_conflict(self) -> Size? {
 
 // Takes one step of the search, if there is one.
 pub fn App.continue_repair(edit self) {
+  // The search changes nothing, and doesn't end without a preview or a warning.
+  claim @current.matrix == (old self).current.matrix
+  claim if old @mode is :repairing(_) {
+    @mode is :repairing(_) | :previewing(_) or @notice is some(:warning(_))
+  }
+
   outcome = if edit @mode is :repairing(search) { search.step() } else { return }
   match outcome {
     :working => {}
@@ -239,7 +284,8 @@ pub fn App.continue_repair(edit self) {
   }
 }
 
-pub fn App.widen_repair(edit self, preview: Preview) {
+pub fn App.widen_repair(edit self) {
+  :previewing(preview) = @mode else return
   if preview.repair.scope.wider() is some(wider) {
     @start_repair(wider)
   } else {
@@ -247,10 +293,14 @@ pub fn App.widen_repair(edit self, preview: Preview) {
   }
 }
 
-pub fn App.accept_repair(edit self, preview: Preview) {
+pub fn App.accept_repair(edit self) {
+  claim if old @mode is :previewing(preview) {
+    @current.matrix == preview.repair.matrix and @current.is_valid()
+  }
+
+  :previewing(preview) = copy @mode else return
   @history.record(@version())
-  @mode = :browsing
-  @show_matrix(preview.repair.matrix)
+  @show_matrix(preview.repair.matrix, @cursor)
   @notice = :info("Changed {preview.changes.size.with_noun("cell", "cells")}. u undoes it.")
 }
 

@@ -1,7 +1,8 @@
 // What each key does.
 import extra/term_ui as ui
 import extra/tui { Event, Key }
-import ./app { App, Preview }
+import ./app { App }
+import ./repair { keeps_locks }
 
 // These are 0.01 and 0.0001.
 const coarse_step = 100
@@ -11,9 +12,23 @@ const page = 10
 
 // Returns false for an event that's left to the terminal library, such as Ctrl-Z.
 pub fn handle(edit app: App, event: Event) -> Bool {
+  spec before = old app
+
+  // Enter gives the user the matrix that was previewed. Until then, no key changes theirs.
+  claim if before.mode is :previewing(preview) {
+    app.current.matrix
+      == if event is :key(:enter, :plain) { preview.repair.matrix } else { before.current.matrix }
+  }
+
+  claim if before.mode is :repairing(_) { app.current.matrix == before.current.matrix }
+
+  // No key but undo and redo changes a locked cell.
+  claim (before.mode is :browsing and event is :key(:char('u' | 'U'), :plain))
+    or keeps_locks(app.current.matrix, before.current.matrix, before.locks.value)
+
   if event is :paste(pasted) {
-    if app.mode is :browsing { app.start_typing("") }
-    if app.mode is :typing(text) { app.mode = :typing(text + pasted.trim()) }
+    if app.mode is :browsing { app.show_typed("") }
+    if app.mode is :typing(text) { app.show_typed(text + pasted.trim()) }
     return true
   }
 
@@ -25,12 +40,12 @@ pub fn handle(edit app: App, event: Event) -> Bool {
     :confirming_replace => if key is :char('y') {
       app.export(is_confirmed: true)
     } else {
-      app.mode = :browsing
+      app.cancel()
     }
-    :repairing(_) => if key is :escape { app.mode = :browsing }
-    :previewing(preview) => review_repair(edit app, copy preview, key)
-    :showing_help => app.mode = :browsing
-    :confirming_quit => if key is :char('y') { ui.quit() } else { app.mode = :browsing }
+    :repairing(_) => if key is :escape { app.cancel() }
+    :previewing(_) => review_repair(edit app, key)
+    :showing_help => app.cancel()
+    :confirming_quit => if key is :char('y') { ui.quit() } else { app.cancel() }
   }
 
   true
@@ -38,8 +53,8 @@ pub fn handle(edit app: App, event: Event) -> Bool {
 
 fn browse(edit app: App, key: Key) {
   match key {
-    :char('0'..='9' | '-' | '+' | '.') => if key is :char(first) { app.start_typing("{first}") }
-    :enter => app.start_typing("")
+    :char('0'..='9' | '-' | '+' | '.') => if key is :char(first) { app.show_typed("{first}") }
+    :enter => app.show_typed("")
     :char('[') => app.nudge(-coarse_step)
     :char(']') => app.nudge(coarse_step)
     :char('{') => app.nudge(-fine_step)
@@ -51,19 +66,19 @@ fn browse(edit app: App, key: Key) {
     :char(' ') => app.toggle_lock()
     :char('u') => app.undo()
     :char('U') => app.redo()
-    :char('?') => app.mode = :showing_help
+    :char('?') => app.show_help()
     :char('r') => app.start_repair(:block)
     :char('e') => app.export()
-    :char('q') => if app.has_unexported_changes() { app.mode = :confirming_quit } else { ui.quit() }
+    :char('q') => if app.has_unexported_changes() { app.ask_before_quitting() } else { ui.quit() }
     else => move_cursor(edit app, key)
   }
 }
 
-fn review_repair(edit app: App, preview: Frozen<Preview>, key: Key) {
+fn review_repair(edit app: App, key: Key) {
   match key {
-    :enter => app.accept_repair(preview.value)
-    :char('w') => app.widen_repair(preview.value)
-    :escape | :char('q') => app.mode = :browsing
+    :enter => app.accept_repair()
+    :char('w') => app.widen_repair()
+    :escape | :char('q') => app.cancel()
     else => move_cursor(edit app, key)
   }
 }
@@ -84,10 +99,10 @@ fn move_cursor(edit app: App, key: Key) {
 
 fn type_value(edit app: App, text: Str, key: Key) {
   match key {
-    :char(next) => app.mode = :typing("{text}{next}")
-    :backspace => app.mode = :typing(text.first_bytes(max(text.size - 1, 0)))
+    :char(next) => app.show_typed("{text}{next}")
+    :backspace => app.show_typed(text.first_bytes(max(text.size - 1, 0)))
     :enter => app.enter(text)
-    :escape => app.mode = :browsing
+    :escape => app.cancel()
     else => {}
   }
 }

@@ -4,7 +4,7 @@ import ./assessment { Assessment }
 import ./attempt { Attempt, Room }
 import ./matrix { Cell, Matrix }
 import ./validity
-import ./variance { is_possible }
+import ./variance { is_possible, value_at }
 
 // Which of the unlocked cells a repair may change.
 pub table Scope | description: Str {
@@ -18,6 +18,13 @@ pub fn Scope.wider(self) -> Scope? { Scope.all.get(Int(self) + 1) }
 pub type Repair { pub readonly matrix: Matrix, pub readonly scope: Scope }
   claim is_possible(@matrix)
 
+// Whether `after` has every locked cell as `before` does.
+pub spec fn keeps_locks(after: Matrix, before: Matrix, locks: Set<Cell>) -> Bool {
+  after.size() == before.size() and every cell in locks {
+    cell.row >= before.size() or value_at(after, cell) == value_at(before, cell)
+  }
+}
+
 pub type Outcome = working | found(Repair) | not_found
 
 pub type Search {
@@ -27,6 +34,10 @@ pub type Search {
   pub readonly steps: Size = 0,
   attempt: Attempt,
   is_last_resort: Bool = false,
+}
+
+pub spec fn Search.is_for(self, matrix: Matrix, locks: Set<Cell>) -> Bool {
+  @original.matrix == matrix and identical(@locks.value, locks)
 }
 
 // It starts with `scope`, and goes on to the wider ones if it has to.
@@ -54,9 +65,7 @@ fn start(original: Assessment, locks: Set<Cell>, scope: Scope, room: Room) -> At
 
 pub fn Search.step(edit self) -> Outcome {
   claim @original.matrix == (old self).original.matrix and identical(@locks, old @locks)
-  claim if result is :found(repair) {
-    every cell in @locks.value { repair.matrix.at(cell) == @original.matrix.at(cell) }
-  }
+  claim if result is :found(repair) { keeps_locks(repair.matrix, @original.matrix, @locks.value) }
 
   @steps += 1
   outcome = @attempt.step()

@@ -65,6 +65,10 @@ pub spec fn triangle(matrix: Matrix) -> [List<Int>] {
   matrix.lower_triangle()
 }
 
+pub spec fn value_at(matrix: Matrix, cell: Cell) -> Int {
+  entry(triangle(matrix), cell.row, cell.column)
+}
+
 // The lower triangle of these assets, in this order.
 pub spec fn picked(rows: [List<Int>], assets: [Size]) -> [List<Int>] {
   claim every i in 0..assets.size, j in 0..=i {
@@ -76,8 +80,7 @@ pub spec fn picked(rows: [List<Int>], assets: [Size]) -> [List<Int>] {
 }
 
 pub spec fn with_value(matrix: Matrix, cell: Cell, value: Int) -> [List<Int>] {
-  rows = triangle(matrix)
-  bumped(rows, cell.row, cell.column, value - entry(rows, cell.row, cell.column), matrix.size())
+  bumped(triangle(matrix), cell.row, cell.column, value - value_at(matrix, cell), matrix.size())
 }
 
 // The first `count` rows, with `extra` added to the entry in row `r` and column `c`.

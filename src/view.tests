@@ -303,3 +303,45 @@ test "a short screen still shows the cursor's row" {
   var editor = Editor(size: (50, 12))
   expect editor.press("-.9\r").contains("EU eq   -0.9000!")
 }
+
+// The values in the rows of the matrix as it's drawn, for a screen that has room for them all.
+fn drawn_values(screen: Str, size: Size) -> List<List<Text>> {
+  unmarked = screen.replace("*", " ").replace("!", " ").replace("~", " ")
+  unmarked.lines()[2..2 + size].map(line => line.words().list()[1..].map(word => copy word))
+}
+
+test "the matrix on the screen after Enter is the previewed one, and has the locked values" {
+  var accepted = 0
+  for seed in u64(0)..120 {
+    var rng = random.new(seed)
+    matrix = samples.small(seed)
+    if model.is_possible(matrix) { continue }
+
+    size = matrix.size()
+    var editor = Editor(Scenario { ..uncorrelated(size), matrix }, (100, 40))
+    locked = matrix.cells().filter(_ => rng.below(4) <= seed % 4)
+    for cell in locked {
+      _ = editor.press("kkkkkhhhhh{"j".repeat(cell.row)}{"l".repeat(cell.column)} ")
+    }
+
+    before = drawn_values(editor.press(""), size)
+    preview = editor.press_and_wait("r")
+    if not preview.starts_with(" PREVIEW") {
+      expect preview.contains("No repair exists") or preview.contains("No valid repair was found")
+      expect drawn_values(preview, size) == before
+      continue
+    }
+
+    // Keys that would edit, unlock or undo are ignored until the preview is over.
+    after = editor.press("] <u0j\r")
+    expect after.starts_with(" VALID") and drawn_values(after, size) == drawn_values(preview, size)
+    expect after.count("*") == 2 * locked.size
+    for cell in locked {
+      expect drawn_values(after, size)[cell.row][cell.column] == before[cell.row][cell.column]
+    }
+
+    accepted += 1
+  }
+
+  expect accepted > 10
+}
