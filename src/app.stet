@@ -1,4 +1,5 @@
 // The state of the editor, and what the user can do to it. It knows nothing about the screen.
+import io
 import ./assessment { Assessment }
 import ./correlation { Correlation, one }
 import ./export
@@ -310,6 +311,11 @@ pub fn App.has_unexported_changes(self) -> Bool {
 
 // It asks before it replaces a file that this session didn't write.
 pub fn App.export(edit self, is_confirmed: Bool = false) {
+  claim before io.save(_, _, _) { is_confirmed or old @exported is not none }
+
+  // It only counts as exported once it's been saved.
+  claim identical(@exported, old @exported) or io.save returned _ or io.save_new returned _
+
   @mode = :browsing
   scenario = Scenario { names: @names, matrix: @current.matrix }
   outcome = export.save(@out, scenario, is_confirmed or @exported is not none) catch e {

@@ -41,4 +41,8 @@ fn digit_at(digits: Str, at: Int) -> Int {
 }
 
 // It also writes the difference between two correlations, which can be as large as 2.
-pub fn text(value: Int) -> Text { decimal.text(value, places) }
+pub fn text(value: Int) -> Text {
+  claim result == fixed_point_text(value, 4)
+
+  decimal.text(value, places)
+}

@@ -21,3 +21,14 @@ test "more places are rounded, with a tie away from zero" {
 
 expect read(each("1.0001", "-1.00005", "35", "1e999")) fails :out_of_range
 expect read(each("", "-", "nan", "inf", "0,5", "0.5.")) fails :not_a_number
+
+test "a huge exponent doesn't overflow" {
+  exponent = each("9223372036854775807", "99999999999999999999999")
+  expect read("1e{exponent}") fails :out_of_range
+  expect read("1e-{exponent}") == Reading { value: 0, is_rounded: true }
+}
+
+// This is a second writer, since the reader could share a slip of the first.
+test "every correlation is written as a float of four places is" {
+  for value in -one..=one { expect text(value) == (F64(value) / 10_000.0).to_fixed(4) }
+}

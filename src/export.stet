@@ -11,6 +11,7 @@ pub type Outcome = saved | invalid | already_exists
 // anything that the editor worked out earlier.
 pub fn save(path: Path, exported: Scenario, may_replace: Bool) -> Outcome {
   claim if succeeds { (result is :invalid) == not is_possible(exported.matrix) }
+  claim if succeeds and result is :saved { io.save returned _ or io.save_new returned _ }
 
   text = matrix_file.encode(exported)
   loaded = matrix_file.decode(text) catch _ { panic("an export can be read back") }

@@ -1,8 +1,11 @@
 // What each key does.
+import io
 import extra/term_ui as ui
 import extra/tui { Event, Key }
 import ./app { App }
+import ./file_format { file_bytes }
 import ./repair { keeps_locks }
+import ./variance { is_possible }
 
 // These are 0.01 and 0.0001.
 const coarse_step = 100
@@ -12,19 +15,24 @@ const page = 10
 
 // Returns false for an event that's left to the terminal library, such as Ctrl-Z.
 pub fn handle(edit app: App, event: Event) -> Bool {
-  spec before = old app
+  spec was = old app
 
   // Enter gives the user the matrix that was previewed. Until then, no key changes theirs.
-  claim if before.mode is :previewing(preview) {
+  claim if was.mode is :previewing(preview) {
     app.current.matrix
-      == if event is :key(:enter, :plain) { preview.repair.matrix } else { before.current.matrix }
+      == if event is :key(:enter, :plain) { preview.repair.matrix } else { was.current.matrix }
   }
 
-  claim if before.mode is :repairing(_) { app.current.matrix == before.current.matrix }
+  claim if was.mode is :repairing(_) { app.current.matrix == was.current.matrix }
 
   // No key but undo and redo changes a locked cell.
-  claim (before.mode is :browsing and event is :key(:char('u' | 'U'), :plain))
-    or keeps_locks(app.current.matrix, before.current.matrix, before.locks.value)
+  claim (was.mode is :browsing and event is :key(:char('u' | 'U'), :plain))
+    or keeps_locks(app.current.matrix, was.current.matrix, was.locks.value)
+
+  // What's written is the matrix and the names that were on the screen, and goes where the user
+  // said.
+  claim before io.save(path, bytes, _) { is_export_of(old app, path, bytes) }
+  claim before io.save_new(path, bytes, _) { is_export_of(old app, path, bytes) }
 
   if event is :paste(pasted) {
     if app.mode is :browsing { app.show_typed("") }
@@ -49,6 +57,14 @@ pub fn handle(edit app: App, event: Event) -> Bool {
   }
 
   true
+}
+
+// A preview shows another matrix, so nothing is exported from one.
+spec fn is_export_of(app: App, path: Path, bytes: [u8]) -> Bool {
+  app.mode is :browsing | :confirming_replace
+    and path == app.out
+    and bytes == file_bytes(app.names, app.current.matrix)
+    and is_possible(app.current.matrix)
 }
 
 fn browse(edit app: App, key: Key) {

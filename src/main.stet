@@ -11,6 +11,7 @@ import extra/term_ui as ui
 import ./app { App }
 import ./correlation
 import ./csv_file { BadFile }
+import ./keys
 import ./matrix_file { Loaded }
 import ./portfolio { Portfolio }
 import ./scenario
@@ -31,6 +32,9 @@ claim before io.save_new(_, bytes, _) {
 }
 
 claim never uses files except [io.read_text, io.save, io.save_new]
+
+// Only a key writes a file, so the claims there about what's written cover every file.
+claim never uses files except [io.read_text, keys.handle]
 
 // Edits a correlation matrix. With no MATRIX and no --assets, it opens a sample.
 data Options {

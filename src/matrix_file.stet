@@ -2,6 +2,7 @@
 import csv
 import ./correlation { Correlation, Reading, one }
 import ./csv_file { BadFile }
+import ./file_format { file_bytes }
 import ./matrix { Matrix }
 import ./scenario { Scenario }
 
@@ -76,19 +77,28 @@ fn read_pair(names: [Text], body: [List<Text>], row: Size, column: Size) -> Read
 }
 
 pub fn encode(saved: Scenario) -> Text {
-  var out = csv.Writer.for_programs(',', line_ending: :lf)
-  out.write_cell("asset")
-  for name in saved.names { out.write_cell(name) }
-  out.end_row()
+  claim result == file_bytes(saved.names, saved.matrix)
 
+  var out = ""
+  add_line(edit out, "asset", saved.names)
   for row, name in saved.names {
-    out.write_cell(name)
-    for column in 0..saved.names.size {
-      out.write_cell(correlation.text(saved.matrix.get(row, column)))
-    }
+    invariant out == file_format.first_lines(saved.names, saved.matrix, row)
 
-    out.end_row()
+    values =
+      List.filled_by(saved.names.size, column => correlation.text(saved.matrix.get(row, column)))
+    prove file_format.as_bytes(values) == file_format.numbers(saved.matrix, row)
+    add_line(edit out, name, values)
   }
 
-  out.take_text()
+  out
+}
+
+fn add_line(edit out: Text, first: Str, rest: [Text]) {
+  require rest.size > 0
+  claim out == old out + file_format.line(first, file_format.as_bytes(rest))
+
+  var cells: List<Text> = [first]
+  cells.extend(rest)
+  proof file_format.row_is_joined(cells, file_format.as_bytes(rest), rest.size)
+  csv.add_exact_row(edit out, cells, ',', line_ending: :lf)
 }

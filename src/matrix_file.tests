@@ -1,3 +1,5 @@
+import unicode
+
 fn refusal(text: Str) -> Text {
   _ = decode(text) catch e { return e.message }
   "accepted"
@@ -46,3 +48,17 @@ test "a file that isn't a correlation matrix is refused" {
 }
 
 test "no text causes a panic" (text: Text) { _ = refusal(text) }
+
+// The editor panics rather than export what doesn't read back.
+test "any names that can be given can be exported" (typed: List<Text>) {
+  names = typed.map(name => copy unicode.trim(name))
+  if scenario.problem_with_names(names) is not none { return }
+  written = scenario.uncorrelated(names)
+  expect decode(encode(written)).scenario == written
+}
+
+test "awkward names can be exported" {
+  name: Text = each("\u{feff}A", "A\r\nB", "A\rB", "\"", `\.`, "=A1", "asset", "1.0000", "\x00")
+  written = scenario.uncorrelated([name, "B"])
+  expect decode(encode(written)).scenario == written
+}

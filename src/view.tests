@@ -345,3 +345,16 @@ test "the matrix on the screen after Enter is the previewed one, and has the loc
 
   expect accepted > 10
 }
+
+test "the file has the names and the values that are on the screen" {
+  seed = u64(each(0..20))
+  matrix = samples.small(seed)
+  size = matrix.size()
+  names = List.filled_by(size, at => copy ["Zinc", "Tin", "Lead", "Gold", "Iron", "Coal"][at])
+  var editor = Editor(Scenario { names, matrix }, (100, 40))
+  screen = editor.press_and_wait("-.3\rj]u}r")
+  if screen.starts_with(" PREVIEW") { _ = editor.press("\r") }
+
+  screen_lines = editor.press("e").lines()[1..size + 2].map(line => line.words().list().join(","))
+  expect Fs.files["out.csv"] == "asset,{screen_lines.join("\n")}\n"
+}
