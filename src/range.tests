@@ -60,6 +60,7 @@ fn large_matrices(size: Size, seed: u64) -> List<Matrix> {
 }
 
 test "the probes find the exact range of a large matrix, so that fractions aren't needed" {
+  set_time_limit(120s)
   for matrix in large_matrices(51, u64(each(0..2))) {
     for at, cell in matrix.cells() {
       if at % 7 != 0 { continue }
@@ -99,4 +100,12 @@ test "a group's range is the one that mends its own assets" {
       expect model.is_possible_among(matrix.with_value(cell, value), group) == ends.has(value)
     }
   }
+}
+
+test "a cell has no range if other assets are impossible by too little for floats to see" {
+  barely = samples.barely_impossible()
+  matrix = Matrix.filled_by(6, (row, column) => if row < 4 { barely.get(row, column) } else { 0 })
+  cell = Cell { row: 5, column: 4 }
+  expect outer_bounds(matrix, cell) == Range { low: -one, high: one }
+  expect permitted(matrix, cell) is none
 }

@@ -22,6 +22,10 @@ pub fn from_factors(size: Size, factors: Size, seed: u64) -> Matrix {
   })
 }
 
+// It's invalid, with an eigenvalue of about -1e-14. The first three assets have a riskless
+// portfolio of 336, 527 and -625, whose covariance with the fourth is one last place.
+pub fn barely_impossible() -> Matrix { Matrix.from_rows([[], [0], [5376, 8432], [5, -2, 1]]) }
+
 // These values often give a matrix that's exactly singular.
 const round_values = [0, 0, 0, 5000, 5000, -5000, 6000, 8000, -8000, 2800, 9600, one, -one]
 

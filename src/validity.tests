@@ -61,3 +61,22 @@ test "a portfolio that's only riskless within its own block doesn't make a matri
   expect not has_factor(spoiled, [riskless.Riskless { asset: 2, weights: [1, 1, 1, 0] }])
   expect not has_factor(spoiled, [riskless.Riskless { asset: 2, weights: [0, 0, 0, 0] }])
 }
+
+test "elimination settles what's too near the edge for floats" {
+  expect judge_by_factors(samples.barely_impossible()) is none
+  expect settle(samples.barely_impossible()) == :impossible
+  expect not model.is_possible(samples.barely_impossible())
+
+  // These five factors make six assets singular, by a portfolio that has no simple fractions.
+  loads = [
+    [49, 6, 55, -7, 67],
+    [43, 6, 35, 43, 71],
+    [31, 61, -41, -39, 46],
+    [10, 43, 61, -63, 19],
+    [-19, -61, 23, 67, 30],
+    [1, 9, -58, 25, 77],
+  ]
+  matrix = Matrix.filled_by(6, (a, b) => [0, 1, 2, 3, 4].sum(at => loads[a][at] * loads[b][at]))
+  expect judge_by_factors(matrix) is none
+  expect settle(matrix) == :singular and expected_verdict(matrix) == :singular
+}

@@ -4,7 +4,7 @@ from driver import editor, estimate, has_cholesky_factor, read_rows, write_matri
 
 ASSETS = 200
 
-# Each run takes about a second. By elimination, one key took over 20 in the market.
+# Each run takes about a second. By elimination, each key took 3 in the market.
 SECONDS = 30
 
 TOUR = b"jl" * 10 + b"kh" * 10 + b"j" * 50 + b"k" * 50
