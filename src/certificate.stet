@@ -111,9 +111,6 @@ pub fn shows_possible(matrix: Matrix, portfolios: [Riskless], factor: Factor) ->
   var rows = lower_rows(matrix)
   spec size = matrix.size()
   for portfolio in portfolios {
-    invariant rows.size == size and is_triangle(rows)
-    invariant if is_semidefinite(values(rows), size) { is_possible(matrix) }
-
     (asset, weights) = (portfolio.asset, portfolio.weights)
     if weights[asset] == 0 or not is_riskless(rows, weights) { return false }
 
@@ -213,11 +210,7 @@ fn explained(later: [Int], earlier: [Int]) -> i128 {
   claim result == variance.dot(later, earlier, earlier.size)
 
   var total: i128 = 0
-  for at in 0..earlier.size {
-    invariant total == variance.dot(later, earlier, at)
-
-    total += i128(later[at]) * earlier[at]
-  }
+  for at in 0..earlier.size { total += i128(later[at]) * earlier[at] }
 
   total
 }

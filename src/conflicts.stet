@@ -33,9 +33,7 @@ pub fn find(matrix: Matrix) -> List<Conflict> {
     found.push(shrink(matrix, others))
   }
 
-  for at, conflict in found {
-    invariant are_impossible(found[..at], matrix) and (at == 0 or not is_possible(matrix))
-
+  for conflict in found {
     if is_valid_among(matrix, conflict.assets) { panic("a conflict is impossible") }
   }
 
@@ -67,12 +65,10 @@ fn is_valid_among(matrix: Matrix, assets: [Size]) -> Bool {
     variance.picked(triangle(matrix), assets),
     assets.size,
   )
-  prove variance.is_block(triangle(block), triangle(matrix), matrix.size(), places)
   proof variance.block_is_semidefinite(triangle(block), triangle(matrix), matrix.size(), places)
   prove if every asset in 0..matrix.size() { assets.has(asset) } {
     is_possible(block) == is_possible(matrix)
   } by {
-    prove every asset in 0..matrix.size() { places.has(asset) } by { prove assets.has(asset) }
     variance.order_is_ignored(triangle(block), triangle(matrix), matrix.size(), places)
   }
 

@@ -65,7 +65,6 @@ pub fn eliminate(matrix: Matrix, kept: Size) -> Remainder? {
   }
 
   while remainder.rows.size > kept {
-    invariant min(kept, matrix.size()) <= remainder.rows.size <= matrix.size()
     invariant is_possible(matrix) == remainder.allows(0)
     invariant every extra: Int {
       if kept >= 2 { allows(matrix, extra) == remainder.allows(extra) }
@@ -111,10 +110,6 @@ fn Remainder.without_last(self) -> Remainder? {
     }
 
     left = Remainder { rows: copy @rows[..size], denominator: copy @denominator, is_singular: true }
-    prove every j in 0..=size { entry(values(@rows), size, j) == 0 }
-    prove every i in 0..size, j in 0..=i {
-      entry(values(@rows), i, j) == entry(values(left.rows), i, j)
-    }
 
     prove every extra: Int {
       if extra == 0 or has_pair_left { @allows(extra) == left.allows(extra) }
@@ -159,7 +154,6 @@ fn Remainder.without_last(self) -> Remainder? {
     variance.row(values(@rows), size),
     size,
   )
-  prove divisor.value() > 0
   prove @denominator.value() * pivot.value() == divisor.value() * lowest.value()
     and lowest.value() > 0
   left = Remainder { rows, denominator: lowest, is_singular: @is_singular }

@@ -82,8 +82,6 @@ pub fn encode(saved: Scenario) -> Text {
   var out = ""
   add_line(edit out, "asset", saved.names)
   for row, name in saved.names {
-    invariant out == file_format.first_lines(saved.names, saved.matrix, row)
-
     values =
       List.filled_by(saved.names.size, column => correlation.text(saved.matrix.get(row, column)))
     prove file_format.as_bytes(values) == file_format.numbers(saved.matrix, row)

@@ -157,7 +157,6 @@ fn exact(matrix: Matrix, cell: Cell) -> Range? {
   reordered = matrix.block(order)
   spec places = order.map(asset => Int(asset))
   prove every asset in 0..matrix.size() { places.has(asset) } by { prove order.has(asset) }
-  prove variance.is_block(triangle(reordered), triangle(matrix), matrix.size(), places)
   prove every value: Correlation {
     is_possible_with(matrix, cell, value) == elimination.allows(reordered, value - matrix.at(cell))
   } by {
@@ -209,8 +208,6 @@ fn of_pair(left: Remainder, current: Correlation) -> Range? {
   } by {
     prove (value - current <= up)
       == ((value - current) * left.denominator.value() <= reach.value() - shared.value())
-    prove (current - value <= down)
-      == ((current - value) * left.denominator.value() <= reach.value() + shared.value())
   }
 
   between(current - down, current + up)

@@ -37,14 +37,10 @@ pub proof fn bump_changes_variance(
     last = count - 1
     bump_changes_variance(b, a, r, c, extra, w, last)
     added = if last == r { extra } else { 0 }
-    prove every j in 0..last {
-      entry(b, last, j) == entry(a, last, j) + if j == c { added } else { 0 }
-    }
 
     buying_changes_dot(w, row(b, last), row(a, last), c, added, last)
     dot_commutes(w, row(b, last), last)
     dot_commutes(w, row(a, last), last)
-    prove entry(b, last, last) == entry(a, last, last) + if last == c { added } else { 0 }
   }
 }
 

@@ -133,12 +133,6 @@ pub proof fn pivot_keeps_bumps(
     == is_semidefinite(bumped(b, 1, 0, after, k), k)
 
   (whole, left) = (bumped(a, 1, 0, before, k + 1), bumped(b, 1, 0, after, k))
-  prove every j in 0..=k { entry(whole, k, j) == entry(a, k, j) }
-  prove every i in 0..k, j in 0..=i {
-    entry(a, k, k) * entry(whole, i, j) == d * entry(left, i, j) + entry(a, k, i) * entry(a, k, j)
-  } by {
-    cases i == 1 and j == 0
-  }
 
   positive_pivot(whole, d, left, k)
 }

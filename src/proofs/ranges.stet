@@ -12,9 +12,6 @@ pub proof fn possible_between(matrix: Matrix, cell: Cell, low: Int, value: Int, 
     variance_is_line(matrix, cell, low, held.weights)
     variance_is_line(matrix, cell, value, held.weights)
     variance_is_line(matrix, cell, high, held.weights)
-    line_is_between(slope(cell, held.weights), low, value, high)
-    prove variance(with_value(matrix, cell, low), held.weights, matrix.size()) >= 0
-    prove variance(with_value(matrix, cell, high), held.weights, matrix.size()) >= 0
   }
 }
 
@@ -38,11 +35,6 @@ proof fn variance_is_line(matrix: Matrix, cell: Cell, value: Int, w: [Int]) {
   )
 }
 
-proof fn line_is_between(rate: Int, low: Int, value: Int, high: Int) {
-  require low <= value <= high
-  claim rate * value >= rate * low or rate * value >= rate * high
-}
-
 // A pair of assets is possible exactly if it has no negative variance or determinant.
 pub proof fn pair_is_semidefinite(a: [List<Int>]) {
   claim is_semidefinite(a, 2)
@@ -57,36 +49,29 @@ pub proof fn pair_is_semidefinite(a: [List<Int>]) {
     negative_pivot(a, 1)
   } else if shared * shared <= first * second {
     prove every held: Holdings { variance(a, held.weights, 2) >= 0 } by {
-      variance_of_pair(a, held.weights)
       square_is_completed(first, shared, second, item(held.weights, 0), item(held.weights, 1))
     }
   } else if second == 0 {
     zero_pivot_with_covariance(a, 1, 0)
   } else {
-    variance_of_pair(a, [second, -shared])
     prove variance(a, [second, -shared], 2) == second * (first * second - shared * shared)
-    prove variance(a, [second, -shared], 2) < 0
   }
 }
 
 proof fn variance_of_pair(a: [List<Int>], w: [Int]) {
   claim variance(a, w, 2)
-      == entry(a, 0, 0) * item(w, 0) * item(w, 0)
-        + 2 * entry(a, 1, 0) * item(w, 0) * item(w, 1)
-        + entry(a, 1, 1) * item(w, 1) * item(w, 1) by {
-    unfold variance(a, w, 2) 3
-  }
+    == entry(a, 0, 0) * item(w, 0) * item(w, 0)
+      + 2 * entry(a, 1, 0) * item(w, 0) * item(w, 1)
+      + entry(a, 1, 1) * item(w, 1) * item(w, 1)
 }
 
 proof fn square_is_completed(first: Int, shared: Int, second: Int, x: Int, y: Int) {
   require first >= 0, second >= 0, shared * shared <= first * second
   claim first * x * x + 2 * shared * x * y + second * y * y >= 0
 
-  if second == 0 {
-    prove shared == 0
-  } else {
+  if second > 0 {
+    // Multiplied by `second`, it's a square plus the determinant times another.
     root = shared * x + second * y
-    prove (first * second - shared * shared) * (x * x) >= 0
     prove second * (first * x * x + 2 * shared * x * y + second * y * y)
       == root * root + (first * second - shared * shared) * (x * x)
     factor_is_not_negative(second, first * x * x + 2 * shared * x * y + second * y * y)
@@ -115,7 +100,6 @@ pub proof fn block_is_semidefinite(a: [List<Int>], b: [List<Int>], size: Int, as
   claim if is_semidefinite(b, size) { is_semidefinite(a, assets.size) }
 
   signs = assets.map(_ => 1)
-  prove every i in 0..assets.size { item(signs, i) == 1 and item(assets, i) == assets[i] }
   copies_are_semidefinite(a, b, size, assets, signs, assets.size)
 }
 
@@ -124,12 +108,7 @@ pub proof fn order_is_ignored(a: [List<Int>], b: [List<Int>], size: Int, order: 
   claim is_semidefinite(a, order.size) == is_semidefinite(b, size)
 
   places = range_list(0, size).map(asset => order.find(asset) else 0)
-  prove places.size == size and every asset in 0..size {
-    0 <= places[asset] < order.size and order[places[asset]] == asset
-  }
 
-  prove every i in 0..size, j in 0..=i { entry(b, i, j) == mirrored(a, places[i], places[j]) }
-  block_is_semidefinite(a, b, size, order)
   block_is_semidefinite(b, a, order.size, places)
 }
 

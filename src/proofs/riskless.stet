@@ -30,7 +30,6 @@ proof fn joint_grows(a: [List<Int>], x: [Int], w: [Int], k: Int) {
 
   joint_with_one_more(a, x, k, w, k)
   covariance_is_dot(a, k, w, k)
-  prove covariance(a, k, w, k + 1) == dot(row(a, k), w, k) + entry(a, k, k) * item(w, k)
 }
 
 proof fn riskless_has_no_joint(a: [List<Int>], x: [Int], held: Int, w: [Int], size: Int) {
@@ -82,8 +81,6 @@ proof fn variance_of_mixed(
     dot_commutes(y, row(a, last), last)
     dot_commutes(x, row(a, last), last)
     dot_commutes(w, row(a, last), last)
-    prove dot(row(a, last), y, last)
-      == p * dot(row(a, last), x, last) + q * dot(row(a, last), w, last)
     prove item(y, last) == p * item(x, last) + q * item(w, last)
   }
 }
@@ -107,9 +104,7 @@ proof fn selling_keeps_variance(
   riskless_has_no_joint(a, x, size, w, size)
   riskless_has_no_joint(a, w, size, w, size)
   variance_is_joint(a, w, size)
-  prove item(sold, asset) == 0
   bump_changes_variance(b, a, asset, asset, extra, sold, size)
-  prove variance(b, sold, size) == p * p * variance(a, x, size)
 }
 
 pub proof fn riskless_asset_can_be_raised(
