@@ -29,6 +29,10 @@ pub fn handle(edit app: App, event: Event) -> Bool {
   claim (was.mode is :browsing and event is :key(:char('u' | 'U'), :plain))
     or keeps_locks(app.current.matrix, was.current.matrix, was.locks.value)
 
+  // No key but those and Space changes which cells are locked.
+  claim (was.mode is :browsing and event is :key(:char('u' | 'U' | ' '), :plain))
+    or identical(app.locks, was.locks)
+
   // What's written is the matrix and the names that were on the screen, and goes where the user
   // said.
   claim before io.save(path, bytes, _) { is_export_of(old app, path, bytes) }
