@@ -14,7 +14,10 @@
 4. A repair never changes a cell that I locked.
 5. A repair that I'm offered is valid. If none is found, I'm told, and nothing changes.
 6. Every value in the range that I'm shown makes the matrix valid, and no value outside it does.
-7. The assumptions in a group that I'm shown really can't all be true.
+7. The assumptions in a group that I'm shown really can't all be true. If my matrix is impossible,
+   I'm shown at least one group.
+8. A file that I export has the names and the matrix that are on my screen.
+9. The matrix that I get by accepting a repair is the one that I previewed.
 
 ## Other rules
 - A tie in the fifth place is rounded away from zero.

@@ -53,43 +53,65 @@ and saved. Without `--portfolio`, the assets have equal weights and a volatility
 | `u`, `U` | undo, redo |
 | `e`, `?`, `q` | export, list the keys, quit |
 
-With 200 assets an edit takes about a tenth of a second, and a repair up to two seconds. With 500 an
-edit takes up to two seconds, and a repair from a few seconds to about half a minute. Esc stops it.
+With 200 assets a move of the cursor takes a few thousandths of a second, an edit up to about a tenth,
+and a repair up to two seconds. With 500 a move takes up to a tenth of a second, an edit up to two
+seconds, and a repair from a few seconds to about half a minute. Esc stops a repair.
+
+That includes a matrix that's exactly singular in a simple way, as with a correlation of 1, or three
+assets at -0.5. The exception is any other matrix whose smallest eigenvalue is within about 1e-12 of 0,
+which pressing `<` or `>` on cell after cell can bring about. It's worked out in exact fractions, and
+so is a range that ends at one. A key can then take 3 seconds at 200 assets and minutes at 500, and
+can't be stopped.
 
 ## What's proved
 A matrix is *possible* if no portfolio has a negative variance under it (src/variance.stet).
 
 - The matrix is exactly symmetric, with ones on the diagonal.
-- It's judged valid exactly when it's possible, with no tolerance either way. Floats find the
-  eigenvalues, and whole numbers check what they say.
-- Every file that's written reads back, by the editor's own reader, as a possible matrix. A possible
-  matrix is never refused as invalid.
+- It's judged valid exactly when it's possible, with no tolerance either way. Floats propose the
+  evidence, and whole numbers check it.
+- The selected cell's range has every value that makes the matrix possible, and no other. It has no
+  range only if no value does. The range is never left over from another cell or an earlier matrix.
+- An impossible matrix has at least one group in its list, and a possible one has none.
+- No key but undo and redo changes a locked cell. Only those and Space change which are locked.
+- The search for a repair is given your matrix and your locks, and changes neither. It doesn't end
+  without a preview or a warning, unless you stop it. In a preview, Enter gives you the previewed
+  matrix, and no other key changes yours.
+- Every file that's written has the editor's names and its current matrix, in order and to four places.
+  That matrix is possible, and isn't written while a preview hides it. The file's bytes are described
+  in src/file_format.stet, apart from the editor's reader and writer. The quoting of a name is taken
+  from the csv library's own description. A possible matrix is never refused as invalid.
 
-The proofs don't rule out a panic, which would undo that key and say so.
+The proofs are about the editor's state, and stop before it's drawn. They don't say that a key is
+quick or ever finishes, and don't rule out a panic, which would undo that key and say so.
 
 ## What's checked on every call
 The code tests these answers before it gives them, and it's proved that none can skip its test.
 
-- A repair that the search returns is possible, and has every locked cell unchanged.
+- A repair that's previewed is possible, and has every cell that you locked unchanged.
 - The correlations in each group that's listed really are impossible together.
+- A file reads back, by the editor's own reader, as a possible matrix.
+- The square roots and the common divisors that exact fractions take from the big-integer library.
 
 ## What's only tested
-- The ranges, that a group has no asset to spare, and the warning that a matrix is singular. They're
-  compared with exact determinants on thousands of small matrices.
+- That the screen shows the state: the matrix, the preview, the range, the groups and the marks.
+  Tests compare the drawn matrix with the preview before it, and with the exported file.
+- The range for a cell's group alone, that a group has no asset to spare, and the warning that a matrix
+  is singular. They're compared with exact determinants on small matrices.
 - That a repair is found when the locks leave room, and is near your matrix. The search can miss one,
   and then says that it found none.
-- The eigenvalue and the risk that are shown, reading and writing CSV, and the screen and keys. That
-  includes passing your locks to the search, and applying the repair that you accept.
+- That a singular matrix is quick, on six kinds of 51 assets and, in the built program, two of 200.
+- The eigenvalue and the risk that are shown, reading files and typed values, what undo brings back,
+  and what the other keys do.
 
 ## The code
 | In src/ | What it has |
 |-|-|
 | correlation, matrix, scenario, portfolio | The data |
-| validity, certificate, twins, elimination | The exact verdict |
+| validity, certificate, riskless, elimination | The exact verdict |
 | range, conflicts, assessment | What's worked out about a matrix |
-| repair, attempt, nearest | The search for a repair |
+| repair, attempt, nearest, twins | The search for a repair |
 | floats, eigen, cholesky | Linear algebra in floats |
 | csv_file, matrix_file, export | Files |
 | app, history, keys | The editor's state, and what each key does |
 | view, grid, verdict_line, help and the panels | The screen |
-| variance, proofs/ | What "possible" means, and the algebra behind the proofs |
+| variance, file_format, proofs/ | What "possible" and a file mean, and the algebra behind the proofs |

@@ -1,5 +1,5 @@
-// Checks, in whole numbers, what floats say about a matrix. They only propose the
-// evidence, so their rounding can cost time, but can't give a wrong verdict.
+// Checks, in whole numbers, what floats say about a matrix. They only propose the evidence, so
+// their rounding can cost time, but can't give a wrong verdict or a wrong range.
 import ./cholesky { Factor }
 import ./correlation { Correlation, one }
 import ./eigen { Eigenpair }
