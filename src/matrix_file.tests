@@ -62,3 +62,8 @@ test "awkward names can be exported" {
   written = scenario.uncorrelated([name, "B"])
   expect decode(encode(written)).scenario == written
 }
+
+test "a file of bare numbers doesn't lose its first asset" {
+  // This is impossible, but it's valid without its first row and column.
+  expect refusal("1.0,0.9,0.8\n0.9,1.0,-0.3\n0.8,-0.3,1.0\n").starts_with("it has no names")
+}
