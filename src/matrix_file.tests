@@ -1,4 +1,5 @@
 import unicode
+import ./samples
 
 fn refusal(text: Str) -> Text {
   _ = decode(text) catch e { return e.message }
@@ -66,4 +67,39 @@ test "awkward names can be exported" {
 test "a file of bare numbers doesn't lose its first asset" {
   // This is impossible, but it's valid without its first row and column.
   expect refusal("1.0,0.9,0.8\n0.9,1.0,-0.3\n0.8,-0.3,1.0\n").starts_with("it has no names")
+}
+
+// The matrix's cells, as another program might write them.
+fn written_cells(matrix: Matrix, diagonal: Str, places: Size) -> List<List<Text>> {
+  matrix.assets().map(row => matrix.assets().map(column => {
+    value = F64(matrix.get(row, column)) / 10_000.0
+    if row == column { copy diagonal } else { value.to_fixed(places) }
+  }))
+}
+
+fn as_file(rows: [List<Text>]) -> Text { rows.map(row => row.join(",") + "\n").join("") }
+
+test "a file opens with all of its assets if it has names, and is refused if it hasn't" {
+  (diagonal, places) = (each("1", "1.000e+00", "0.9999999999999998", ""), each(4, 18))
+  for seed in u64(0)..50 {
+    matrix = samples.small(seed)
+    cells = written_cells(matrix, diagonal, places)
+    expect refusal(as_file(cells)).starts_with("it has no names")
+
+    // Names can be numbers too, such as tickers or positions.
+    for first_name in [0, 7203] {
+      names = matrix.assets().map(at => "{first_name + at}")
+      body = matrix.assets().map(at => [copy names[at]] + cells[at])
+      for corner in ["", "asset", "2027"] {
+        text = "{corner},{names.join(",")}\n{as_file(body)}"
+
+        // Blank,0,1 over a blank diagonal could be either.
+        if corner == "" and diagonal == "" and names == ["0", "1"] {
+          expect refusal(text).starts_with("it has no names")
+        } else {
+          expect decode(text).scenario == Scenario { names, matrix }
+        }
+      }
+    }
+  }
 }
