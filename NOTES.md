@@ -23,6 +23,8 @@
 - A tie in the fifth place is rounded away from zero.
 - A file is refused, with exit code 2, if its two triangles differ after rounding, its diagonal isn't
   1, or its names are blank, repeated or in a different order down the side. An invalid matrix opens.
+- A file with no names is refused. It's known by a 1 in its corner, or by a blank diagonal below a
+  first line of correlations. Names may be numbers if the corner has a word.
 - An asset that the portfolio leaves out isn't held. Weights needn't add up to 1, and may be negative.
 - A cell's range assumes that every other cell stays as it is. If no value mends the whole matrix, a
   cell in a conflict shows the range that would mend its own group.

@@ -9,15 +9,19 @@ import ./scenario { Scenario }
 // `rounded_pairs` counts the correlations that had more places than are kept.
 pub data Loaded { scenario: Scenario, rounded_pairs: Size }
 
+const no_names = "it has no names. Put them along the top and down the side, with a word such as "
+  + "asset in the corner"
+
 // The matrix needn't be valid, since the editor is there to mend it. A blank cell takes its
 // mirror's value, so a triangle is enough.
 pub fn decode(text: Str) -> Loaded {
   rows = csv_file.rows(text)
   header = rows.first() else fail BadFile { message: "it's empty" }
+  body = rows[1..]
+  if is_row_of_values(header, body) { fail BadFile { message: no_names } }
+
   names = copy header[1..]
   if scenario.problem_with_names(names) is some(message) { fail BadFile { message } }
-
-  body = rows[1..]
   check_shape(names, body)
 
   var triangle = List<List<Correlation>>(), rounded_pairs = 0
@@ -37,6 +41,19 @@ pub fn decode(text: Str) -> Loaded {
   }
 
   Loaded { scenario: Scenario { names, matrix: Matrix.from_rows(triangle) }, rounded_pairs }
+}
+
+// A bare matrix is symmetric, so its first row and column would pass for names. What gives it away
+// is that its corner is on the diagonal, and is 1, or blank as the next cell of the diagonal is.
+fn is_row_of_values(header: [Text], body: [List<Text>]) -> Bool {
+  if not header[0].is_empty() { return value_of(header[0]) == one }
+  next_on_diagonal = body.first()?.get(1) else return false
+  next_on_diagonal.is_empty() and header[1..].all(cell => value_of(cell) is not none)
+}
+
+fn value_of(cell: Str) -> Correlation? {
+  reading = correlation.read(cell) catch _ { return none }
+  reading.value
 }
 
 fn check_shape(names: [Text], body: [List<Text>]) {
