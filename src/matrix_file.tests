@@ -103,3 +103,8 @@ test "a file opens with all of its assets if it has names, and is refused if it 
     }
   }
 }
+
+test "a triangle that's cut off in its last correlation doesn't open with another value" {
+  // The last line was C,.25,.75,1.
+  expect refusal(",A,B,C\nA,1\nB,.5,1\nC,.25,.7").contains("cut short")
+}
