@@ -108,3 +108,26 @@ test "a triangle that's cut off in its last correlation doesn't open with anothe
   // The last line was C,.25,.75,1.
   expect refusal(",A,B,C\nA,1\nB,.5,1\nC,.25,.7").contains("cut short")
 }
+
+test "a file that's cut short at any byte is refused, or has lost nothing" {
+  layout = each("square", "lower", "upper")
+  for seed in u64(0)..20 {
+    matrix = samples.small(seed)
+    names = matrix.assets().map(at => "A{at}")
+    cells = written_cells(matrix, "1.0000", 4)
+    body = matrix.assets().map(
+      at => [copy names[at]] + match layout {
+        "lower" => copy cells[at][..=at]
+        "upper" => List.filled(at, Text()) + cells[at][at..]
+        else => copy cells[at]
+      }
+    )
+
+    text = "asset,{names.join(",")}\n{as_file(body)}"
+    expect refusal(text) == "accepted"
+    for size in 0..text.size {
+      loaded = decode(text[..size]) catch _ { continue }
+      expect loaded.scenario == Scenario { names, matrix }
+    }
+  }
+}
