@@ -6,6 +6,9 @@
 - **How many places are saved?** The spec doesn't say. It's four.
 - **Is unfinished work saved?** No. The only file that's written is an export, so that no invalid
   matrix can reach a backtest. Locks last for one session.
+- **Should every file have to end with a line break?** None has to, since some programs leave it off.
+  So a portfolio, or a lower triangle with no diagonal, that's cut short in its last number opens
+  with what's left of it: 35% becomes 3, which is 300%.
 
 ## What must always hold
 1. My matrix is exactly symmetric, with ones on the diagonal.
@@ -25,6 +28,8 @@
   1, or its names are blank, repeated or in a different order down the side. An invalid matrix opens.
 - A file with no names is refused. It's known by a 1 in its corner, or by a blank diagonal below a
   first line of correlations. Names may be numbers if the corner has a word.
+- The diagonal may be left out. But if the first row has it and the last stops before it, the file is
+  refused as cut short.
 - An asset that the portfolio leaves out isn't held. Weights needn't add up to 1, and may be negative.
 - A cell's range assumes that every other cell stays as it is. If no value mends the whole matrix, a
   cell in a conflict shows the range that would mend its own group.

@@ -71,6 +71,14 @@ fn check_shape(names: [Text], body: [List<Text>]) {
       fail BadFile { message: "the row for {names[at]} has more cells than the header" }
     }
   }
+
+  // In a lower triangle, only the diagonal shows that the last correlation has all of its digits.
+  last = names.size - 1
+  if read_cell(names, body, 0, 0) is not none and body[last].size <= names.size {
+    fail BadFile {
+      message: "it may be cut short, since the row for {names[last]} stops before its 1",
+    }
+  }
 }
 
 // Returns none for a cell that's blank or left off the end of its row.
