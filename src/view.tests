@@ -107,6 +107,14 @@ test "it asks once before it replaces a file" {
   expect editor.press("]e").contains("Exported") and Fs.files["out.csv"].contains("0.8100")
 }
 
+test "it asks before it replaces what another editor has exported since" {
+  var mine = Editor(), theirs = Editor(uncorrelated(2))
+  expect mine.press("e").contains("Exported") and theirs.press(".5\rey").contains("Exported")
+  expect mine.press("]e").contains("out.csv already exists")
+  expect Fs.files["out.csv"] == "asset,A0,A1\nA0,1.0000,0.5000\nA1,0.5000,1.0000\n"
+  expect mine.press("y").contains("Exported") and Fs.files["out.csv"].contains("0.8100")
+}
+
 test "an export that fails says why, and the changes still count as unexported" {
   Fs.free_bytes = 0
   var editor = Editor()
