@@ -3,6 +3,7 @@ import io
 import ./assessment { Assessment }
 import ./correlation { Correlation, one }
 import ./export
+import ./file_format { file_bytes }
 import ./history { History }
 import ./matrix { Cell, Matrix }
 import ./portfolio { Portfolio }
@@ -309,9 +310,15 @@ pub fn App.has_unexported_changes(self) -> Bool {
   @current.matrix != (@exported else @opened).matrix
 }
 
-// It asks before it replaces a file that this session didn't write.
+// It asks before it replaces anything but this session's last export.
 pub fn App.export(edit self, is_confirmed: Bool = false) {
-  claim before io.save(_, _, _) { is_confirmed or old @exported is not none }
+  claim before io.save(path, _, _) {
+    is_confirmed or any io.read_text(read_from, _) returned text {
+      read_from == path
+        and old @exported is some(last)
+        and text.bytes == file_bytes(old @names, last.matrix)
+    }
+  }
 
   // It only counts as exported once it's been saved.
   claim identical(@exported, old @exported) or io.save returned _ or io.save_new returned _

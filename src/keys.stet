@@ -38,6 +38,11 @@ pub fn handle(edit app: App, event: Event) -> Bool {
   claim before io.save(path, bytes, _) { is_export_of(old app, path, bytes) }
   claim before io.save_new(path, bytes, _) { is_export_of(old app, path, bytes) }
 
+  // Only a yes to the question counts as leave to replace a file.
+  claim before App.export(_, is_confirmed) {
+    not is_confirmed or (was.mode is :confirming_replace and event is :key(:char('y'), :plain))
+  }
+
   if event is :paste(pasted) {
     if app.mode is :browsing { app.show_typed("") }
     if app.mode is :typing(text) { app.show_typed(text + pasted.trim()) }
