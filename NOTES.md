@@ -21,6 +21,7 @@
    I'm shown at least one group.
 8. A file that I export has the names and the matrix that are on my screen.
 9. The matrix that I get by accepting a repair is the one that I previewed.
+10. I'm asked before an export replaces anything but my own last export from this session.
 
 ## Other rules
 - A tie in the fifth place is rounded away from zero.
@@ -41,5 +42,6 @@
 - A repair isn't singular, unless cells that it has to keep leave no room, as a correlation of 1 does.
 - If locked cells are exactly singular in some other way, as 0.9, 0.9 and 0.62 are, a repair is seldom
   found, since the other rows would have to fit exactly in four places. Easing one by 0.0001 helps.
-- An export asks before it replaces a file, unless this session has exported there already.
+- Two editors can share an `--out`. Each asks before it replaces the other's export, unless the two
+  are saved in the same instant. Neither is told that its own has been replaced.
 - `q` asks first if there are changes that haven't been exported. Ctrl-C doesn't, and exits with 130.

@@ -325,7 +325,7 @@ pub fn App.export(edit self, is_confirmed: Bool = false) {
 
   @mode = :browsing
   scenario = Scenario { names: @names, matrix: @current.matrix }
-  outcome = export.save(@out, scenario, is_confirmed or @exported is not none) catch e {
+  outcome = export.save(@out, scenario, is_confirmed or @is_last_export_in_place()) catch e {
     @notice = :warning("Not exported: {e.unquoted()}.")
     return
   }
@@ -338,4 +338,9 @@ pub fn App.export(edit self, is_confirmed: Bool = false) {
     :invalid => @notice = :warning("Not exported: the matrix is invalid.")
     :already_exists => @mode = :confirming_replace
   }
+}
+
+fn App.is_last_export_in_place(self) -> Bool {
+  last = @exported else return false
+  export.is_saved_at(@out, Scenario { names: @names, matrix: last.matrix })
 }

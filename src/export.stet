@@ -26,3 +26,10 @@ pub fn save(path: Path, exported: Scenario, may_replace: Bool) -> Outcome {
 
   :saved
 }
+
+// Returns true if the file is this scenario's export, byte for byte. One that can't be read isn't,
+// and neither is a pipe or a terminal, where a read would wait.
+pub fn is_saved_at(path: Path, exported: Scenario) -> Bool {
+  expected = matrix_file.encode(exported)
+  (io.stat(path)?.kind == :file and io.read_text(path, expected.size) == expected) catch _ { false }
+}

@@ -31,7 +31,7 @@ claim before io.save_new(_, bytes, _) {
   }
 }
 
-claim never uses files except [io.read_text, io.save, io.save_new]
+claim never uses files except [io.stat, io.read_text, io.save, io.save_new]
 
 // Only a key writes a file, so the claims there about what's written cover every file.
 claim never uses files except [io.read_text, keys.handle]

@@ -115,6 +115,18 @@ test "it asks before it replaces what another editor has exported since" {
   expect mine.press("y").contains("Exported") and Fs.files["out.csv"].contains("0.8100")
 }
 
+test "it asks whatever has changed in the file, and doesn't if it's gone" {
+  var editor = Editor()
+  _ = editor.press("e")
+  mine = copy Fs.files["out.csv"]
+  changed = each(mine.replace("0.8000", "0.8001"), concat([mine, "\n"]), [], [0xff])
+  Fs.files["out.csv"] = changed
+  expect editor.press("e").contains("already exists") and Fs.files["out.csv"] == changed
+
+  Fs.files.clear()
+  expect editor.press("ne").contains("Exported") and Fs.files["out.csv"] == mine
+}
+
 test "an export that fails says why, and the changes still count as unexported" {
   Fs.free_bytes = 0
   var editor = Editor()
