@@ -62,6 +62,13 @@ test "it goes on to the rows if the block isn't enough" {
   expect matrix.differences(repair.matrix).all(changed => changed.column <= 2)
 }
 
+test "it goes on to the rows if twins disagree about an asset outside the block" {
+  matrix = Matrix.from_rows([[], [10_000], [1000, 6000], [0, 4000, 1000]])
+  repair = repaired(matrix, [cell(1, 0)])
+  expect repair.scope == :rows
+  expect repair.matrix == Matrix.from_rows([[], [10_000], [3500, 3500], [2000, 2000, 1000]])
+}
+
 test "a correlation can be locked at 1 or -1, or very near" {
   value = each(10_000, -10_000, 9999, -9999, 9990)
   matrix = samples.from_factors(25, 40, 3).with_value(cell(7, 2), value)
