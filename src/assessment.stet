@@ -8,6 +8,7 @@ pub type Assessment {
   pub readonly matrix: Matrix,
   pub readonly check: Check,
   pub readonly conflicts: List<Conflict>,
+  pub readonly conflicting_assets: Set<Size>,
   conflict_by_cell: Map<Cell, Size>,
 }
   claim @check.verdict.is_valid == is_possible(@matrix)
@@ -25,7 +26,8 @@ pub fn Assessment.new(take matrix: Matrix) -> Assessment {
     for cell in conflict.cells() { conflict_by_cell[cell] = at }
   }
 
-  Assessment { matrix, check, conflicts: found, conflict_by_cell }
+  conflicting_assets = Set.of(found.flat_map(conflict => conflict.assets))
+  Assessment { matrix, check, conflicts: found, conflicting_assets, conflict_by_cell }
 }
 
 pub fn Assessment.is_valid(self) -> Bool { @check.verdict.is_valid }

@@ -15,6 +15,15 @@ pub table Scope | description: Str {
 
 pub fn Scope.wider(self) -> Scope? { Scope.all.get(Int(self) + 1) }
 
+pub fn Scope.covers(self, original: Assessment, cell: Cell) -> Bool {
+  assets = original.conflicting_assets
+  match self {
+    :block => original.conflict_at(cell) is not none
+    :rows => assets.has(cell.row) or assets.has(cell.column)
+    :whole => true
+  }
+}
+
 pub type Repair { pub readonly matrix: Matrix, pub readonly scope: Scope }
   claim is_possible(@matrix)
 
@@ -22,6 +31,15 @@ pub type Repair { pub readonly matrix: Matrix, pub readonly scope: Scope }
 pub spec fn keeps_locks(after: Matrix, before: Matrix, locks: Set<Cell>) -> Bool {
   after.size() == before.size() and every cell in locks {
     cell.row >= before.size() or value_at(after, cell) == value_at(before, cell)
+  }
+}
+
+// Whether `after` differs from the original only in cells that the scope covers.
+pub spec fn keeps_to_scope(after: Matrix, original: Assessment, scope: Scope) -> Bool {
+  every cell: Cell {
+    cell.row >= original.matrix.size()
+      or scope.covers(original, cell)
+      or value_at(after, cell) == value_at(original.matrix, cell)
   }
 }
 
@@ -51,21 +69,13 @@ pub fn Search.new(
 }
 
 fn start(original: Assessment, locks: Set<Cell>, scope: Scope, room: Room) -> Attempt {
-  assets = Set.of(original.conflicts.flat_map(conflict => conflict.assets))
-  Attempt(
-    original.matrix,
-    cell => locks.has(cell) or match scope {
-      :block => original.conflict_at(cell) is none
-      :rows => not assets.has(cell.row) and not assets.has(cell.column)
-      :whole => false
-    },
-    room,
-  )
+  Attempt(original.matrix, cell => locks.has(cell) or not scope.covers(original, cell), room)
 }
 
 pub fn Search.step(edit self) -> Outcome {
   claim @original.matrix == (old self).original.matrix and identical(@locks, old @locks)
   claim if result is :found(repair) { keeps_locks(repair.matrix, @original.matrix, @locks.value) }
+  claim if result is :found(repair) { keeps_to_scope(repair.matrix, @original.value, repair.scope) }
 
   @steps += 1
   outcome = @attempt.step()
