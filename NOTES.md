@@ -14,7 +14,7 @@
 1. My matrix is exactly symmetric, with ones on the diagonal.
 2. No file that I export holds an impossible matrix, judged on the digits in that file.
 3. A matrix that's possible is never called impossible.
-4. A repair never changes a cell that I locked.
+4. A repair never changes a cell that I locked, or one outside the part that its preview names.
 5. A repair that I'm offered is valid. If none is found, I'm told, and nothing changes.
 6. Every value in the range that I'm shown makes the matrix valid, and no value outside it does.
 7. The assumptions in a group that I'm shown really can't all be true. If my matrix is impossible,

@@ -41,10 +41,34 @@ pub fn Matrix.get(self, a: Size, b: Size) -> Correlation {
 pub fn Matrix.at(self, cell: Cell) -> Correlation { @get(cell.row, cell.column) }
 
 pub fn Matrix.cells(self) -> List<Cell> {
-  @assets().flat_map(row => List.filled_by(row, column => Cell { row, column }))
+  claim every cell: Cell {
+    if cell.row < @size() { result.has(cell) }
+  }
+
+  var cells = List<Cell>()
+  for row in 0..@size() {
+    invariant every cell: Cell {
+      if cell.row < row { cells.has(cell) }
+    }
+
+    for column in 0..row {
+      invariant every cell: Cell {
+        if cell.row < row or (cell.row == row and cell.column < column) { cells.has(cell) }
+      }
+
+      cells.push(Cell { row, column })
+    }
+  }
+
+  cells
 }
 
 pub fn Matrix.differences(self, other: Matrix) -> List<Cell> {
+  require other.size() == @size()
+  claim every cell: Cell {
+    if cell.row < @size() and @at(cell) != other.at(cell) { result.has(cell) }
+  }
+
   @cells().filter(cell => @at(cell) != other.at(cell))
 }
 

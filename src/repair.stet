@@ -80,7 +80,7 @@ pub fn Search.step(edit self) -> Outcome {
   @steps += 1
   outcome = @attempt.step()
   if outcome is :working { return :working }
-  if outcome is :proposed(matrix) and passes(matrix, @original.matrix, @locks.value) {
+  if outcome is :proposed(matrix) and passes(matrix, @original.value, @locks.value, @scope) {
     return :found(Repair { matrix, scope: @scope })
   }
 
@@ -93,8 +93,9 @@ pub fn Search.step(edit self) -> Outcome {
   :working
 }
 
-fn passes(proposed: Matrix, original: Matrix, locks: Set<Cell>) -> Bool {
-  proposed.size() == original.size()
-    and locks.all(cell => proposed.at(cell) == original.at(cell))
+fn passes(proposed: Matrix, original: Assessment, locks: Set<Cell>, scope: Scope) -> Bool {
+  proposed.size() == original.matrix.size()
+    and locks.all(cell => proposed.at(cell) == original.matrix.at(cell))
+    and original.matrix.differences(proposed).all(cell => scope.covers(original, cell))
     and validity.is_valid(proposed)
 }
