@@ -75,6 +75,13 @@ test "a correlation can be locked at 1 or -1, or very near" {
   expect repaired(matrix, [cell(7, 2), cell(9, 7)]).matrix.get(7, 2) == value
 }
 
+test "each twin's cells count toward the change" {
+  // By hand, 6 (0.9 - x)² + (y + 0.5)² is least along the edge y = 2x² - 1 at 0.6908 and -0.0456.
+  matrix = samples.triple(9000, 9000, -5000).block([0, 0, 0, 1, 2])
+  found = repaired(matrix, [cell(1, 0), cell(2, 0)], :whole).matrix
+  expect (found.get(3, 0) - 6908).abs() <= 2 and (found.get(4, 3) + 456).abs() <= 2
+}
+
 test "the locks may leave just one value" {
   matrix = Matrix.from_rows([[], [-5000], [-5000, -5000], [2000, 1000, 0]])
   locks = [cell(1, 0), cell(2, 0), cell(2, 1), cell(3, 0), cell(3, 1)]
