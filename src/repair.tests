@@ -1,6 +1,7 @@
 import random
 import ./model
 import ./samples
+import ./twins
 
 fn search(matrix: Matrix, locks: [Cell], scope: Scope = :block) -> Repair? {
   var running = Search(Frozen.of(Assessment(matrix)), Frozen.of(Set.of(locks)), scope)
@@ -111,4 +112,50 @@ test "a locked block can be one last place inside the edge" {
     .with_value(cell(2, 1), 6201)
   repair = repaired(matrix, [cell(1, 0), cell(2, 0), cell(2, 1)])
   expect validity.check(repair.matrix).verdict == :definite
+}
+
+fn distance(a: Matrix, b: Matrix) -> F64 {
+  F64(a.cells().sum(pair => (a.at(pair) - b.at(pair)).pow(2))).sqrt()
+}
+
+// Tries the valid matrices in which each asset is a copy of one of three, in steps of 0.02. Any
+// that's nearest to an invalid one has a cell at an end of its range.
+fn nearest_on_grid(matrix: Matrix, origins: [twins.Origin]) -> F64 {
+  var nearest = F64.infinity()
+  for ab in -10_000..=10_000 by 200 {
+    for ac in -10_000..=10_000 by 200 {
+      middle = F64(ab * ac) / 1e4
+      reach = ((1e8 - F64(ab * ab)) * (1e8 - F64(ac * ac))).sqrt() / 1e4
+      for end in [middle - reach, middle + reach] {
+        three = samples.triple(ab, ac, end.round().to_int_clamped(-10_000, 10_000))
+        nearest = min(nearest, distance(matrix, twins.expand(three, origins)))
+      }
+    }
+  }
+
+  nearest
+}
+
+test "no valid matrix that keeps the locks is nearer than the repair, whatever twins there are" {
+  var tried = 0
+  for seed in u64(0)..60 {
+    var rng = random.new(seed)
+    three = Matrix.filled_by(3, (_, _) => rng.below(19_001) - 9500)
+    if model.is_possible(three) { continue }
+
+    origins = List.filled_by(3 + rng.below(5), at => twins.Origin {
+      asset: if at < 3 { at } else { rng.below(3) },
+      sign: if rng.below(2) == 0 { 1 } else { -1 },
+    })
+
+    matrix = twins.expand(three, origins)
+    locks = matrix.cells().filter(pair => matrix.at(pair).abs() == 10_000)
+
+    // The margin for rounding costs a few last places.
+    found = repaired(matrix, locks, :whole).matrix
+    expect distance(matrix, found) <= nearest_on_grid(matrix, origins) + 5.0
+    tried += 1
+  }
+
+  expect tried > 12
 }
