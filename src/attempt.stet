@@ -26,7 +26,7 @@ pub fn Attempt.new(original: Matrix, is_fixed: fn(Cell) -> Bool, room: Room) -> 
   // Fixed twins leave no room for a margin, and their rows have to round alike. So each family of
   // them is solved for as one asset.
   families = twins.find(original, is_fixed)
-  size = families.distinct.size
+  size = families.sizes.size
   var merged = List.filled(size, List.filled(size, Merged {}))
   for a, first in families.origins {
     for b, second in families.origins {
@@ -38,7 +38,12 @@ pub fn Attempt.new(original: Matrix, is_fixed: fn(Cell) -> Bool, room: Room) -> 
     }
   }
 
-  target = merged.map(row => row.map(entry => entry.fixed else (entry.total / F64(entry.count))))
+  // The solver sees each entry scaled, so that its square counts once for each cell that it's for.
+  target = floats.square(size, (a, b) => {
+    entry = merged[a][b]
+    scale(families, a, b) * (entry.fixed else (entry.total / F64(entry.count)))
+  })
+
   fixed = merged.map(row => row.map(entry => entry.fixed is not none))
   floor = Floor {
     margin: if room is :margin { first_margin } else { 0.0 },
@@ -46,6 +51,10 @@ pub fn Attempt.new(original: Matrix, is_fixed: fn(Cell) -> Bool, room: Room) -> 
   }
 
   Attempt { solver: Solver(Problem { target, is_fixed: fixed }, floor), families, room }
+}
+
+fn scale(families: Families, a: Size, b: Size) -> F64 {
+  F64(families.sizes[a] * families.sizes[b]).sqrt()
 }
 
 // The correlations between the members of two families. They become their mean, unless one is
@@ -63,8 +72,9 @@ pub fn Attempt.step(edit self) -> Outcome {
   if progress is :moving { return :working }
 
   // An estimate that's stuck can be beyond 1, and then 1 is the nearest correlation.
-  rounded = Matrix.filled_by(@families.distinct.size, (row, column) => {
-    (@solver.estimate(row, column) * F64(one)).round().to_int_clamped(-one, one)
+  rounded = Matrix.filled_by(@families.sizes.size, (row, column) => {
+    estimate = @solver.estimate(row, column) / scale(@families, row, column)
+    (estimate * F64(one)).round().to_int_clamped(-one, one)
   })
 
   check = validity.check(rounded)

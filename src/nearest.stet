@@ -116,13 +116,15 @@ fn Problem.fixed_part(self, matrix: Square) -> Square {
 }
 
 // What lifting adds has no negative eigenvalue, so its inner product with any answer, less the
-// margin, is at least 0. There's no answer if that's negative even with the best free entries.
+// margin, is at least 0. There's no answer if that's negative even with the best free entries,
+// each of which is limited by the diagonal.
 fn Solver.is_hopeless(self) -> Bool {
   var best = 0.0
   for row, targets in @problem.target {
     for column, target in targets {
       added = @point.lifted[row][column] - @point.guess[row][column]
-      best += if @problem.is_fixed[row][column] { target * added } else { added.abs() }
+      largest = (targets[row] * @problem.target[column][column]).sqrt()
+      best += if @problem.is_fixed[row][column] { target * added } else { largest * added.abs() }
       if row == column { best -= @floor.margin * added }
     }
   }

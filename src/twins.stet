@@ -8,19 +8,20 @@ pub data Origin { asset: Size, sign: Sign }
 
 pub type Sign = Int where it == 1 or it == -1
 
-// `distinct` has the first asset of each family of twins. `origins` has an item for every asset,
-// whose `asset` is a position in `distinct`.
-pub data Families { distinct: List<Size>, origins: List<Origin> }
+// `sizes` has how many assets are in each family of twins. `origins` has an item for every asset,
+// whose `asset` is a position in `sizes`.
+pub data Families { sizes: List<Size>, origins: List<Origin> }
 
 // Only the cells that `counts` accepts make their assets twins.
 pub fn find(matrix: Matrix, counts: fn(Cell) -> Bool) -> Families {
-  var distinct = List<Size>(), origins = List<Origin?>.filled(matrix.size(), none)
+  var sizes = List<Size>(), origins = List<Origin?>.filled(matrix.size(), none)
   for first in 0..matrix.size() {
     if origins[first] is not none { continue }
-    var waiting: List<(Size, Sign)> = [(first, 1)]
+    var waiting: List<(Size, Sign)> = [(first, 1)], members: Size = 0
     while waiting.pop() is some((asset, sign)) {
       if origins[asset] is not none { continue }
-      origins[asset] = Origin { asset: distinct.size, sign }
+      origins[asset] = Origin { asset: sizes.size, sign }
+      members += 1
       for other in 0..matrix.size() {
         cell = Cell.at(asset, other) else continue
         if matrix.at(cell).abs() == one and counts(cell) {
@@ -29,10 +30,10 @@ pub fn find(matrix: Matrix, counts: fn(Cell) -> Bool) -> Families {
       }
     }
 
-    distinct.push(first)
+    sizes.push(members)
   }
 
-  Families { distinct, origins: origins.map(origin => origin else panic("each asset was visited")) }
+  Families { sizes, origins: origins.map(origin => origin else panic("each asset was visited")) }
 }
 
 // Returns the matrix of all the assets, given that of the distinct ones.
