@@ -72,6 +72,14 @@ test "the probes find the exact range of a large matrix, so that fractions aren'
   }
 }
 
+test "the probes find the exact range of a matrix that's a hair from the edge" {
+  seed = u64(each(0..2))
+  matrix = samples.shuffled(samples.near_edge(24, each(10..=14), each(true, false), seed), seed)
+  for at, cell in matrix.cells() {
+    if at % 3 == 0 { expect outer_bounds(matrix, cell) == exact(matrix, cell) }
+  }
+}
+
 test "the probes and the fractions agree on every cell of a singular matrix" {
   for matrix in large_matrices(11, u64(each(0..3))) {
     for cell in matrix.cells() { expect permitted(matrix, cell) == exact(matrix, cell) }

@@ -96,3 +96,34 @@ pub fn large_singular(kind: Singular, size: Size, seed: u64) -> Matrix {
   rng.shuffle(edit order)
   matrix.block(order)
 }
+
+// A market whose smallest eigenvalue is very near 0, and isn't 0. Its first `links` assets are a
+// chain, in which each takes 0.96 of its risk from the one before it. So each link brings the
+// eigenvalue about twelve times nearer, and 14 bring it to about 1e-15. If it isn't valid, the last
+// link takes a little more than there is.
+pub fn near_edge(size: Size, links: Size, is_valid: Bool, seed: u64) -> Matrix {
+  var rng = random.new(seed)
+  market = from_factors(size, 4 * size, seed)
+
+  // These are each asset's loadings on the links' own risks, in hundredths.
+  loads = List.filled_by(size, asset => List.filled_by(links, link => {
+    if asset >= links { return rng.below(5) - 2 }
+    if asset == link {
+      return if asset == 0 { 100 } else { 28 }
+    }
+
+    if asset != link + 1 { return 0 }
+    (if asset == links - 1 and not is_valid { 101 } else { 96 }) * (1 - 2 * rng.below(2))
+  }))
+
+  Matrix.filled_by(size, (row, column) => {
+    if column >= links { return market.get(row, column) }
+    List.filled_by(links, link => loads[row][link] * loads[column][link]).sum()
+  })
+}
+
+pub fn shuffled(matrix: Matrix, seed: u64) -> Matrix {
+  var rng = random.new(seed), order = matrix.assets()
+  rng.shuffle(edit order)
+  matrix.block(order)
+}

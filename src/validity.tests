@@ -54,6 +54,20 @@ test "a large matrix that's exactly singular is settled without elimination" {
   expect judge_by_factors(matrix) == :singular
 }
 
+test "a matrix that's a hair inside or outside the edge is settled without elimination" {
+  (links, is_possible, has_twins) = (each(10..=17), each(true, false), each(false, true))
+  for seed in u64(0)..3 {
+    var matrix = samples.shuffled(samples.near_edge(30, links, is_possible, seed), seed)
+    if has_twins {
+      matrix = matrix.block(List.filled_by(32, at => max(at - 2, 0)))
+    }
+
+    valid: Verdict = if has_twins { :singular } else { :definite }
+    expect judge_by_factors(matrix) == if is_possible { valid } else { :impossible }
+    expect (elimination.eliminate(matrix, 0) is not none) == is_possible
+  }
+}
+
 test "a portfolio that's only riskless within its own block doesn't make a matrix pass" {
   matrix = samples.uniform(3, -5000)
   spoiled = Matrix.from_rows([[], [-5000], [-5000, -5000], [1, 0, 0]])
