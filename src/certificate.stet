@@ -99,7 +99,7 @@ pub fn shows_definite(matrix: Matrix, pairs: [Eigenpair]) -> Bool {
   // The matrix is `smallest` times the identity, plus the outer product of each of these.
   factors = pairs.map(pair => scaled(pair.vector, (pair.value - smallest).sqrt()))
   loadings = matrix.assets().map(asset => factors.map(factor => factor[asset]))
-  is_sum_of_squares(lower_rows(matrix), loadings)
+  is_sum_of_squares(lower_rows(matrix), product_scale, loadings)
 }
 
 // Returns true if the matrix is `factor` times its own transpose, and a little more on
@@ -108,18 +108,100 @@ pub fn shows_definite(matrix: Matrix, pairs: [Eigenpair]) -> Bool {
 pub fn shows_possible(matrix: Matrix, portfolios: [Riskless], factor: Factor) -> Bool {
   claim if result { is_possible(matrix) }
 
+  rows = raised_rows(matrix, portfolios) else return false
+  is_sum_of_squares(rows, product_scale, factor.rows.map(row => scaled(row, 1.0)))
+}
+
+// The same for a matrix in which `weakest` has too little variance for a factor to show. Taking
+// away what that portfolio explains of each asset leaves it riskless, so one of its assets can be
+// raised too. What's taken away is a square, so putting it back can't make a variance negative.
+pub fn shows_barely_possible(matrix: Matrix, portfolios: [Riskless], weakest: [F64]) -> Bool {
+  claim if result { is_possible(matrix) }
+
+  rows = raised_rows(matrix, portfolios) else return false
+  weights = whole_weights(weakest)
+  covariances = covariances_with(rows, weights)
+  own = weighted_sum(covariances, weights)
+  asset = weights.find_max_by(weight => weight.abs()) else panic("there's an asset")
+  if not 0 < own <= product_scale or weights[asset] == 0 { return false }
+
+  // The factor is of the matrix as it was, so it has to leave room for what's taken away.
+  taken = F64(largest_magnitude(covariances)).powi(2) / (F64(own) * F64(one))
+  room = cholesky.margin(rows.size) + 2.0 * F64(rows.size) * taken
+  factor = cholesky.factor(
+    matrix,
+    matrix.assets(),
+    -room,
+    riskless.hedged_assets(portfolios) + [asset],
+  ) else return false
+
+  // These rows are `own` times too large, which the scale makes up for.
+  var rest = unexplained(rows, covariances, own)
+  spec before = values(rest)
+  raise(edit rest, asset, own * one)
+  proof variance.explained_can_be_taken(
+    values(rest),
+    before,
+    values(rows),
+    whole(covariances),
+    own,
+    asset,
+    own * one,
+    weights,
+    rows.size,
+  )
+
+  scale = product_scale / own
+  share = F64(scale * own) / F64(product_scale)
+  is_sum_of_squares(rest, scale, factor.rows.map(row => scaled(row, share.sqrt())))
+}
+
+// Returns none unless each of the portfolios is riskless.
+fn raised_rows(matrix: Matrix, portfolios: [Riskless]) -> List<List<i128>>? {
+  claim if result is some(rows) {
+    rows.size == matrix.size()
+      and is_triangle(rows)
+      and (not is_semidefinite(values(rows), rows.size) or is_possible(matrix))
+  }
+
   var rows = lower_rows(matrix)
   spec size = matrix.size()
   for portfolio in portfolios {
     (asset, weights) = (portfolio.asset, portfolio.weights)
-    if weights[asset] == 0 or not is_riskless(rows, weights) { return false }
+    if weights[asset] == 0 or not is_riskless(rows, weights) { return none }
 
     spec before = values(rows)
-    raise(edit rows, asset)
+    raise(edit rows, asset, one)
     proof variance.riskless_asset_can_be_raised(values(rows), before, asset, one, weights, size)
   }
 
-  is_sum_of_squares(rows, factor.rows.map(row => scaled(row, 1.0)))
+  rows
+}
+
+// What's left, times `own`, of the covariances that a portfolio with that variance explains.
+fn unexplained(rows: [List<i128>], covariances: [i128], own: i128) -> List<List<i128>> {
+  require covariances.size == rows.size
+  proved require is_triangle(rows)
+  claim result.size == rows.size and is_triangle(result)
+  claim variance.splits(own, values(rows), 1, values(result), whole(covariances), rows.size)
+
+  List.filled_by(rows.size, row => List.filled_by(row + 1, column => {
+    own * rows[row][column] - covariances[row] * covariances[column]
+  }))
+}
+
+fn weighted_sum(covariances: [i128], weights: [Int]) -> i128 {
+  require covariances.size == weights.size
+  claim result == variance.dot(whole(covariances), weights, weights.size)
+
+  var total: i128 = 0
+  for at, weight in weights {
+    invariant total == variance.dot(whole(covariances), weights, at)
+
+    total += covariances[at] * weight
+  }
+
+  total
 }
 
 fn lower_rows(matrix: Matrix) -> List<List<i128>> {
@@ -134,12 +216,12 @@ fn lower_rows(matrix: Matrix) -> List<List<i128>> {
   rows
 }
 
-fn raise(edit rows: List<List<i128>>, asset: Size) {
+fn raise(edit rows: List<List<i128>>, asset: Size, extra: i128) {
   proved require is_triangle(rows)
   claim rows.size == old rows.size and is_triangle(rows)
-  claim variance.is_bumped(values(rows), values(old rows), asset, asset, one, rows.size)
+  claim variance.is_bumped(values(rows), values(old rows), asset, asset, extra, rows.size)
 
-  rows[asset][asset] += one
+  rows[asset][asset] += extra
 }
 
 // Returns true if the portfolio has no covariance with any asset.
@@ -147,6 +229,17 @@ fn is_riskless(rows: [List<i128>], weights: [Int]) -> Bool {
   require weights.size == rows.size
   proved require is_triangle(rows)
   claim if result { variance.is_riskless(values(rows), weights, rows.size) }
+
+  covariances_with(rows, weights).all(covariance => covariance == 0)
+}
+
+// The portfolio's covariance with each asset.
+fn covariances_with(rows: [List<i128>], weights: [Int]) -> List<i128> {
+  require weights.size == rows.size
+  proved require is_triangle(rows)
+  claim result.size == rows.size and every asset in 0..rows.size {
+    result[asset] == variance.covariance(values(rows), asset, weights, rows.size)
+  }
 
   var covariances = List.filled(rows.size, i128(0))
   for held, weight in weights {
@@ -157,7 +250,7 @@ fn is_riskless(rows: [List<i128>], weights: [Int]) -> Bool {
     if weight != 0 { add_covariances(edit covariances, rows, held, weight) }
   }
 
-  covariances.all(covariance => covariance == 0)
+  covariances
 }
 
 fn add_covariances(edit covariances: List<i128>, rows: [List<i128>], held: Size, weight: Int) {
@@ -175,33 +268,27 @@ fn add_covariances(edit covariances: List<i128>, rows: [List<i128>], held: Size,
 
 // `loadings` has each asset's loadings on some uncorrelated factors, which give no portfolio a
 // negative variance. So it's enough that what they leave of the matrix has a diagonal that
-// outweighs the rest. An asset has at least as many loadings as those before it.
-fn is_sum_of_squares(rows: [List<i128>], loadings: [List<Int>]) -> Bool {
-  require loadings.size == rows.size, loadings.all(parts => parts.size <= rows.size)
+// outweighs the rest. An asset has at least as many loadings as those before it. An entry of `rows`
+// times `scale` is on the same scale as the product of two loadings.
+fn is_sum_of_squares(rows: [List<i128>], scale: i128, loadings: [List<Int>]) -> Bool {
+  require scale > 0, loadings.size == rows.size, loadings.all(parts => parts.size <= rows.size)
   proved require is_triangle(rows)
   claim if result { is_semidefinite(values(rows), rows.size) }
 
   rest = List.filled_by(rows.size, row => List.filled_by(row + 1, column => {
-    product_scale * rows[row][column] - explained(loadings[row], loadings[column])
+    scale * rows[row][column] - explained(loadings[row], loadings[column])
   }))
 
   spec size = rows.size
   prove every i in 0..size, j in 0..=i {
-    product_scale * entry(values(rows), i, j)
+    scale * entry(values(rows), i, j)
       == entry(values(rest), i, j)
         + variance.dot(variance.row(loadings, i), variance.row(loadings, j), size)
   } by {
     variance.dot_stops(loadings[i], loadings[j], size)
   }
 
-  proof variance.factors_are_semidefinite(
-    product_scale,
-    values(rows),
-    values(rest),
-    loadings,
-    size,
-    size,
-  )
+  proof variance.factors_are_semidefinite(scale, values(rows), values(rest), loadings, size, size)
   is_dominated_by_diagonal(rest)
 }
 
@@ -250,4 +337,10 @@ spec fn values(rows: [List<i128>]) -> [List<Int>] {
   claim every i in 0..rows.size, j in 0..rows[i].size { entry(result, i, j) == rows[i][j] }
 
   rows.map(entries => entries.map(value => Int(value)))
+}
+
+spec fn whole(entries: [i128]) -> [Int] {
+  claim every at in 0..entries.size { variance.item(result, at) == entries[at] }
+
+  entries.map(value => Int(value))
 }

@@ -14,6 +14,8 @@ pub fn slack(size: Size) -> F64 { 4.0 * F64(size + 2).powi(2) * F64.epsilon() }
 // be checked there.
 pub fn margin(size: Size) -> F64 { 32.0 * F64(size + 2) * F64.epsilon() }
 
+const inverse_iterations = 5
+
 // Returns none unless every eigenvalue of the shifted block is above 0. Each asset in `raised` has
 // 1 more on the diagonal.
 pub fn factor(matrix: Matrix, assets: [Size], shift: F64, raised: [Size] = []) -> Factor? {
@@ -34,6 +36,22 @@ pub fn leading(matrix: Matrix, assets: [Size], shift: F64, raised: [Size] = []) 
   lower
 }
 
+// The portfolio with the least variance for its size, if that's very near 0. If it's well below,
+// this is some portfolio with a negative variance. `raised` is as for `factor`.
+pub fn weakest(matrix: Matrix, raised: [Size]) -> List<F64> {
+  lower = leading(matrix, matrix.assets(), margin(matrix.size()), raised)
+  if lower.size() < matrix.size() { return lower.hedged(matrix, lower.size()) }
+
+  // Each solve magnifies the weakest portfolio far more than any other. The start is irregular, so
+  // that it has some of each.
+  var weights = List.filled_by(matrix.size(), asset => F64(asset + 1).sin())
+  for _ in 0..inverse_iterations {
+    weights = floats.unit(lower.solve_back(lower.solve(weights)))
+  }
+
+  weights
+}
+
 pub fn Factor.new(shift: F64) -> Factor { Factor { shift } }
 
 pub fn Factor.add(edit self, asset: Size, take loadings: List<F64>, own_variance: F64) {
@@ -46,13 +64,7 @@ pub fn Factor.size(self) -> Size { @rows.size }
 
 // The part of another asset that the factor's assets explain.
 pub fn Factor.loadings(self, matrix: Matrix, asset: Size) -> List<F64> {
-  var found = List<F64>()
-  for at, row in @rows {
-    target = floats.of_correlation(matrix.get(asset, @assets[at]))
-    found.push((target - dot(found, row[..at])) / row[at])
-  }
-
-  found
+  @solve(@assets.map(other => floats.of_correlation(matrix.get(asset, other))))
 }
 
 // The variance that an asset with these loadings has left.
@@ -60,13 +72,28 @@ pub fn Factor.own_variance(self, loadings: [F64]) -> F64 { 1.0 + @shift - dot(lo
 
 // The portfolio that holds 1 of another asset, and hedges it as well as the factor's assets can.
 pub fn Factor.hedged(self, matrix: Matrix, asset: Size) -> List<F64> {
-  var weights = List.filled(matrix.size(), 0.0), unhedged = @loadings(matrix, asset)
+  var weights = List.filled(matrix.size(), 0.0)
   weights[asset] = 1.0
-  for at, row in reverse @rows {
-    weight = -unhedged[at] / row[at]
-    weights[@assets[at]] = weight
-    floats.add_scaled(edit unhedged[..at], weight, row[..at])
+  for at, weight in @solve_back(@loadings(matrix, asset)) { weights[@assets[at]] = -weight }
+  weights
+}
+
+// The vector that the factor takes to `vector`.
+fn Factor.solve(self, take vector: List<F64>) -> List<F64> {
+  for at, row in @rows {
+    vector[at] = (vector[at] - dot(vector[..at], row[..at])) / row[at]
   }
 
-  weights
+  vector
+}
+
+// The same for the factor's transpose.
+fn Factor.solve_back(self, take vector: List<F64>) -> List<F64> {
+  for at, row in reverse @rows {
+    part = vector[at] / row[at]
+    vector[at] = part
+    floats.add_scaled(edit vector[..at], -part, row[..at])
+  }
+
+  vector
 }

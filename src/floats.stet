@@ -27,6 +27,12 @@ pub fn dot(a: [F64], b: [F64]) -> F64 {
   (sums[0] + sums[1]) + (sums[2] + sums[3])
 }
 
+// The same direction, with a length of 1.
+pub fn unit(vector: [F64]) -> List<F64> {
+  length = dot(vector, vector).sqrt()
+  vector.map(part => part / length)
+}
+
 pub fn add_scaled(edit target: [F64], factor: F64, source: [F64]) {
   require target.size == source.size
 

@@ -17,24 +17,25 @@ const max_denominator = 1_000_000
 // fractions apart.
 const tolerances = [1e-6, 1e-8, 1e-10, 1e-12]
 
-// Returns one for each asset that the earlier ones explain fully, or none if the weights of one
-// aren't simple fractions.
-pub fn find(matrix: Matrix) -> List<Riskless>? {
+// Returns one for each asset that the earlier ones explain fully, if its weights are simple
+// fractions.
+pub fn find(matrix: Matrix) -> List<Riskless> {
   var basis = Factor.new(0.0), found = List<Riskless>()
   for asset in matrix.assets() {
     loadings = basis.loadings(matrix, asset)
     variance = basis.own_variance(loadings)
     if variance > negligible_variance {
       basis.add(asset, loadings, variance)
-    } else {
-      found.push(Riskless {
-        asset,
-        weights: try exact_weights(matrix, basis.hedged(matrix, asset)),
-      })
+    } else if exact_weights(matrix, basis.hedged(matrix, asset)) is some(weights) {
+      found.push(Riskless { asset, weights })
     }
   }
 
   found
+}
+
+pub fn hedged_assets(portfolios: [Riskless]) -> List<Size> {
+  portfolios.map(portfolio => portfolio.asset)
 }
 
 fn exact_weights(matrix: Matrix, estimates: [F64]) -> List<Int>? {

@@ -1,8 +1,6 @@
 import ./samples
 
-fn weights(matrix: Matrix) -> List<List<Int>>? {
-  (try find(matrix)).map(portfolio => portfolio.weights)
-}
+fn weights(matrix: Matrix) -> List<List<Int>> { find(matrix).map(portfolio => portfolio.weights) }
 
 test "known riskless portfolios" {
   expect weights(Matrix.identity(3)) == []

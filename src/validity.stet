@@ -50,8 +50,8 @@ fn settle(matrix: Matrix) -> Verdict {
   if remainder.is_singular { :singular } else { :definite }
 }
 
-// Returns none if the smallest eigenvalue is too near 0 for a Cholesky factor to show its sign, and
-// no simple portfolio shows that it's exactly 0.
+// Apart from the riskless portfolios with simple weights, this can settle one eigenvalue that's
+// near 0, down to about 1e-20. It returns none if there are more, or if that one is nearer.
 pub fn judge_by_factors(matrix: Matrix) -> Verdict? {
   claim if result is some(verdict) { verdict.is_valid == is_possible(matrix) }
 
@@ -65,14 +65,25 @@ pub fn judge_by_factors(matrix: Matrix) -> Verdict? {
     }
   }
 
-  portfolios = try riskless.find(matrix)
-  if not portfolios.is_empty() and has_factor(matrix, portfolios) { :singular } else { none }
+  portfolios = riskless.find(matrix)
+  if portfolios.is_empty() { return judge_by_weakest(matrix, []) }
+  if has_factor(matrix, portfolios) { return :singular }
+  judge_by_weakest(matrix, portfolios) else judge_by_weakest(matrix, [])
+}
+
+fn judge_by_weakest(matrix: Matrix, portfolios: [riskless.Riskless]) -> Verdict? {
+  claim if result is some(verdict) { verdict.is_valid == is_possible(matrix) }
+
+  weakest = cholesky.weakest(matrix, riskless.hedged_assets(portfolios))
+  if certificate.shows_impossible(matrix, weakest) { return :impossible }
+  if not certificate.shows_barely_possible(matrix, portfolios, weakest) { return none }
+  if portfolios.is_empty() { :definite } else { :singular }
 }
 
 fn has_factor(matrix: Matrix, portfolios: [riskless.Riskless]) -> Bool {
   claim if result { is_possible(matrix) }
 
-  raised = portfolios.map(portfolio => portfolio.asset)
+  raised = riskless.hedged_assets(portfolios)
   cholesky.factor(matrix, matrix.assets(), -cholesky.margin(matrix.size()), raised) is some(lower)
     and certificate.shows_possible(matrix, portfolios, lower)
 }

@@ -76,10 +76,27 @@ test "a portfolio that's only riskless within its own block doesn't make a matri
   expect not has_factor(spoiled, [riskless.Riskless { asset: 2, weights: [0, 0, 0, 0] }])
 }
 
-test "elimination settles what's too near the edge for floats" {
-  expect judge_by_factors(samples.barely_impossible()) is none
-  expect settle(samples.barely_impossible()) == :impossible
+test "a riskless portfolio that's one last place out is settled without elimination" {
+  expect judge_by_factors(samples.barely_impossible()) == :impossible
   expect not model.is_possible(samples.barely_impossible())
+}
+
+test "a wrong weakest portfolio can't make a matrix pass" (seed: u64, weights: [i8; 6]) {
+  matrix = samples.small(seed)
+  wrong = List.filled_by(matrix.size(), at => F64(weights[at]) + 0.5)
+  for weakest in [wrong, cholesky.weakest(matrix, [])] {
+    if certificate.shows_barely_possible(matrix, [], weakest) {
+      expect expected_verdict(matrix) == :definite
+    }
+  }
+}
+
+test "elimination settles what's too near the edge for floats" {
+  for is_possible in [true, false] {
+    chain = samples.near_edge(40, 36, is_possible, 0)
+    expect judge_by_factors(chain) is none
+    expect settle(chain) == if is_possible { :definite } else { :impossible }
+  }
 
   // These five factors make six assets singular, by a portfolio that has no simple fractions.
   loads = [

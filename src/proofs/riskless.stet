@@ -124,3 +124,50 @@ pub proof fn riskless_asset_can_be_raised(
     selling_keeps_variance(b, a, asset, extra, w, held.weights, size)
   }
 }
+
+proof fn split_covariance(
+  p: Int,
+  a: [List<Int>],
+  b: [List<Int>],
+  v: [Int],
+  asset: Int,
+  w: [Int],
+  size: Int,
+  count: Int,
+) {
+  require splits(p, a, 1, b, v, size), 0 <= asset < size, count <= size
+  claim p * covariance(a, asset, w, count)
+    == covariance(b, asset, w, count) + item(v, asset) * dot(v, w, count)
+
+  if count > 0 {
+    last = count - 1
+    split_covariance(p, a, b, v, asset, w, size, last)
+    prove p * mirrored(a, asset, last) == mirrored(b, asset, last) + item(v, asset) * item(v, last)
+  }
+}
+
+// The portfolio `w` has the covariances `v` and the variance `p` under `a`. It's riskless under
+// `b`, which is what it doesn't explain, so one of its assets can be raised there.
+pub proof fn explained_can_be_taken(
+  raised: [List<Int>],
+  b: [List<Int>],
+  a: [List<Int>],
+  v: [Int],
+  p: Int,
+  asset: Int,
+  extra: Int,
+  w: [Int],
+  size: Int,
+) {
+  require every i in 0..size { item(v, i) == covariance(a, i, w, size) }
+  require p == dot(v, w, size), p > 0, splits(p, a, 1, b, v, size)
+  require 0 <= asset < size, item(w, asset) != 0, is_bumped(raised, b, asset, asset, extra, size)
+  claim if is_semidefinite(raised, size) { is_semidefinite(a, size) }
+
+  prove every i in 0..size { covariance(b, i, w, size) == 0 } by {
+    split_covariance(p, a, b, v, i, w, size, size)
+  }
+
+  riskless_asset_can_be_raised(raised, b, asset, extra, w, size)
+  split_is_semidefinite(p, a, b, v, size)
+}
