@@ -2,7 +2,7 @@
 //
 // The other assets explain part of each of the cell's two. Those parts fix the middle of the range,
 // and the variances that are left fix its width. Floats only propose where its ends are, and whole
-// numbers check them. If they're wrong, it's worked out in fractions, which is far slower.
+// numbers check them. If floats can't find them, it's worked out in fractions, which is far slower.
 import big { Integer, Nat }
 import parallel
 import ./certificate { Line }
@@ -10,6 +10,7 @@ import ./cholesky
 import ./correlation { Correlation, one }
 import ./elimination { Remainder }
 import ./matrix { Cell, Matrix }
+import ./riskless
 import ./validity
 import ./variance { is_possible_with, triangle }
 
@@ -28,13 +29,26 @@ spec fn is_within(range: Range?, value: Int) -> Bool {
   range is some(ends) and ends.low <= value <= ends.high
 }
 
+// Whether no value of this cell that's outside `bounds` makes the matrix possible.
+spec fn encloses(bounds: Range?, matrix: Matrix, cell: Cell) -> Bool {
+  every value: Correlation {
+    if is_possible_with(matrix, cell, value) { is_within(bounds, value) }
+  }
+}
+
 // Returns none if no value of this cell makes the matrix valid.
 pub fn permitted(matrix: Matrix, cell: Cell) -> Range? {
   require cell.row < matrix.size()
   claim is_exact(result, matrix, cell)
 
-  outer = try outer_bounds(matrix, cell)
-  if not are_ends_valid(matrix, cell, outer) { return exact(matrix, cell) }
+  var outer = try outer_bounds(matrix, cell)
+  while not are_ends_valid(matrix, cell, outer) {
+    invariant encloses(outer, matrix, cell)
+
+    tighter = try tightened(matrix, cell, outer)
+    if tighter == outer { return exact(matrix, cell) }
+    outer = tighter
+  }
 
   // The values between two valid ones are valid too.
   prove every value: Correlation {
@@ -88,18 +102,38 @@ fn others(cell: Cell, assets: [Size]) -> List<Size> {
   assets.filter(asset => asset != cell.row and asset != cell.column)
 }
 
-// No value outside these bounds is valid, since it gives one of the probes a negative variance.
 fn outer_bounds(matrix: Matrix, cell: Cell) -> Range? {
   require cell.row < matrix.size()
-  claim every value: Correlation {
-    if is_possible_with(matrix, cell, value) { is_within(result, value) }
+  claim encloses(result, matrix, cell)
+
+  cut_by(probes(matrix, cell), matrix, cell, Range { low: -one, high: one })
+}
+
+// Very near the edge, the first probes leave the bounds too wide. An end that's invalid is then cut
+// off by the portfolio that's weakest there.
+fn tightened(matrix: Matrix, cell: Cell, bounds: Range) -> Range? {
+  require cell.row < matrix.size()
+  claim if encloses(bounds, matrix, cell) { encloses(result, matrix, cell) }
+
+  var weakest = List<List<F64>>()
+  for end in [bounds.low, bounds.high] {
+    changed = matrix.with_value(cell, end)
+    raised = riskless.hedged_assets(riskless.find(changed))
+    weakest.push(cholesky.weakest(changed, []))
+    if not raised.is_empty() { weakest.push(cholesky.weakest(changed, raised)) }
   }
 
-  var bounds = Range { low: -one, high: one }
-  for probe in probes(matrix, cell) {
-    invariant every value: Correlation {
-      if is_possible_with(matrix, cell, value) { is_within(bounds, value) }
-    }
+  cut_by(weakest, matrix, cell, bounds)
+}
+
+// Leaves out the values that give one of these portfolios a negative variance.
+fn cut_by(portfolios: [List<F64>], matrix: Matrix, cell: Cell, start: Range) -> Range? {
+  require cell.row < matrix.size()
+  claim if encloses(start, matrix, cell) { encloses(result, matrix, cell) }
+
+  var bounds = copy start
+  for probe in portfolios {
+    invariant if encloses(start, matrix, cell) { encloses(bounds, matrix, cell) }
 
     bounds = try narrowed(bounds, matrix.at(cell), certificate.variance_line(matrix, cell, probe))
   }

@@ -72,11 +72,26 @@ test "the probes find the exact range of a large matrix, so that fractions aren'
   }
 }
 
+fn tightest(matrix: Matrix, cell: Cell) -> Range? {
+  var bounds = try outer_bounds(matrix, cell)
+  loop {
+    tighter = try tightened(matrix, cell, bounds)
+    if tighter == bounds { return bounds }
+    bounds = tighter
+  }
+}
+
 test "the probes find the exact range of a matrix that's a hair from the edge" {
   seed = u64(each(0..2))
   matrix = samples.shuffled(samples.near_edge(24, each(10..=14), each(true, false), seed), seed)
   for at, cell in matrix.cells() {
-    if at % 3 == 0 { expect outer_bounds(matrix, cell) == exact(matrix, cell) }
+    if at % 3 != 0 { continue }
+    range = exact(matrix, cell)
+    expect tightest(matrix, cell) == range and permitted(matrix, cell) == range
+    ends = range else continue
+    for end in [ends.low, ends.high] {
+      expect validity.judge_by_factors(matrix.with_value(cell, end))?.is_valid == true
+    }
   }
 }
 
@@ -116,4 +131,10 @@ test "a cell has no range if other assets are impossible by too little for float
   cell = Cell { row: 5, column: 4 }
   expect outer_bounds(matrix, cell) == Range { low: -one, high: one }
   expect permitted(matrix, cell) is none
+}
+
+test "fractions find the range where no probe can" {
+  matrix = samples.near_edge(40, 36, false, 0)
+  cell = Cell { row: 39, column: 38 }
+  expect tightest(matrix, cell) is not none and permitted(matrix, cell) is none
 }

@@ -81,14 +81,16 @@ test "a riskless portfolio that's one last place out is settled without eliminat
   expect not model.is_possible(samples.barely_impossible())
 }
 
-test "a wrong weakest portfolio can't make a matrix pass" (seed: u64, weights: [i8; 6]) {
-  matrix = samples.small(seed)
-  wrong = List.filled_by(matrix.size(), at => F64(weights[at]) + 0.5)
-  for weakest in [wrong, cholesky.weakest(matrix, [])] {
-    if certificate.shows_barely_possible(matrix, [], weakest) {
-      expect expected_verdict(matrix) == :definite
-    }
-  }
+test "the evidence for a barely possible matrix doesn't pass its impossible neighbor" {
+  (links, seed) = (each(10..=17), u64(each(0..3)))
+  possible = samples.near_edge(30, links, true, seed)
+  weakest = cholesky.weakest(possible, [])
+  expect certificate.shows_barely_possible(possible, [], weakest)
+  expect not certificate.shows_barely_possible(
+    samples.near_edge(30, links, false, seed),
+    [],
+    weakest,
+  )
 }
 
 test "elimination settles what's too near the edge for floats" {
