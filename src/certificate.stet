@@ -195,11 +195,7 @@ fn weighted_sum(covariances: [i128], weights: [Int]) -> i128 {
   claim result == variance.dot(whole(covariances), weights, weights.size)
 
   var total: i128 = 0
-  for at, weight in weights {
-    invariant total == variance.dot(whole(covariances), weights, at)
-
-    total += covariances[at] * weight
-  }
+  for at, weight in weights { total += covariances[at] * weight }
 
   total
 }

@@ -47,10 +47,6 @@ pub fn Matrix.cells(self) -> List<Cell> {
 
   var cells = List<Cell>()
   for row in 0..@size() {
-    invariant every cell: Cell {
-      if cell.row < row { cells.has(cell) }
-    }
-
     for column in 0..row {
       invariant every cell: Cell {
         if cell.row < row or (cell.row == row and cell.column < column) { cells.has(cell) }

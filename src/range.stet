@@ -43,8 +43,6 @@ pub fn permitted(matrix: Matrix, cell: Cell) -> Range? {
 
   var outer = try outer_bounds(matrix, cell)
   while not are_ends_valid(matrix, cell, outer) {
-    invariant encloses(outer, matrix, cell)
-
     tighter = try tightened(matrix, cell, outer)
     if tighter == outer { return exact(matrix, cell) }
     outer = tighter

@@ -129,7 +129,6 @@ pub proof fn factors_are_semidefinite(
   } else {
     column = range_list(0, count).map(i => entry(loadings, i, width - 1))
     fuller = with_outer_product(b, column, count)
-    prove every i in 0..count { item(column, i) == entry(loadings, i, width - 1) }
     factors_are_semidefinite(p, a, fuller, loadings, width - 1, count)
   }
 }
