@@ -54,14 +54,16 @@ and saved. Without `--portfolio`, the assets have equal weights and a volatility
 | `e`, `?`, `q` | export, list the keys, quit |
 
 With 200 assets a move of the cursor takes a few thousandths of a second, an edit up to about a tenth,
-and a repair up to two seconds. With 500 a move takes up to a tenth of a second, an edit up to two
-seconds, and a repair from a few seconds to about half a minute. Esc stops a repair.
+and most repairs up to three seconds. With 500 a move takes up to a tenth of a second, an edit up to
+three or four seconds, and most repairs under a minute. The slowest repair is of a matrix that was
+estimated from far fewer days than it has assets. From 60 days, it takes 10 seconds at 200 assets and
+two minutes at 500. Esc stops a repair, once its step is done.
 
-That includes a matrix that's exactly singular in a simple way, as with a correlation of 1, or three
-assets at -0.5. The exception is any other matrix whose smallest eigenvalue is within about 1e-12 of 0,
-which pressing `<` or `>` on cell after cell can bring about. It's worked out in exact fractions, and
-so is a range that ends at one. A key can then take 3 seconds at 200 assets and minutes at 500, and
-can't be stopped.
+A matrix at the edge is about as quick, whether it got there by `<` and `>`, a correlation of 1, or
+three assets at -0.5. The exceptions are one that's exactly singular with no simple hedge to show it,
+one with an eigenvalue within about 1e-20 of 0, and one with two within about 1e-12. They're worked out
+in exact fractions, and so is a range that ends at one. A key can then take 4 seconds at 200 assets and
+minutes at 500, and can't be stopped.
 
 ## What's proved
 A matrix is *possible* if no portfolio has a negative variance under it (src/variance.stet).
@@ -80,6 +82,7 @@ A matrix is *possible* if no portfolio has a negative variance under it (src/var
   That matrix is possible, and isn't written while a preview hides it. The file's bytes are described
   in src/file_format.stet, apart from the editor's reader and writer. The quoting of a name is taken
   from the csv library's own description. A possible matrix is never refused as invalid.
+- A file is only replaced if you answered `y`, or it has just been read and is this session's last export.
 
 The proofs are about the editor's state, and stop before it's drawn. They don't say that a key is
 quick or ever finishes, and don't rule out a panic, which would undo that key and say so.
@@ -87,7 +90,8 @@ quick or ever finishes, and don't rule out a panic, which would undo that key an
 ## What's checked on every call
 The code tests these answers before it gives them, and it's proved that none can skip its test.
 
-- A repair that's previewed is possible, and has every cell that you locked unchanged.
+- A repair that's previewed is possible, and has every cell that you locked unchanged. It changes
+  nothing outside the part of the matrix that its preview names.
 - The correlations in each group that's listed really are impossible together.
 - A file reads back, by the editor's own reader, as a possible matrix.
 - The square roots and the common divisors that exact fractions take from the big-integer library.
@@ -100,6 +104,7 @@ The code tests these answers before it gives them, and it's proved that none can
 - That a repair is found when the locks leave room, and is near your matrix. The search can miss one,
   and then says that it found none.
 - That a singular matrix is quick, on six kinds of 51 assets and, in the built program, two of 200.
+  So is one that's a hair from the edge, at 30 assets and at 500.
 - The eigenvalue and the risk that are shown, reading files and typed values, what undo brings back,
   and what the other keys do.
 
