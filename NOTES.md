@@ -1,25 +1,7 @@
 # Notes
 
 ## Open questions
-- **Does a singular matrix pass?** A correlation of exactly 1 is possible, and gives an eigenvalue of
-  exactly 0. It passes, with a warning, since a backtest that takes a Cholesky factor may refuse it.
-  One that's valid by less than about 1e-16 may be refused there too, and only says "just above 0".
-  The alternative is a least eigenvalue for an export, such as 1e-8.
-- **How many places are saved?** The spec doesn't say. It's four.
-- **Is unfinished work saved?** No. The only file that's written is an export, so that no invalid
-  matrix can reach a backtest. Locks last for one session.
-- **Should every file have to end with a line break?** None has to, since some programs leave it off.
-  So a portfolio, or a lower triangle with no diagonal, that's cut short in its last number opens
-  with what's left of it: 35% becomes 3, which is 300%.
-- **Should a repair keep the value that was just typed?** It only keeps locked cells, so typing a
-  stress and pressing `r` takes part of the stress back. The alternative is for typing to lock a cell.
-- **Is a poor repair better than none?** If locked cells are exactly singular, other than by a
-  correlation of 1, the other rows have to fit exactly in four places. The search seldom finds that,
-  and says so. Locking 0.9, 0.9 and 0.62 in the sample shows it, and easing one by 0.0001 helps. The
-  alternative is to offer a repair that's far from the matrix, such as zeros in those rows.
-- **Is a volatility of 16 a mistake?** Without a % sign it's read as 1600%, and isn't refused.
-- **How many assets does it have to handle?** The spec doesn't say. At 500, README.md lists a repair
-  that takes two minutes, and rare matrices on which a key does. At 200 both take seconds.
+There are none.
 
 ## What must always hold
 1. My matrix is exactly symmetric, with ones on the diagonal.
@@ -33,8 +15,15 @@
 8. A file that I export has the names and the matrix that are on my screen.
 9. The matrix that I get by accepting a repair is the one that I previewed.
 10. I'm asked before an export replaces anything but my own last export from this session.
+11. Every value or shift in a block's range makes the matrix valid, and none outside it does, so a
+    range is empty only if none would.
+12. Editing a block never changes a locked cell, or a cell outside the block.
 
 ## Other rules
+- A singular matrix passes, with a warning, since a backtest that takes a Cholesky factor may refuse
+  it. One that's valid by less than about 1e-16 may be refused there too, and only says "just above 0".
+- Four places are saved. Drafts aren't: the only file that's written is an export, and locks and sets
+  last for one session.
 - A tie in the fifth place is rounded away from zero.
 - A file is refused, with exit code 2, if its two triangles differ after rounding, its diagonal isn't
   1, or its names are blank, repeated or in a different order down the side. An invalid matrix opens.
@@ -42,14 +31,32 @@
   first line of correlations. Names may be numbers if the corner has a word.
 - The diagonal may be left out. But if the first row has it and the last stops before it, the file is
   refused as cut short.
+- No file has to end with a line break. So a portfolio, a sectors file or a lower triangle with no
+  diagonal that's cut short in its last cell opens with what's left of it: 35% becomes 3, which is 300%.
 - An asset that the portfolio leaves out isn't held. Weights needn't add up to 1, and may be negative.
+- A volatility with no % sign is a fraction, so 16 is read as 1600%, and isn't refused.
 - A cell's range assumes that every other cell stays as it is. If no value mends the whole matrix, a
   cell in a conflict shows the range that would mend its own group.
 - Listed groups share no cell, so one wrong cell is listed once. Mending one may uncover another.
 - A locked cell refuses typing and nudges too. Undo covers locks as well as values.
+- Typing doesn't lock a cell, so a repair may take back part of a stress that was just typed.
 - A repair mends the whole matrix. It tries the conflicts' own cells first, then their assets' rows,
   and then every unlocked cell, and changes them as little as it can by least squares.
 - A repair isn't singular, unless cells that it has to keep leave no room, as a correlation of 1 does.
+- If locked cells are exactly singular, other than by a correlation of 1, the search seldom finds a
+  repair, and says so. Locking 0.9, 0.9 and 0.62 in the sample shows it, and easing one by 0.0001 helps.
+- There's no limit on the number of assets. README.md says how slow 200 and 500 can be.
 - Two editors can share an `--out`. Each asks before it replaces the other's export, unless the two
   are saved in the same instant. Neither is told that its own has been replaced.
 - `q` asks first if there are changes that haven't been exported. Ctrl-C doesn't, and exits with 130.
+- A sectors file is refused, with exit code 2, for a wrong heading or row, a blank sector, or an asset
+  that's unknown or listed twice. Its heading may be in any case, but `Equity` and `equity` are two sectors.
+- Choosing sets isn't an edit: undo doesn't bring them back, and `q` doesn't ask about them. They can't
+  be changed during a repair or its preview. A second set with no first makes no block.
+- A block's ranges take locked cells and all other cells as they stand, whether or not the matrix is
+  valid. A block that's all locked has no ranges, and refuses every edit.
+- A shift is from -2 to 2, and is rounded as a value is. If it would take unlocked cells past 1 or -1,
+  nothing changes, its prompt closes, and the cell that would go furthest is named. That holds for `s`
+  on one cell too, but with no block `[` `]` `{` `}` stop at 1 and -1.
+- An edit of a block, or Space on one, is one step of undo. An edit that changes no value isn't a step.
+- With 200 assets and a block among 50 of them, a key takes about a second at most on an ordinary market.
