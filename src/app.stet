@@ -1,6 +1,7 @@
 // The state of the editor, and what the user can do to it. It knows nothing about the screen.
 import io
 import ./assessment { Assessment }
+import ./block { Block, Side }
 import ./correlation { Correlation, one }
 import ./export
 import ./file_format { file_bytes }
@@ -45,6 +46,7 @@ pub type App {
   pub readonly range: Range?,
   // If no value of the cell mends the whole matrix, these are the ones that mend its own group.
   pub readonly group_range: Range?,
+  pub readonly block: Block = Block {},
   pub readonly out: Path,
   // What was last exported to `out` in this session.
   exported: Frozen<Assessment>? = none,
@@ -138,6 +140,13 @@ pub fn App.go_to_next_cell_in_conflict(edit self) {
 }
 
 fn App.go_to_cell(edit self, cell: Cell) { @go_to(Position { row: cell.row, column: cell.column }) }
+
+// Puts the asset of the cursor's row in a set, or takes it out.
+pub fn App.toggle_asset(edit self, side: Side) { @choose(@block.toggled(side, @cursor.row)) }
+
+pub fn App.empty_sets(edit self) { @choose(Block {}) }
+
+fn App.choose(edit self, take block: Block) { @block = block }
 
 // Returns the selected cell, or else tells the user that it's on the diagonal.
 fn App.selected_or_warn(edit self) -> Cell? {

@@ -6,25 +6,38 @@ import ./correlation
 import ./matrix { Cell }
 
 // A value takes seven columns, and has a mark on each side.
-const cell_width = 9
+const plain_cell_width = 9
 const max_name_width = 14
 
 pub fn draw(edit frame: Frame, app: App) {
-  longest_name = app.names.map(name => unicode.display_width(name)).max() else 0
-  name_width = min(longest_name, max_name_width)
+  // The marks of the sets and the block only take up room while there are sets.
+  (set_mark_width, block_mark_width) = if app.block.has_assets() { ("ab:".size, 1) } else { (0, 0) }
+  longest_name =
+    min(app.names.map(name => unicode.display_width(name)).max() else 0, max_name_width)
+  name_width = set_mark_width + longest_name
+  cell_width = block_mark_width + plain_cell_width
   size = app.names.size
   (top, bottom) = window(size, frame.rows - 1, app.cursor.row)
   (left, right) = window(size, (frame.columns - name_width - 1) / cell_width, app.cursor.column)
 
   for column in left..right {
     x = name_width + 1 + (column - left) * cell_width
-    heading = unicode.pad_start(unicode.truncate(app.names[column], cell_width - 1), cell_width - 1)
-    frame.put(x, 0, heading, name_style(column == app.cursor.column))
-    for row in top..bottom { draw_cell(edit frame, x, row - top + 1, app, row, column) }
+    heading = unicode.truncate(set_mark(app, column) + app.names[column], cell_width - 1)
+    frame.put(
+      x,
+      0,
+      unicode.pad_start(heading, cell_width - 1),
+      name_style(column == app.cursor.column),
+    )
+    for row in top..bottom {
+      (text, style) = marked_value(app, row, column)
+      frame.put(x, row - top + 1, text.pad_start(cell_width), style)
+    }
   }
 
   for row in top..bottom {
-    name = unicode.truncate(app.names[row], name_width)
+    mark = set_mark(app, row).pad_start(set_mark_width)
+    name = mark + unicode.truncate(app.names[row], longest_name)
     frame.put(0, row - top + 1, name, name_style(row == app.cursor.row))
   }
 
@@ -46,18 +59,29 @@ fn window(size: Size, room: Int, cursor: Size) -> (Size, Size) {
   (first, first + shown)
 }
 
+fn set_mark(app: App, asset: Size) -> Str {
+  match (app.block.first.has(asset), app.block.second.has(asset)) {
+    (true, true) => "ab:"
+    (true, false) => "a:"
+    (false, true) => "b:"
+    (false, false) => ""
+  }
+}
+
 fn name_style(is_selected: Bool) -> Style {
   Style { bold: is_selected, color: if is_selected { :cyan } else { :usual } }
 }
 
-// Locks, conflicts and changes have marks as well as colors, for terminals that have none.
-fn draw_cell(edit frame: Frame, x: Int, y: Int, app: App, row: Size, column: Size) {
+// The block, locks, conflicts and changes have marks as well as colors, for terminals that have
+// none.
+fn marked_value(app: App, row: Size, column: Size) -> (Text, Style) {
   is_cursor = row == app.cursor.row and column == app.cursor.column
   is_mirror = row == app.cursor.column and column == app.cursor.row
   var style = Style { reverse: is_cursor, underline: is_mirror and not is_cursor }
-  var before = " ", after = " ", shown = app.current.matrix.get(row, column)
+  var block_mark = "", lock_mark = "", after = " ", shown = app.current.matrix.get(row, column)
   if Cell.at(row, column) is some(cell) {
-    if app.locks.has(cell) { (before, style.color, style.bold) = ("*", :cyan, true) }
+    if app.block.has(cell) { (block_mark, style.color) = ("#", :magenta) }
+    if app.locks.has(cell) { (lock_mark, style.color, style.bold) = ("*", :cyan, true) }
     if app.mode is :previewing(preview) {
       shown = preview.repair.matrix.at(cell)
       if shown != app.current.matrix.at(cell) { (after, style.color) = ("~", :green) }
@@ -68,6 +92,5 @@ fn draw_cell(edit frame: Frame, x: Int, y: Int, app: App, row: Size, column: Siz
     style.dim = true
   }
 
-  value = before + correlation.text(shown)
-  frame.put(x, y, value.pad_start(cell_width - 1) + after, style)
+  ("{block_mark}{lock_mark}{correlation.text(shown)}{after}", style)
 }

@@ -9,6 +9,8 @@ const keys: List<(Text, Text)> = [
   ("\{ }", "lower or raise it by 0.0001"),
   ("< >", "set it to an end of its range"),
   ("Space", "lock or unlock it (* marks a locked cell)"),
+  ("a b", "put this row in a block's set a or b, or take it out"),
+  ("Esc", "empty both sets (# marks the block's cells)"),
   ("c", "go to the next conflict (! marks its cells)"),
   ("Tab", "go to the next cell of this conflict"),
   ("r", "preview a repair (~ marks what it changes)"),
@@ -18,7 +20,7 @@ const keys: List<(Text, Text)> = [
 ]
 
 pub fn show() {
-  ui.dialog("help", "Keys", width: :fixed(70), () => {
+  ui.dialog("help", "Keys", width: :fixed(76), () => {
     for (key, meaning) in keys {
       ui.styled_text([
         Run { text: key.pad_end(17), style: Style { bold: true } },

@@ -86,6 +86,9 @@ fn browse(edit app: App, key: Key) {
     :char('}') => app.nudge(fine_step)
     :char('<') => app.set_to_end(:low)
     :char('>') => app.set_to_end(:high)
+    :char('a') => app.toggle_asset(:first)
+    :char('b') => app.toggle_asset(:second)
+    :escape => app.empty_sets()
     :char('c') => app.go_to_next_conflict()
     :tab => app.go_to_next_cell_in_conflict()
     :char(' ') => app.toggle_lock()

@@ -378,3 +378,49 @@ test "the file has the names and the values that are on the screen" {
   screen_lines = editor.press("e").lines()[1..size + 2].map(line => line.words().list().join(","))
   expect Fs.files["out.csv"] == "asset,{screen_lines.join("\n")}\n"
 }
+
+// Moves the cursor to the first column of this row of the sample.
+fn at_row(row: Size) -> Text { "kkkkkkhhhhhh{"j".repeat(row)}" }
+
+// Puts the sample's three equities in the first set.
+const equities = "{at_row(0)}ajaja"
+
+test "the block is every pair within the first set, and both are marked" {
+  screen = screen_after(equities)
+  expect screen.contains("a:US eq   a:EU eq   a:EM eq    Credit")
+  expect screen.contains(" a:US eq     1.0000   #0.8000   #0.7000    0.6500")
+  expect screen.count("#") == 6 and screen.count("a:") == 6
+  expect screen_after("{equities}a").count("#") == 2
+}
+
+test "with a second set, it's every pair with one asset from each" {
+  screen = screen_after("{equities}jjb")
+  expect screen.contains(" b:Bonds   #-0.3000  #-0.2800  #-0.2200   -0.0500    1.0000")
+  expect screen.count("#") == 6
+  expect not screen_after("bjb").contains("#")
+}
+
+test "the sets may overlap, and every mark fits on 80 by 24" {
+  screen = screen_after("jjj-.9\r ab{equities}b")
+  expect screen.contains(
+    "ab:Bonds  #*-0.9000! #-0.2800  #-0.2200   -0.0500!   1.0000    0.3000   -0.2000\n"
+  )
+  expect screen.contains("   Oil       0.3000") and screen.contains("ab:EM eq")
+}
+
+test "Esc empties both sets, if there's nothing else to cancel" {
+  expect screen_after("ajbk{escape}") == screen_after("")
+  var editor = Editor()
+  chosen = editor.press("-.9\rajb")
+  _ = editor.press_and_wait(each("0", "?", "q", "r"))
+  expect editor.press(escape) == chosen
+}
+
+test "choosing isn't an edit, for undo or quitting" {
+  screen = screen_after("]{equities}uu")
+  expect screen.contains("nothing to undo") and screen.count("#") == 6
+
+  var editor = Editor()
+  _ = editor.press("{equities}q")
+  expect editor.session.has_quit()
+}

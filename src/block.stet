@@ -1,0 +1,23 @@
+// The two sets of assets that the user has chosen, and the cells that they pick out.
+import ./matrix { Cell }
+
+pub type Side = first | second
+
+pub data Block { first: Set<Size> = Set(), second: Set<Size> = Set() }
+
+pub fn Block.has_assets(self) -> Bool { not @first.is_empty() or not @second.is_empty() }
+
+// With no second set, it has every pair within the first. Otherwise it has every pair with one
+// asset from each.
+pub fn Block.has(self, cell: Cell) -> Bool {
+  if @second.is_empty() { return @first.has(cell.row) and @first.has(cell.column) }
+  (@first.has(cell.row) and @second.has(cell.column))
+    or (@second.has(cell.row) and @first.has(cell.column))
+}
+
+// The same, but with the asset put in that set, or else taken out of it.
+pub fn Block.toggled(take self, side: Side, asset: Size) -> Block {
+  edit assets = if side is :first { @first } else { @second }
+  if not assets.add(asset) { assets.swap_remove(asset) }
+  self
+}
