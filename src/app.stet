@@ -11,6 +11,7 @@ import ./portfolio { Portfolio }
 import ./range { Range }
 import ./repair { Repair, Scope, Search, keeps_locks }
 import ./scenario { Scenario }
+import ./sectors { Sectors }
 
 pub data Position { row: Size, column: Size }
 
@@ -38,6 +39,7 @@ type Version { matrix: Matrix, locks: Frozen<Set<Cell>>, cursor: Position }
 pub type App {
   pub readonly names: List<Text>,
   pub readonly portfolio: Portfolio,
+  sectors: Sectors,
   pub readonly current: Frozen<Assessment>,
   pub readonly locks: Frozen<Set<Cell>> = Frozen.of(Set()),
   history: History<Version> = History.new(),
@@ -71,13 +73,19 @@ pub type App {
   }
   claim every pub method except [undo, redo, toggle_lock] { identical(@locks, old @locks) }
 
-pub fn App.new(scenario: Scenario, take portfolio: Portfolio, take out: Path) -> App {
+pub fn App.new(
+  scenario: Scenario,
+  take portfolio: Portfolio,
+  take sectors: Sectors,
+  take out: Path,
+) -> App {
   opened = Frozen.of(Assessment(scenario.matrix))
   cursor = Position { row: min(1, scenario.names.size - 1), column: 0 }
   (whole, within_group) = ranges_at(opened.value, cursor)
   App {
     names: scenario.names,
     portfolio,
+    sectors,
     current: opened,
     opened,
     out,
@@ -143,6 +151,10 @@ fn App.go_to_cell(edit self, cell: Cell) { @go_to(Position { row: cell.row, colu
 
 // Puts the asset of the cursor's row in a set, or takes it out.
 pub fn App.toggle_asset(edit self, side: Side) { @choose(@block.toggled(side, @cursor.row)) }
+
+pub fn App.add_sector(edit self, side: Side) {
+  @choose(@block.with_assets(side, @sectors.peers(@cursor.row)))
+}
 
 pub fn App.empty_sets(edit self) { @choose(Block {}) }
 

@@ -21,3 +21,9 @@ pub fn Block.toggled(take self, side: Side, asset: Size) -> Block {
   if not assets.add(asset) { assets.swap_remove(asset) }
   self
 }
+
+pub fn Block.with_assets(take self, side: Side, added: [Size]) -> Block {
+  edit assets = if side is :first { @first } else { @second }
+  assets.extend(added)
+  self
+}

@@ -10,6 +10,7 @@ const keys: List<(Text, Text)> = [
   ("< >", "set it to an end of its range"),
   ("Space", "lock or unlock it (* marks a locked cell)"),
   ("a b", "put this row in a block's set a or b, or take it out"),
+  ("A B", "add this row's whole sector to set a or b"),
   ("Esc", "empty both sets (# marks the block's cells)"),
   ("c", "go to the next conflict (! marks its cells)"),
   ("Tab", "go to the next cell of this conflict"),

@@ -88,6 +88,8 @@ fn browse(edit app: App, key: Key) {
     :char('>') => app.set_to_end(:high)
     :char('a') => app.toggle_asset(:first)
     :char('b') => app.toggle_asset(:second)
+    :char('A') => app.add_sector(:first)
+    :char('B') => app.add_sector(:second)
     :escape => app.empty_sets()
     :char('c') => app.go_to_next_conflict()
     :tab => app.go_to_next_cell_in_conflict()

@@ -1,4 +1,4 @@
-// corredit [MATRIX] [--portfolio FILE] [--out FILE]
+// corredit [MATRIX] [--portfolio FILE] [--sectors FILE] [--out FILE]
 //
 // Edits a correlation matrix on the terminal.
 import cli
@@ -15,6 +15,7 @@ import ./keys
 import ./matrix_file { Loaded }
 import ./portfolio { Portfolio }
 import ./scenario
+import ./sectors { Sectors }
 import ./variance { is_possible }
 import ./view
 
@@ -41,6 +42,7 @@ data Options {
   matrix: cli.File?,     // a CSV file, with names along the top and down the side
   assets: Text?,         // start with these assets uncorrelated, as in A,B,C
   portfolio: cli.File?,  // a CSV file of asset,weight,volatility
+  sectors: cli.File?,    // a CSV file of asset,sector
   out: cli.File?,        // where to export, which is scenario.csv by default
 } where matrix is none or assets is none, "give MATRIX or --assets, but not both"
 
@@ -75,10 +77,17 @@ fn load_portfolio(options: Options, names: [Text]) -> Portfolio {
   read_file(file, text => portfolio.decode(text, names))
 }
 
+fn load_sectors(options: Options, names: [Text]) -> Sectors {
+  file = options.sectors else return sectors.all_in_one(names.size)
+  read_file(file, text => sectors.decode(text, names))
+}
+
 fn start(options: Options) -> App {
   loaded = load_scenario(options)
   out: Path = if options.out is some(file) { file.path() } else { "scenario.csv" }
-  var app = App.new(loaded.scenario, load_portfolio(options, loaded.scenario.names), out)
+  names = loaded.scenario.names
+  var app =
+    App.new(loaded.scenario, load_portfolio(options, names), load_sectors(options, names), out)
   if loaded.rounded_pairs > 0 {
     count = loaded.rounded_pairs.with_noun("correlation", "correlations")
     app.notice = :info("Rounded {count} to the {correlation.places} places that are saved.")

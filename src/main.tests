@@ -70,11 +70,28 @@ test "it says why it can't start" {
   expect refusal(["--assets", "A,A"]) == "corredit: --assets: two assets are named A"
 }
 
+test "it reads the sectors, and refuses a file that has an unknown asset" {
+  run_as_written()
+  Fs.files["sectors.csv"] = copy "asset,sector\nEU eq,Equity\nEM eq,Equity\n".bytes
+  Env.arguments = ["--sectors", "sectors.csv"]
+  Stdin.after(1s, "A")
+  Stdin.after(2s, "q")
+  expect main() == 0 and Stdout.out.contains("a:EM") and not Stdout.out.contains("a:US")
+
+  Fs.files["sectors.csv"].extend("Tin,Metal\n")
+  expect refusal(["--sectors", "sectors.csv"]) == "corredit: sectors.csv: Tin isn't in the matrix"
+}
+
 test "an export is the old file or the new one, whatever the disk does" {
   before = ",A,B\nA,1\nB,0.5,1"
   after = "asset,A,B\nA,1.0000,0.5100\nB,0.5100,1.0000\n"
   Fs.files["in.csv"] = copy before.bytes
-  var edited = App.new(matrix_file.decode(before).scenario, portfolio.equal_weights(2), "in.csv")
+  var edited = App.new(
+    matrix_file.decode(before).scenario,
+    portfolio.equal_weights(2),
+    sectors.all_in_one(2),
+    "in.csv",
+  )
   edited.nudge(100)
   simulate(() => edited.export(is_confirmed: true))
   Disk.restart(Sim.below(9))

@@ -8,6 +8,7 @@ import ./portfolio
 import ./range
 import ./samples
 import ./scenario { Scenario }
+import ./sectors
 
 with Fs, Disk, FileInfo, FileControl = FakeDisk.new()
 
@@ -16,8 +17,9 @@ const escape = "\x1b"
 type Editor { app: App, session: ui.Session }
 
 fn Editor.new(start: Scenario = scenario.sample(), size: (Int, Int) = (80, 24)) -> Editor {
+  count = start.names.size
   Editor {
-    app: App.new(start, portfolio.equal_weights(start.names.size), "out.csv"),
+    app: App.new(start, portfolio.equal_weights(count), sectors.all_in_one(count), "out.csv"),
     session: ui.Session.new(size),
   }
 }
@@ -423,4 +425,20 @@ test "choosing isn't an edit, for undo or quitting" {
   var editor = Editor()
   _ = editor.press("{equities}q")
   expect editor.session.has_quit()
+}
+
+// The sample, in which Credit and Oil have no sector.
+fn editor_with_sectors() -> Editor {
+  start = scenario.sample()
+  text = "asset,sector\nUS eq,Equity\nEU eq,Equity\nEM eq,Equity\nBonds,Haven\nGold,Haven\n"
+  listed = sectors.decode(text, start.names) catch _ { panic("it's a good file") }
+  Editor { ..Editor(), app: App.new(start, portfolio.equal_weights(7), listed, "out.csv") }
+}
+
+test "A and B add a whole sector, and take nothing out" {
+  var editor = editor_with_sectors()
+  _ = editor.press("AAjjAjjB")
+  expect editor.app.block.first == Set.of([0, 1, 2, 3])
+    and editor.app.block.second == Set.of([4, 5])
+  expect screen_after("A").count("#") == 42
 }
