@@ -2,7 +2,8 @@
 import io
 import ./assessment { Assessment }
 import ./block { Block, Side }
-import ./correlation { Correlation, one }
+import ./change { Change, Kind }
+import ./correlation { Amount, AmountReading, Correlation, one }
 import ./export
 import ./file_format { file_bytes }
 import ./history { History }
@@ -12,6 +13,7 @@ import ./range { Range }
 import ./repair { Repair, Scope, Search, keeps_locks }
 import ./scenario { Scenario }
 import ./sectors { Sectors }
+import ./stress { Stress }
 
 pub data Position { row: Size, column: Size }
 
@@ -20,7 +22,7 @@ pub data Preview { repair: Repair, changes: List<Cell> }
 
 pub type Mode =
   | browsing
-  | typing(Text)
+  | typing(Kind, Text)
   | confirming_replace
   | confirming_quit
   | showing_help
@@ -49,6 +51,7 @@ pub type App {
   // If no value of the cell mends the whole matrix, these are the ones that mend its own group.
   pub readonly group_range: Range?,
   pub readonly block: Block = Block {},
+  pub readonly stress: Stress = Stress {},
   pub readonly out: Path,
   // What was last exported to `out` in this session.
   exported: Frozen<Assessment>? = none,
@@ -60,6 +63,9 @@ pub type App {
   claim if Cell.at(@cursor.row, @cursor.column) is some(cell) {
     range.is_exact(@range, @current.matrix, cell)
   }
+
+  // What's kept about the block is for the sets, the matrix and the locks as they are now.
+  claim @stress.is_for(@block, @current.matrix, @locks.value)
 
   // A search is for the user's own matrix and locks, and a preview keeps them.
   claim if @mode is :repairing(search) { search.is_for(@current.matrix, @locks.value) }
@@ -158,7 +164,12 @@ pub fn App.add_sector(edit self, side: Side) {
 
 pub fn App.empty_sets(edit self) { @choose(Block {}) }
 
-fn App.choose(edit self, take block: Block) { @block = block }
+fn App.choose(edit self, take block: Block) {
+  (@block, @stress) = (block, Stress(block, @current.matrix, @locks.value))
+}
+
+// While it has, edits act on the block and not on the selected cell.
+pub fn App.has_block(self) -> Bool { not @stress.cells.is_empty() }
 
 // Returns the selected cell, or else tells the user that it's on the diagonal.
 fn App.selected_or_warn(edit self) -> Cell? {
@@ -177,36 +188,90 @@ fn App.editable_cell(edit self) -> Cell? {
   none
 }
 
+// Returns the cells that an edit acts on, or else tells the user why there are none.
+fn App.editable_cells(edit self) -> Set<Cell>? {
+  if not @has_block() { return Set.of([try @editable_cell()]) }
+  if not @stress.unlocked.is_empty() { return @stress.unlocked }
+  @notice = :warning("Every cell of the block is locked. Space unlocks them.")
+  none
+}
+
 fn App.version(self) -> Version {
   Version { matrix: @current.matrix, locks: @locks, cursor: @cursor }
 }
 
 // A search or a preview would be for the old matrix, so this ends it.
-fn App.show_matrix(edit self, take matrix: Matrix, cursor: Position) {
-  claim @current.matrix == old matrix and @mode is :browsing and identical(@locks, old @locks)
+fn App.show_matrix(
+  edit self,
+  take matrix: Matrix,
+  take locks: Frozen<Set<Cell>>,
+  cursor: Position,
+) {
+  claim @current.matrix == old matrix and @mode is :browsing and identical(@locks, old locks)
 
-  (@cursor, @mode) = (cursor, :browsing)
+  (@locks, @cursor, @mode) = (locks, cursor, :browsing)
   if matrix != @current.matrix { @current = Frozen.of(Assessment(matrix)) }
   (@range, @group_range) = ranges_at(@current.value, @cursor)
+  @stress = Stress(@block, @current.matrix, @locks.value)
 }
 
 fn App.set(edit self, cell: Cell, value: Correlation) {
-  if value == @current.matrix.at(cell) { return }
-  @history.record(@version())
-  @show_matrix(@current.matrix.with_value(cell, value), @cursor)
+  @replace_matrix(@current.matrix.with_value(cell, value))
 }
 
-pub fn App.toggle_lock(edit self) {
-  claim every other: Cell {
-    @locks.has(other) == ((old @locks).has(other) != (other == @selected()))
+// It's one step of undo, unless nothing changes.
+fn App.replace_matrix(edit self, take matrix: Matrix) {
+  if matrix == @current.matrix { return }
+  @history.record(@version())
+  @show_matrix(matrix, @locks, @cursor)
+}
+
+// Makes the change in all of its cells, or in none if one would go past 1 or -1.
+fn App.apply(edit self, change: Change, amount: Amount, is_rounded: Bool = false) {
+  if change.overflow(@current.matrix, amount) is some(cell) {
+    pair = "{@names[cell.column]} × {@names[cell.row]}"
+    @notice = :warning("Nothing changed, since {pair} would go past {amount.sign()}.")
+    return
   }
 
-  cell = @selected_or_warn() else return
+  @replace_matrix(change.applied(@current.matrix, amount))
+
+  var remarks = List<Text>()
+  if is_rounded { remarks.push("Rounded to {correlation.text(amount)}.") }
+  if @stress.locked_count() > 0 {
+    remarks.push("Left {@stress.locked_count().with_noun("locked cell", "locked cells")} alone.")
+  }
+
+  if not remarks.is_empty() { @notice = :info(remarks.join(" ")) }
+}
+
+// Locks the whole block, or unlocks it if it's all locked. With no block, it's the selected cell.
+pub fn App.toggle_lock(edit self) {
+  spec was = old self
+  claim every other: Cell {
+    @locks.has(other)
+      == if not was.has_block() {
+        was.locks.has(other) != (other == @selected())
+      } else if was.stress.cells.has(other) {
+        not was.stress.unlocked.is_empty()
+      } else {
+        was.locks.has(other)
+      }
+  }
+
+  cells = if @has_block() {
+    Set.of(@stress.cells)
+  } else {
+    Set.of([@selected_or_warn() else return])
+  }
+
   @history.record(@version())
   @mode = :browsing
   @locks.edit_value(locks => {
-    if not locks.add(cell) { _ = locks.swap_remove(cell) }
+    if locks.has_all(cells) { locks.remove_all(cells) } else { locks.add_all(cells) }
   })
+
+  @stress = Stress(@block, @current.matrix, @locks.value)
 }
 
 pub fn App.undo(edit self) { @restore(@history.undo(@version()), "undo") }
@@ -218,8 +283,7 @@ fn App.restore(edit self, version: Frozen<Version>?, action: Str) {
     return
   }
 
-  (@locks, @mode) = (restored.locks, :browsing)
-  @show_matrix(restored.matrix, restored.cursor)
+  @show_matrix(restored.matrix, restored.locks, restored.cursor)
 }
 
 // Leaves a question, a search, a preview or a value that's being typed.
@@ -229,27 +293,36 @@ pub fn App.show_help(edit self) { @mode = :showing_help }
 pub fn App.ask_before_quitting(edit self) { @mode = :confirming_quit }
 
 // `text` is all that has been typed so far.
-pub fn App.show_typed(edit self, text: Str) {
-  if @editable_cell() is not none { @mode = :typing(text) }
+pub fn App.show_typed(edit self, kind: Kind, text: Str) {
+  if @editable_cells() is not none { @mode = :typing(kind, text) }
 }
 
-// Sets the selected cell. Text that's refused stays on the screen, to be corrected.
-pub fn App.enter(edit self, text: Str) {
-  cell = @editable_cell() else return
-  reading = correlation.read(text) catch e {
+// Sets or shifts the block, or else the selected cell. Text that can't be read stays on the screen,
+// to be corrected.
+pub fn App.enter(edit self, kind: Kind, text: Str) {
+  cells = @editable_cells() else return
+  reading = read_typed(kind, text) catch e {
     @notice = :warning("\"{text}\" {e.message}.")
     return
   }
 
-  @set(cell, reading.value)
   @mode = :browsing
-  if reading.is_rounded {
-    @notice = :info("Rounded to {correlation.text(reading.value)}.")
-  }
+  @apply(Change { kind, cells }, reading.value, reading.is_rounded)
 }
 
-// The value stops at -1 and 1.
+fn read_typed(kind: Kind, text: Str) -> AmountReading {
+  if kind is :shift { return correlation.read_shift(text) }
+  reading = correlation.read(text)
+  AmountReading { value: reading.value, is_rounded: reading.is_rounded }
+}
+
+// With no block, the value stops at -1 and 1.
 pub fn App.nudge(edit self, step: Correlation) {
+  if @has_block() {
+    cells = @editable_cells() else return
+    return @apply(Change { kind: :shift, cells }, step)
+  }
+
   cell = @editable_cell() else return
   @set(cell, (@current.matrix.at(cell) + step).clamp(-one, one))
 }
@@ -323,7 +396,7 @@ pub fn App.accept_repair(edit self) {
 
   :previewing(preview) = copy @mode else return
   @history.record(@version())
-  @show_matrix(preview.repair.matrix, @cursor)
+  @show_matrix(preview.repair.matrix, @locks, @cursor)
   @notice = :info("Changed {preview.changes.size.with_noun("cell", "cells")}. u undoes it.")
 }
 

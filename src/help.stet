@@ -5,6 +5,7 @@ import extra/tui { Run, Style }
 const keys: List<(Text, Text)> = [
   ("arrows, h j k l", "move, as do Home, End, Page Up and Page Down"),
   ("0-9 - . Enter", "type a value"),
+  ("s", "shift it by an amount from -2 to 2"),
   ("[ ]", "lower or raise it by 0.01"),
   ("\{ }", "lower or raise it by 0.0001"),
   ("< >", "set it to an end of its range"),

@@ -3,6 +3,7 @@ import io
 import extra/term_ui as ui
 import extra/tui { Event, Key }
 import ./app { App }
+import ./change { Kind }
 import ./file_format { file_bytes }
 import ./repair { keeps_locks }
 import ./variance { is_possible }
@@ -44,8 +45,8 @@ pub fn handle(edit app: App, event: Event) -> Bool {
   }
 
   if event is :paste(pasted) {
-    if app.mode is :browsing { app.show_typed("") }
-    if app.mode is :typing(text) { app.show_typed(text + pasted.trim()) }
+    if app.mode is :browsing { app.show_typed(:value, "") }
+    if app.mode is :typing(kind, text) { app.show_typed(kind, text + pasted.trim()) }
     return true
   }
 
@@ -53,7 +54,7 @@ pub fn handle(edit app: App, event: Event) -> Bool {
   app.notice = none
   match app.mode {
     :browsing => browse(edit app, key)
-    :typing(text) => type_value(edit app, text, key)
+    :typing(kind, text) => type_amount(edit app, kind, text, key)
     :confirming_replace => if key is :char('y') {
       app.export(is_confirmed: true)
     } else {
@@ -78,8 +79,11 @@ spec fn is_export_of(app: App, path: Path, bytes: [u8]) -> Bool {
 
 fn browse(edit app: App, key: Key) {
   match key {
-    :char('0'..='9' | '-' | '+' | '.') => if key is :char(first) { app.show_typed("{first}") }
-    :enter => app.show_typed("")
+    :char('0'..='9' | '-' | '+' | '.') => if key is :char(first) {
+      app.show_typed(:value, "{first}")
+    }
+    :enter => app.show_typed(:value, "")
+    :char('s') => app.show_typed(:shift, "")
     :char('[') => app.nudge(-coarse_step)
     :char(']') => app.nudge(coarse_step)
     :char('{') => app.nudge(-fine_step)
@@ -127,11 +131,11 @@ fn move_cursor(edit app: App, key: Key) {
   }
 }
 
-fn type_value(edit app: App, text: Str, key: Key) {
+fn type_amount(edit app: App, kind: Kind, text: Str, key: Key) {
   match key {
-    :char(next) => app.show_typed("{text}{next}")
-    :backspace => app.show_typed(text.first_bytes(max(text.size - 1, 0)))
-    :enter => app.enter(text)
+    :char(next) => app.show_typed(kind, "{text}{next}")
+    :backspace => app.show_typed(kind, text.first_bytes(max(text.size - 1, 0)))
+    :enter => app.enter(kind, text)
     :escape => app.cancel()
     else => {}
   }

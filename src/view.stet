@@ -52,7 +52,8 @@ fn prompt_line(app: App) {
     :previewing(_) =>
       ui.label("Enter accepts  Esc cancels  w spreads it over more cells  arrows look around")
     :showing_help => hint("Any key closes this.")
-    :typing(text) => ui.label("New value: {text}_   Enter sets it, Esc cancels")
+    :typing(:value, text) => ui.label("New value: {text}_   Enter sets it, Esc cancels")
+    :typing(:shift, text) => ui.label("Shift by: {text}_   Enter adds it, Esc cancels")
     :confirming_replace => question("{app.out.display()} already exists. Replace it?")
     :confirming_quit => question("Your changes haven't been exported. Quit anyway?")
   }

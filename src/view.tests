@@ -1,7 +1,7 @@
 // These tests type into the editor, with no terminal.
 import random
 import system { FakeDisk }
-import ./matrix { Matrix }
+import ./matrix { Cell, Matrix }
 import ./matrix_file
 import ./model
 import ./portfolio
@@ -441,4 +441,68 @@ test "A and B add a whole sector, and take nothing out" {
   expect editor.app.block.first == Set.of([0, 1, 2, 3])
     and editor.app.block.second == Set.of([4, 5])
   expect screen_after("A").count("#") == 42
+}
+
+// US eq × EU eq, US eq × EM eq and EU eq × EM eq.
+fn Editor.equity_cells(self) -> [Int; 3] {
+  matrix = @app.current.matrix
+  [matrix.get(0, 1), matrix.get(0, 2), matrix.get(1, 2)]
+}
+
+test "a value goes into the whole block, wherever the cursor is, as one step of undo" {
+  var editor = Editor()
+  _ = editor.press(equities + each("", "ll", "jjjj"))
+  expect editor.press(each("0.9\r", "\x1b[200~0.9\x1b[201~\r")).starts_with(" VALID")
+  expect editor.equity_cells() == [9000, 9000, 9000]
+  expect editor.app.current.matrix.differences(scenario.sample().matrix).size == 3
+  expect editor.press(".9\ru").count("#") == 6 and editor.equity_cells() == [8000, 7000, 7200]
+}
+
+test "an edit leaves locked cells alone, and Space locks the whole block" {
+  var editor = Editor()
+  expect editor.press(" {equities}0.9\r").contains("Left 1 locked cell alone.")
+  expect editor.equity_cells() == [8000, 9000, 9000]
+  expect editor.press(" ").count("#*") == 6
+  expect editor.press(each("]", "0", "s")).contains("Every cell of the block is locked")
+  expect editor.equity_cells() == [8000, 9000, 9000] and editor.app.mode is :browsing
+  _ = editor.press("u")
+  expect editor.app.locks.keys() == [Cell { row: 1, column: 0 }]
+  expect editor.press("s-.10004\r").contains("Rounded to -0.1000. Left 1 locked cell alone.")
+}
+
+test "Space unlocks a block that's all locked, and no other cell" {
+  var editor = Editor()
+  _ = editor.press("jjj {equities}  ")
+  expect editor.app.locks.keys() == [Cell { row: 4, column: 0 }]
+}
+
+test "a shift past 1 or -1 changes nothing, and names the cell" {
+  var editor = Editor()
+  expect editor.press("{equities}s0.25\r").contains("US eq × EU eq would go past 1.")
+  expect editor.press("s-1.75\r").contains("US eq × EM eq would go past -1.")
+  expect editor.press("u").contains("nothing to undo")
+  expect editor.press("s0.2\r").starts_with(" INVALID")
+  expect editor.press(each("]", "}")).contains("US eq × EU eq would go past 1.")
+  expect editor.equity_cells() == [10_000, 9000, 9200]
+
+  // A locked cell doesn't go anywhere.
+  _ = editor.press("{escape}{at_row(1)} {equities}]")
+  expect editor.equity_cells() == [10_000, 9100, 9300]
+}
+
+test "with no block, s shifts the cursor's cell" {
+  expect screen_after("s-1.5\r").contains("EU eq × US eq = -0.7000")
+  expect screen_after("s\x1b[200~.1\x1b[201~\r").contains("EU eq × US eq = 0.9000")
+  expect screen_after("s.3\r").contains("US eq × EU eq would go past 1.")
+  expect screen_after("s2.5\r").contains(`"2.5" isn't between -2 and 2`)
+  expect screen_after(" s").contains("This cell is locked")
+  expect screen_after("ks").count("always 1") == 2
+}
+
+test "a pair that's in the block both ways is shifted once, and one asset makes no block" {
+  var editor = Editor()
+  _ = editor.press("kabjabjb]")
+  expect editor.equity_cells() == [8100, 7100, 7300]
+  expect editor.press("{escape}{at_row(5)}aj]").contains("Oil × US eq = 0.3100")
+  expect editor.app.current.matrix.differences(scenario.sample().matrix).size == 4
 }

@@ -1,0 +1,22 @@
+// What's worked out about a block. It's kept, so that moving the cursor doesn't repeat the work.
+import ./block { Block }
+import ./matrix { Cell, Matrix }
+
+pub data Stress { cells: List<Cell> = [], unlocked: Set<Cell> = Set() }
+
+pub spec fn Stress.is_for(self, block: Block, matrix: Matrix, locks: Set<Cell>) -> Bool {
+  every cell: Cell {
+    @cells.has(cell) == (cell.row < matrix.size() and block.has(cell))
+      and @unlocked.has(cell) == (@cells.has(cell) and not locks.has(cell))
+  }
+}
+
+pub fn Stress.new(block: Block, matrix: Matrix, locks: Set<Cell>) -> Stress {
+  claim result.is_for(block, matrix, locks)
+
+  if block.first.is_empty() { return Stress {} }
+  cells = matrix.cells().filter(cell => block.has(cell))
+  Stress { cells, unlocked: Set.of(cells.filter(cell => not locks.has(cell))) }
+}
+
+pub fn Stress.locked_count(self) -> Int { @cells.size - @unlocked.size }
