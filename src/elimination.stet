@@ -76,6 +76,48 @@ pub fn eliminate(matrix: Matrix, kept: Size) -> Remainder? {
   remainder
 }
 
+// Returns a portfolio whose variance is negative, in a matrix that has to be impossible. That isn't
+// proved, so the caller checks it.
+pub fn negative_portfolio(matrix: Matrix) -> List<Integer> {
+  var remainder = eliminate(matrix, matrix.size()) else panic("nothing was eliminated")
+  var eliminated = List<List<Integer>>()
+  while remainder.without_last() is some(left) {
+    eliminated.push(remainder.rows[left.rows.size])
+    remainder = left
+  }
+
+  var weights = remainder.negative_portfolio()
+  for row in reverse eliminated { weights = hedged_by_last(weights, row) }
+  weights
+}
+
+// The last asset's variance is negative, or else it's 0 and the asset moves with another. Then
+// holding enough of it outweighs the other's variance.
+fn Remainder.negative_portfolio(self) -> List<Integer> {
+  last = @rows.size - 1
+  var weights = List.filled(@rows.size, Integer.from_int(0))
+  weights[last] = Integer.from_int(1)
+  if @rows[last][last].sign() < 0 { return weights }
+
+  other = @rows[last].find_where(number => not number.is_zero()) else panic("it's impossible")
+  weights[other] = Integer.from_int(1)
+  weights[last] = @rows[other][other].abs().add_int(1).mul_int(-@rows[last][other].sign())
+  weights
+}
+
+// Adds the amount of one more asset that gives the least variance. `row` is that asset's, and ends
+// with its own variance. The portfolio is scaled up, so that its weights stay whole.
+fn hedged_by_last(weights: [Integer], row: [Integer]) -> List<Integer> {
+  var hedge = Integer.from_int(0)
+  for at, weight in weights { hedge = hedge.sub(row[at].mul(weight)) }
+
+  pivot = row[weights.size]
+  if pivot.is_zero() { return weights + [Integer.from_int(0)] }
+  divisor = pivot.magnitude.gcd(hedge.magnitude).to_integer()
+  scale = divide_exactly(pivot, divisor)
+  weights.map(weight => weight.mul(scale)) + [divide_exactly(hedge, divisor)]
+}
+
 fn Remainder.without_last(self) -> Remainder? {
   require @rows.size > 0
   spec has_pair_left = @rows.size > 2

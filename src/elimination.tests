@@ -22,3 +22,24 @@ test "51 assets can all have a correlation of -0.02, and 52 can't" {
   expect eliminate(samples.uniform(51, -200), 0)?.is_singular == true
   expect eliminate(samples.uniform(52, -200), 0) is none
 }
+
+fn has_negative_variance(matrix: Matrix, weights: [Integer]) -> Bool {
+  var total = Integer.from_int(0)
+  for a in matrix.assets() {
+    for b in matrix.assets() {
+      total = total.add(weights[a].mul(weights[b]).mul_int(matrix.get(a, b)))
+    }
+  }
+
+  total.sign() < 0
+}
+
+test "an impossible matrix has a portfolio that shows it, however near the edge it is" {
+  for seed in u64(0)..2000 {
+    matrix = samples.small(seed)
+    expect model.is_possible(matrix) or has_negative_variance(matrix, negative_portfolio(matrix))
+  }
+
+  barely = samples.near_edge(40, 36, false, 0)
+  expect has_negative_variance(barely, negative_portfolio(barely))
+}
