@@ -9,7 +9,7 @@ import ./file_format { file_bytes }
 import ./history { History }
 import ./matrix { Cell, Matrix }
 import ./portfolio { Portfolio }
-import ./range { Range }
+import ./range { End, Range }
 import ./repair { Repair, Scope, Search, keeps_locks }
 import ./scenario { Scenario }
 import ./sectors { Sectors }
@@ -326,8 +326,6 @@ pub fn App.nudge(edit self, step: Correlation) {
   cell = @editable_cell() else return
   @set(cell, (@current.matrix.at(cell) + step).clamp(-one, one))
 }
-
-pub type End = low | high
 
 pub fn App.set_to_end(edit self, end: End) {
   cell = @editable_cell() else return

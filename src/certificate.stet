@@ -63,7 +63,7 @@ pub fn variance_line(matrix: Matrix, cell: Cell, vector: [F64]) -> Line {
   line
 }
 
-fn whole_weights(vector: [F64]) -> List<Int> {
+pub fn whole_weights(vector: [F64]) -> List<Int> {
   scaled(vector, 1.0 / floats.dot(vector, vector).sqrt())
 }
 

@@ -16,6 +16,8 @@ import ./variance { is_possible_with, triangle }
 
 pub data Range { low: Correlation, high: Correlation } where low <= high
 
+pub type End = low | high
+
 pub fn Range.has(self, value: Correlation) -> Bool { @low <= value <= @high }
 
 // Whether the values in `range` are just those of this cell that make the matrix possible.
@@ -113,15 +115,17 @@ fn tightened(matrix: Matrix, cell: Cell, bounds: Range) -> Range? {
   require cell.row < matrix.size()
   claim if encloses(bounds, matrix, cell) { encloses(result, matrix, cell) }
 
-  var weakest = List<List<F64>>()
-  for end in [bounds.low, bounds.high] {
-    changed = matrix.with_value(cell, end)
-    raised = riskless.hedged_assets(riskless.find(changed))
-    weakest.push(cholesky.weakest(changed, []))
-    if not raised.is_empty() { weakest.push(cholesky.weakest(changed, raised)) }
-  }
-
+  weakest =
+    [bounds.low, bounds.high].flat_map(end => weakest_portfolios(matrix.with_value(cell, end)))
   cut_by(weakest, matrix, cell, bounds)
+}
+
+// The weakest portfolio by floats, and the weakest apart from those that are exactly riskless.
+pub fn weakest_portfolios(matrix: Matrix) -> List<List<F64>> {
+  var weakest: List<List<F64>> = [cholesky.weakest(matrix, [])]
+  raised = riskless.hedged_assets(riskless.find(matrix))
+  if not raised.is_empty() { weakest.push(cholesky.weakest(matrix, raised)) }
+  weakest
 }
 
 // Leaves out the values that give one of these portfolios a negative variance.
