@@ -328,6 +328,8 @@ pub fn App.nudge(edit self, step: Correlation) {
 }
 
 pub fn App.set_to_end(edit self, end: End) {
+  if @has_block() { return @shift_to_end(end) }
+
   cell = @editable_cell() else return
   ends = (@range else @group_range) else {
     @notice = :warning("This cell has no range.")
@@ -338,6 +340,16 @@ pub fn App.set_to_end(edit self, end: End) {
     :low => ends.low
     :high => ends.high
   })
+}
+
+fn App.shift_to_end(edit self, end: End) {
+  cells = @editable_cells() else return
+  shifts = @stress.shifts else {
+    @notice = :warning("No shift is permitted, so nothing has changed.")
+    return
+  }
+
+  @apply(Change { kind: :shift, cells }, shifts.at(end))
 }
 
 pub fn App.start_repair(edit self, scope: Scope) {

@@ -41,7 +41,7 @@ fn describe(range: Range, value: Correlation) -> Text {
   "{ends}."
 }
 
-fn risk_text(app: App, variance: F64) -> Text {
+pub fn risk_text(app: App, variance: F64) -> Text {
   now = "Portfolio volatility: {app.portfolio.volatility_text(variance)}"
   if not app.current.is_valid() { return "{now}, which can't be trusted while it's invalid." }
   if app.current.matrix == app.opened.matrix { return "{now}." }

@@ -8,11 +8,11 @@ const keys: List<(Text, Text)> = [
   ("s", "shift it by an amount from -2 to 2"),
   ("[ ]", "lower or raise it by 0.01"),
   ("\{ }", "lower or raise it by 0.0001"),
-  ("< >", "set it to an end of its range"),
+  ("< >", "set it to an end of its range, or of a block's shifts"),
   ("Space", "lock or unlock it (* marks a locked cell)"),
   ("a b", "put this row in a block's set a or b, or take it out"),
   ("A B", "add this row's whole sector to set a or b"),
-  ("Esc", "empty both sets (# marks the block's cells)"),
+  ("Esc", "empty both sets. Until then, edits act on the block (#)"),
   ("c", "go to the next conflict (! marks its cells)"),
   ("Tab", "go to the next cell of this conflict"),
   ("r", "preview a repair (~ marks what it changes)"),

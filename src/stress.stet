@@ -1,8 +1,16 @@
 // What's worked out about a block. It's kept, so that moving the cursor doesn't repeat the work.
 import ./block { Block }
+import ./block_range { Span }
+import ./change { Change }
 import ./matrix { Cell, Matrix }
 
-pub data Stress { cells: List<Cell> = [], unlocked: Set<Cell> = Set() }
+// It has no ranges if no cell is unlocked.
+pub data Stress {
+  cells: List<Cell> = [],
+  unlocked: Set<Cell> = Set(),
+  values: Span? = none,
+  shifts: Span? = none,
+}
 
 pub spec fn Stress.is_for(self, block: Block, matrix: Matrix, locks: Set<Cell>) -> Bool {
   every cell: Cell {
@@ -16,7 +24,12 @@ pub fn Stress.new(block: Block, matrix: Matrix, locks: Set<Cell>) -> Stress {
 
   if block.first.is_empty() { return Stress {} }
   cells = matrix.cells().filter(cell => block.has(cell))
-  Stress { cells, unlocked: Set.of(cells.filter(cell => not locks.has(cell))) }
+  unlocked = Set.of(cells.filter(cell => not locks.has(cell)))
+  if unlocked.is_empty() { return Stress { cells } }
+
+  values = block_range.permitted(matrix, Change { kind: :value, cells: unlocked })
+  shifts = block_range.permitted(matrix, Change { kind: :shift, cells: unlocked })
+  Stress { cells, unlocked, values, shifts }
 }
 
 pub fn Stress.locked_count(self) -> Int { @cells.size - @unlocked.size }

@@ -2,6 +2,7 @@
 import extra/term_ui as ui
 import extra/tui { Style }
 import ./app { App }
+import ./block_panel
 import ./cell_panel
 import ./conflict_panel
 import ./grid
@@ -32,7 +33,7 @@ pub fn show(edit app: App) {
 fn panels(app: App) {
   if app.mode is :previewing(preview) { return repair_panel.show(app, preview.value) }
   conflict_panel.show(app)
-  cell_panel.show(app)
+  if app.has_block() { block_panel.show(app) } else { cell_panel.show(app) }
 }
 
 fn notice_line(app: App) {
@@ -45,6 +46,8 @@ fn notice_line(app: App) {
 
 fn prompt_line(app: App) {
   match app.mode {
+    :browsing if app.has_block() =>
+      hint("0-9 set  s shift  Space lock  Esc clear  r repair  u undo  e export  ? keys")
     :browsing =>
       hint("0-9 edit  Space lock  c conflict  r repair  u undo  e export  ? keys  q quit")
     :repairing(search) =>

@@ -463,7 +463,7 @@ test "an edit leaves locked cells alone, and Space locks the whole block" {
   expect editor.press(" {equities}0.9\r").contains("Left 1 locked cell alone.")
   expect editor.equity_cells() == [8000, 9000, 9000]
   expect editor.press(" ").count("#*") == 6
-  expect editor.press(each("]", "0", "s")).contains("Every cell of the block is locked")
+  expect editor.press(each("]", "0", "s", "<")).contains("Every cell of the block is locked")
   expect editor.equity_cells() == [8000, 9000, 9000] and editor.app.mode is :browsing
   _ = editor.press("u")
   expect editor.app.locks.keys() == [Cell { row: 1, column: 0 }]
@@ -505,4 +505,101 @@ test "a pair that's in the block both ways is shifted once, and one asset makes 
   expect editor.equity_cells() == [8100, 7100, 7300]
   expect editor.press("{escape}{at_row(5)}aj]").contains("Oil × US eq = 0.3100")
   expect editor.app.current.matrix.differences(scenario.sample().matrix).size == 4
+}
+
+fn shows_ranges(screen: Str, values: Str, shifts: Str) -> Bool {
+  screen.contains("Permitted values: {values}.") and screen.contains("Permitted shifts: {shifts}.")
+}
+
+test "the block's panel has its ranges and their risk, and follows edits and undo" {
+  var editor = Editor()
+  first = editor.press(equities)
+  expect first.contains("Block: 3 cells, 0 locked") and not first.contains(" × ")
+  expect shows_ranges(first, "0.1711 to 0.9759", "-0.5689 to 0.1960")
+  expect first.contains("10.68% at -0.5689, and 12.31% at 0.1960.")
+  second = editor.press("0.9\r")
+  expect shows_ranges(second, "0.1711 to 0.9759", "-0.7289 to 0.0759")
+  expect second.contains("Portfolio volatility: 12.24%")
+  expect editor.press("u") == first and editor.press("U") == second
+}
+
+test "the ranges take locked cells as they stand, and a block that's all locked has none" {
+  var editor = Editor()
+  first = editor.press(" {equities}")
+  expect first.contains("Block: 3 cells, 1 locked")
+  expect shows_ranges(first, "-0.0614 to 0.9285", "-0.7681 to 0.2186")
+  locked = editor.press(" ")
+  expect locked.contains("3 cells, 3 locked") and locked.contains("Portfolio volatility: 11.91%")
+  expect not ["Permitted", "makes the matrix valid", "Across"].any(word => locked.contains(word))
+  expect editor.press("u") == first
+
+  // The risk that's shown for an end is the one that going there gives.
+  expect first.contains("12.21% at 0.2186")
+  expect editor.press(">").contains("Portfolio volatility: 12.21%")
+}
+
+test "> takes one sector against another as far as it can go" {
+  var editor = editor_with_sectors()
+  screen = editor.press("AjjjjB")
+  expect screen.contains("Block: 6 cells")
+  expect shows_ranges(screen, "-0.5140 to 0.5346", "-0.4040 to 0.5795")
+  expect editor.press(">e").contains("Exported")
+  saved = matrix_file.decode(Fs.files["out.csv"].utf8_lossy()).scenario.matrix
+  expect [saved.get(0, 4), saved.get(2, 5), saved.get(4, 5)] == [2795, 7795, 3000]
+  expect editor.press("}").starts_with(" INVALID")
+}
+
+test "an invalid matrix has ranges too, and > can mend it" {
+  var editor = Editor()
+  expect editor.press("{equities}s0.2\r").contains("Permitted shifts: -0.7689 to -0.0040.")
+  expect editor.press(">").starts_with(" VALID") and editor.equity_cells() == [9960, 8960, 9160]
+}
+
+test "either range may be empty, and says so" {
+  var editor = Editor()
+  screen = editor.press("jjj0.7\rb{equities}")
+  expect screen.contains("Permitted values: -0.6488 to 0.5665.")
+  expect screen.contains("No shift of this block") and not screen.contains("Across")
+  before = editor.app.current.matrix
+  expect editor.press(each("<", ">")).contains("No shift is permitted")
+  expect editor.app.current.matrix == before
+
+  neither = editor.press("{escape}{at_row(3)}bjjaja")
+  expect neither.contains("No value of this block") and neither.contains("No shift of this block")
+}
+
+test "uncorrelated assets can go down together until they're singular" {
+  var editor = Editor(uncorrelated(5))
+  screen = editor.press("A")
+  expect screen.contains("Block: 10 cells")
+  expect shows_ranges(screen, "-0.2500 to 1.0000", "-0.2500 to 1.0000")
+  expect editor.press("<").starts_with(" VALID  Smallest eigenvalue exactly 0.  Singular")
+  expect editor.app.current.matrix == samples.uniform(5, -2500)
+
+  var four = Editor(uncorrelated(4))
+  expect shows_ranges(four.press("A"), "-0.3333 to 1.0000", "-0.3333 to 1.0000")
+}
+
+test "with no sectors file, A chooses the whole matrix" {
+  var editor = Editor()
+  screen = editor.press("A")
+  expect screen.contains("Block: 21 cells")
+  expect shows_ranges(screen, "-0.1666 to 1.0000", "-0.3232 to 0.1929")
+  expect screen.contains("5.57% at -0.3232, and 14.42% at 0.1929.")
+  _ = editor.press("q")
+  expect editor.session.has_quit()
+}
+
+test "the matrix, its conflicts and the block's panel all fit on 80 by 24" {
+  screen = screen_after("A-.9\r{escape}c {at_row(0)}A-.9\rc")
+  for part in ["a:Oil   ", "3. ", "Permitted values", "Across the shifts", "Esc clear"] {
+    expect screen.contains(part)
+  }
+}
+
+test "the help lists every key, on 80 by 24" {
+  screen = screen_after("?")
+  for key in ["arrows", "│ s ", "│ a b ", "│ A B ", "│ Esc ", "│ q "] {
+    expect screen.contains(key)
+  }
 }
