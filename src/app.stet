@@ -66,6 +66,7 @@ pub type App {
 
   // What's kept about the block is for the sets, the matrix and the locks as they are now.
   claim @stress.is_for(@block, @current.matrix, @locks.value)
+  claim @stress.has_exact_ranges(@current.matrix)
 
   // A search is for the user's own matrix and locks, and a preview keeps them.
   claim if @mode is :repairing(search) { search.is_for(@current.matrix, @locks.value) }
@@ -78,6 +79,18 @@ pub type App {
     keeps_locks(@current.matrix, old @current.matrix, old @locks.value)
   }
   claim every pub method except [undo, redo, toggle_lock] { identical(@locks, old @locks) }
+
+  // While there's a block, only the history or a repair can change a cell outside it.
+  claim every pub method except [undo, redo, accept_repair] {
+    if not (old @stress).cells.is_empty() {
+      (old @block).confines(@current.matrix, old @current.matrix)
+    }
+  }
+
+  // The sets stay until the user changes them.
+  claim every pub method except [toggle_asset, add_sector, empty_sets] {
+    identical(@block, old @block)
+  }
 
 pub fn App.new(
   scenario: Scenario,
@@ -228,6 +241,14 @@ fn App.replace_matrix(edit self, take matrix: Matrix) {
 
 // Makes the change in all of its cells, or in none if one would go past 1 or -1.
 fn App.apply(edit self, change: Change, amount: Amount, is_rounded: Bool = false) {
+  spec before = (old self).current.matrix
+  claim if change.fits(before, amount) {
+    change.gives(@current.matrix, before, amount)
+      and @current.is_valid() == change.permits(before, amount)
+  } else {
+    @current.matrix == before and @notice is some(:warning(_))
+  }
+
   if change.overflow(@current.matrix, amount) is some(cell) {
     pair = "{@names[cell.column]} × {@names[cell.row]}"
     @notice = :warning("Nothing changed, since {pair} would go past {amount.sign()}.")
@@ -265,6 +286,7 @@ pub fn App.toggle_lock(edit self) {
     Set.of([@selected_or_warn() else return])
   }
 
+  prove every cell in @stress.unlocked { cells.has(cell) and not @locks.has(cell) }
   @history.record(@version())
   @mode = :browsing
   @locks.edit_value(locks => {
@@ -328,6 +350,9 @@ pub fn App.nudge(edit self, step: Correlation) {
 }
 
 pub fn App.set_to_end(edit self, end: End) {
+  // If a block has a permitted shift, this leaves the matrix valid.
+  claim if old @stress.shifts is not none { @current.is_valid() }
+
   if @has_block() { return @shift_to_end(end) }
 
   cell = @editable_cell() else return

@@ -1,5 +1,6 @@
 import random
 import ./change { Kind }
+import ./matrix { Cell }
 import ./model
 import ./samples
 

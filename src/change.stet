@@ -1,7 +1,7 @@
 // An edit of several cells at once, by one amount.
 import ./correlation { Amount, one }
 import ./matrix { Cell, Matrix }
-import ./variance { value_at }
+import ./variance { entry, is_possible, is_semidefinite, triangle, value_at }
 
 // The amount either becomes each cell's value, or is added to it.
 pub type Kind = value | shift
@@ -17,13 +17,44 @@ pub spec fn Change.outcome(self, matrix: Matrix, cell: Cell, amount: Int) -> Int
   }
 }
 
+pub spec fn Change.gives(self, after: Matrix, before: Matrix, amount: Int) -> Bool {
+  after.size() == before.size() and every cell: Cell {
+    cell.row >= before.size() or value_at(after, cell) == @outcome(before, cell, amount)
+  }
+}
+
 // Whether every cell stays from -1 to 1.
 pub spec fn Change.fits(self, matrix: Matrix, amount: Int) -> Bool {
   every cell in @cells { -one <= @outcome(matrix, cell, amount) <= one }
 }
 
+// Whether the change can be made, and leaves a possible matrix.
+pub spec fn Change.permits(self, matrix: Matrix, amount: Int) -> Bool {
+  @fits(matrix, amount) and is_semidefinite(@rows(matrix, amount), matrix.size())
+}
+
+// The lower triangle afterward, with the diagonal.
+pub spec fn Change.rows(self, matrix: Matrix, amount: Int) -> [List<Int>] {
+  claim every i in 0..matrix.size(), j in 0..=i {
+    entry(result, i, j) == @outcome_at(matrix, i, j, amount)
+  }
+
+  range_list(0, matrix.size())
+    .map(i => range_list(0, i + 1).map(j => @outcome_at(matrix, i, j, amount)))
+}
+
+spec fn Change.outcome_at(self, matrix: Matrix, i: Int, j: Int, amount: Int) -> Int {
+  if 0 <= j < i < matrix.size() {
+    @outcome(matrix, Cell { row: i, column: j }, amount)
+  } else {
+    one
+  }
+}
+
 // What the amount is added to, in one of the change's cells.
 pub fn Change.base(self, matrix: Matrix, cell: Cell) -> Int {
+  claim result == if @kind is :shift { value_at(matrix, cell) } else { 0 }
+
   if @kind is :shift { matrix.at(cell) } else { 0 }
 }
 
@@ -33,6 +64,15 @@ pub fn Change.overflow(self, matrix: Matrix, amount: Amount) -> Cell? {
 
   var furthest: Cell? = none, reach = one
   for cell in @cells {
+    invariant reach >= one and (furthest is none) == (reach == one)
+    invariant if furthest is some(past) {
+      @cells.has(past) and @outcome(matrix, past, amount).abs() > one
+    }
+
+    invariant every done in @cells {
+      _rest.has(done) or @outcome(matrix, done, amount).abs() <= reach
+    }
+
     size = (@base(matrix, cell) + amount).abs()
     if size > reach { (furthest, reach) = (cell, size) }
   }
@@ -42,13 +82,71 @@ pub fn Change.overflow(self, matrix: Matrix, amount: Amount) -> Cell? {
 
 // The amount has to fit.
 pub fn Change.applied(self, matrix: Matrix, amount: Amount) -> Matrix {
-  claim result.size() == matrix.size()
-  claim every cell: Cell {
-    cell.row >= matrix.size() or value_at(result, cell) == @outcome(matrix, cell, amount)
-  }
+  require @cells.all(cell => cell.row < matrix.size())
+  claim @gives(result, matrix, amount)
+  claim is_possible(result) == @permits(matrix, amount)
 
-  Matrix.filled_by(matrix.size(), (row, column) => {
+  changed = Matrix.filled_by(matrix.size(), (row, column) => {
     cell = Cell { row, column }
     if @cells.has(cell) { @base(matrix, cell) + amount } else { matrix.at(cell) }
   })
+
+  prove @gives(changed, matrix, amount)
+  proof variance.equals_are_semidefinite(triangle(changed), @rows(matrix, amount), matrix.size())
+  changed
+}
+
+// A lower triangle with 1 in each of the change's cells, and 0 elsewhere.
+pub fn Change.direction(self, size: Size) -> List<List<Int>> {
+  claim result.size == size and @is_direction(result, size)
+
+  List.filled_by(size, row => List.filled_by(row + 1, column => {
+    if column < row and @cells.has(Cell { row, column }) { 1 } else { 0 }
+  }))
+}
+
+pub spec fn Change.is_direction(self, rows: [List<Int>], size: Size) -> Bool {
+  every i in 0..size, j in 0..=i { entry(rows, i, j) == @direction_at(size, i, j) }
+}
+
+spec fn Change.direction_at(self, size: Size, i: Int, j: Int) -> Int {
+  if 0 <= j < i < size and @cells.has(Cell { row: i, column: j }) { 1 } else { 0 }
+}
+
+pub proof fn Change.moves_in_a_line(
+  self,
+  matrix: Matrix,
+  from: Int,
+  to: Int,
+  direction: [List<Int>],
+) {
+  require @is_direction(direction, matrix.size())
+  claim variance.is_moved(
+    @rows(matrix, to),
+    @rows(matrix, from),
+    to - from,
+    direction,
+    matrix.size(),
+  )
+}
+
+// The permitted amounts have no gaps.
+pub proof fn Change.permits_between(self, matrix: Matrix, low: Int, amount: Int, high: Int) {
+  require low <= amount <= high, @permits(matrix, low), @permits(matrix, high)
+  claim @permits(matrix, amount)
+
+  direction = range_list(0, matrix.size())
+    .map(i => range_list(0, i + 1).map(j => @direction_at(matrix.size(), i, j)))
+
+  @moves_in_a_line(matrix, amount, low, direction)
+  @moves_in_a_line(matrix, amount, high, direction)
+  variance.semidefinite_between(
+    @rows(matrix, low),
+    @rows(matrix, amount),
+    @rows(matrix, high),
+    low - amount,
+    high - amount,
+    direction,
+    matrix.size(),
+  )
 }

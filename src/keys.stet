@@ -30,6 +30,12 @@ pub fn handle(edit app: App, event: Event) -> Bool {
   claim (was.mode is :browsing and event is :key(:char('u' | 'U'), :plain))
     or keeps_locks(app.current.matrix, was.current.matrix, was.locks.value)
 
+  // While there's a block, no key but those changes a cell outside it, unless it accepts a repair.
+  claim (was.mode is :browsing and event is :key(:char('u' | 'U'), :plain))
+    or was.mode is :previewing(_)
+    or not was.has_block()
+    or was.block.confines(app.current.matrix, was.current.matrix)
+
   // No key but those and Space changes which cells are locked.
   claim (was.mode is :browsing and event is :key(:char('u' | 'U' | ' '), :plain))
     or identical(app.locks, was.locks)

@@ -41,15 +41,15 @@ pub fn Matrix.get(self, a: Size, b: Size) -> Correlation {
 pub fn Matrix.at(self, cell: Cell) -> Correlation { @get(cell.row, cell.column) }
 
 pub fn Matrix.cells(self) -> List<Cell> {
-  claim every cell: Cell {
-    if cell.row < @size() { result.has(cell) }
-  }
+  claim every cell: Cell { result.has(cell) == (cell.row < @size()) }
 
   var cells = List<Cell>()
   for row in 0..@size() {
+    invariant every cell: Cell { cells.has(cell) == (cell.row < row) }
+
     for column in 0..row {
       invariant every cell: Cell {
-        if cell.row < row or (cell.row == row and cell.column < column) { cells.has(cell) }
+        cells.has(cell) == (cell.row < row or (cell.row == row and cell.column < column))
       }
 
       cells.push(Cell { row, column })

@@ -19,8 +19,15 @@ pub spec fn Stress.is_for(self, block: Block, matrix: Matrix, locks: Set<Cell>) 
   }
 }
 
+// Whether each range has just the amounts that make the matrix possible.
+pub spec fn Stress.has_exact_ranges(self, matrix: Matrix) -> Bool {
+  if @unlocked.is_empty() { return @values is none and @shifts is none }
+  block_range.is_exact(@values, matrix, Change { kind: :value, cells: @unlocked })
+    and block_range.is_exact(@shifts, matrix, Change { kind: :shift, cells: @unlocked })
+}
+
 pub fn Stress.new(block: Block, matrix: Matrix, locks: Set<Cell>) -> Stress {
-  claim result.is_for(block, matrix, locks)
+  claim result.is_for(block, matrix, locks) and result.has_exact_ranges(matrix)
 
   if block.first.is_empty() { return Stress {} }
   cells = matrix.cells().filter(cell => block.has(cell))

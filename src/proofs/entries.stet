@@ -49,3 +49,56 @@ proof fn dot_commutes(a: [Int], b: [Int], count: Int) {
 
   if count > 0 { dot_commutes(a, b, count - 1) }
 }
+
+// Whether `b` is `a`, plus `steps` times `direction`.
+pub spec fn is_moved(
+  b: [List<Int>],
+  a: [List<Int>],
+  steps: Int,
+  direction: [List<Int>],
+  count: Int,
+) -> Bool {
+  every i in 0..count, j in 0..=i {
+    entry(b, i, j) == entry(a, i, j) + steps * entry(direction, i, j)
+  }
+}
+
+pub proof fn moving_changes_variance(
+  b: [List<Int>],
+  a: [List<Int>],
+  steps: Int,
+  direction: [List<Int>],
+  w: [Int],
+  count: Int,
+) {
+  require is_moved(b, a, steps, direction, count)
+  claim variance(b, w, count) == variance(a, w, count) + steps * variance(direction, w, count)
+
+  if count > 0 {
+    last = count - 1
+    moving_changes_variance(b, a, steps, direction, w, last)
+    dot_is_linear(row(b, last), row(a, last), row(direction, last), w, 1, 1, steps, last)
+    prove entry(b, last, last) == entry(a, last, last) + steps * entry(direction, last, last)
+  }
+}
+
+// Each portfolio's variance is a straight line from `low` through `middle` to `high`.
+pub proof fn semidefinite_between(
+  low: [List<Int>],
+  middle: [List<Int>],
+  high: [List<Int>],
+  down: Int,
+  up: Int,
+  direction: [List<Int>],
+  count: Int,
+) {
+  require down <= 0 <= up
+  require is_moved(low, middle, down, direction, count),
+    is_moved(high, middle, up, direction, count)
+  require is_semidefinite(low, count), is_semidefinite(high, count)
+  claim is_semidefinite(middle, count)
+  prove every held: Holdings { variance(middle, held.weights, count) >= 0 } by {
+    moving_changes_variance(low, middle, down, direction, held.weights, count)
+    moving_changes_variance(high, middle, up, direction, held.weights, count)
+  }
+}
