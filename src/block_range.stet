@@ -73,11 +73,6 @@ fn limits(matrix: Matrix, change: Change) -> Span? {
 
   var low = -2 * one, high = 2 * one
   for cell in change.cells {
-    invariant low >= -2 * one and high <= 2 * one
-    invariant every amount: Amount {
-      if change.fits(matrix, amount) { low <= amount <= high }
-    }
-
     base = change.base(matrix, cell)
     (low, high) = (max(low, -one - base), min(high, one - base))
   }

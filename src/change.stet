@@ -65,13 +65,6 @@ pub fn Change.overflow(self, matrix: Matrix, amount: Amount) -> Cell? {
   var furthest: Cell? = none, reach = one
   for cell in @cells {
     invariant reach >= one and (furthest is none) == (reach == one)
-    invariant if furthest is some(past) {
-      @cells.has(past) and @outcome(matrix, past, amount).abs() > one
-    }
-
-    invariant every done in @cells {
-      _rest.has(done) or @outcome(matrix, done, amount).abs() <= reach
-    }
 
     size = (@base(matrix, cell) + amount).abs()
     if size > reach { (furthest, reach) = (cell, size) }
@@ -91,7 +84,6 @@ pub fn Change.applied(self, matrix: Matrix, amount: Amount) -> Matrix {
     if @cells.has(cell) { @base(matrix, cell) + amount } else { matrix.at(cell) }
   })
 
-  prove @gives(changed, matrix, amount)
   proof variance.equals_are_semidefinite(triangle(changed), @rows(matrix, amount), matrix.size())
   changed
 }
@@ -138,6 +130,7 @@ pub proof fn Change.permits_between(self, matrix: Matrix, low: Int, amount: Int,
   direction = range_list(0, matrix.size())
     .map(i => range_list(0, i + 1).map(j => @direction_at(matrix.size(), i, j)))
 
+  // Both ends are on one line through the matrix that `amount` gives.
   @moves_in_a_line(matrix, amount, low, direction)
   @moves_in_a_line(matrix, amount, high, direction)
   variance.semidefinite_between(

@@ -45,8 +45,6 @@ pub fn Matrix.cells(self) -> List<Cell> {
 
   var cells = List<Cell>()
   for row in 0..@size() {
-    invariant every cell: Cell { cells.has(cell) == (cell.row < row) }
-
     for column in 0..row {
       invariant every cell: Cell {
         cells.has(cell) == (cell.row < row or (cell.row == row and cell.column < column))

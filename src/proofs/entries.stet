@@ -78,7 +78,6 @@ pub proof fn moving_changes_variance(
     last = count - 1
     moving_changes_variance(b, a, steps, direction, w, last)
     dot_is_linear(row(b, last), row(a, last), row(direction, last), w, 1, 1, steps, last)
-    prove entry(b, last, last) == entry(a, last, last) + steps * entry(direction, last, last)
   }
 }
 
