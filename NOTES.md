@@ -1,7 +1,8 @@
 # Notes
 
 ## Open questions
-There are none.
+- **Is a block quick enough on the rare matrices that need exact fractions?** There a key takes 4 seconds
+  at 200 assets with no block, and took 100 with one. No ordinary market that was tried got there.
 
 ## What must always hold
 1. My matrix is exactly symmetric, with ones on the diagonal.

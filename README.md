@@ -3,7 +3,8 @@
 A full-screen terminal editor for the correlation matrix of a stress scenario. It mirrors each entry,
 checks the eigenvalues after every edit, and shows the selected cell's permitted range and its effect
 on a portfolio's risk. It lists the groups of assumptions that can't all be true, previews a repair
-that leaves your locked cells alone, and exports only a matrix that's valid.
+that leaves your locked cells alone, and exports only a matrix that's valid. A whole block of cells
+can be stressed at once.
 
 ```
  INVALID  Smallest eigenvalue -0.308164.  It can't be exported.
@@ -45,25 +46,67 @@ and saved. Without `--portfolio`, the assets have equal weights and a volatility
 |-|-|
 | arrows, `h` `j` `k` `l` | move |
 | a digit, `-`, `.` or Enter | type a value |
+| `s` | shift it by an amount from -2 to 2 |
 | `[` `]`, `{` `}` | lower or raise it by 0.01, or by 0.0001 |
 | `<` `>` | set it to an end of its range |
 | Space | lock or unlock it (`*`) |
+| `a`, `b` | put this row's asset in the first or the second set, or take it out |
+| `A`, `B` | add its whole sector to that set |
+| Esc | empty both sets, if there's nothing else to cancel |
 | `c`, Tab | go to the next conflict (`!`), or the next cell of this one |
 | `r` | preview a repair (`~`). Then Enter accepts, Esc cancels, and `w` spreads it over more cells |
 | `u`, `U` | undo, redo |
 | `e`, `?`, `q` | export, list the keys, quit |
 
+## Stressing a block
+With one set of assets (`a:`), the block (`#`) is every pair within it. With a second (`b:`), it's every
+pair with one asset from each. While the block has a cell, typing, `s`, `[` `]` `{` `}` and Space act on
+all of it, and `<` and `>` shift it by an end of its permitted shifts. Locked cells are left alone.
+
+    tmp/main --sectors examples/sectors.csv
+
+Press `A` on EU eq's row, and `B` on Gold's:
+
+```
+ VALID  Smallest eigenvalue 0.192794.
+            a:US eq   a:EU eq   a:EM eq    Credit   b:Bonds    b:Gold       Oil
+ a:US eq     1.0000    0.8000    0.7000    0.6500  #-0.3000   #0.0500    0.3000
+ a:EU eq     0.8000    1.0000    0.7200    0.6000  #-0.2800   #0.0800    0.2800
+ a:EM eq     0.7000    0.7200    1.0000    0.5800  #-0.2200   #0.2000    0.3800
+   Credit    0.6500    0.6000    0.5800    1.0000   -0.0500    0.1000    0.3500
+ b:Bonds   #-0.3000  #-0.2800  #-0.2200   -0.0500    1.0000    0.3000   -0.2000
+ b:Gold     #0.0500   #0.0800   #0.2000    0.1000    0.3000    1.0000    0.1500
+   Oil       0.3000    0.2800    0.3800    0.3500   -0.2000    0.1500    1.0000
+╭ Block: 6 cells, 0 locked ────────────────────────────────────────────────────╮
+│ Permitted values: -0.5140 to 0.5346.                                         │
+│ Permitted shifts: -0.4040 to 0.5795.                                         │
+│ Portfolio volatility: 11.91%.                                                │
+│ Across the shifts: 10.11% at -0.4040, and 14.09% at 0.5795.                  │
+╰──────────────────────────────────────────────────────────────────────────────╯
+```
+
+Now `s`, `0.3` and Enter raise equities against havens by 0.3, or `>` raises them as far as they can go.
+To send all the equities to 0.9 instead, press Esc, `A` on one of their rows, `0.9` and Enter.
+
+A sectors file is a CSV file headed `asset,sector`. An asset that it leaves out is alone in its sector.
+With no file, all are one sector.
+
+## Speed
 With 200 assets a move of the cursor takes a few thousandths of a second, an edit up to about a tenth,
 and most repairs up to three seconds. With 500 a move takes up to a tenth of a second, an edit up to
 three or four seconds, and most repairs under a minute. The slowest repair is of a matrix that was
 estimated from far fewer days than it has assets. From 60 days, it takes 10 seconds at 200 assets and
 two minutes at 500. Esc stops a repair, once its step is done.
 
+A block adds up to a quarter of a second to an edit, a lock or a change of the sets at 200 assets, and
+a second and a half at 500. It adds nothing to a move.
+
 A matrix at the edge is about as quick, whether it got there by `<` and `>`, a correlation of 1, or
 three assets at -0.5. The exceptions are one that's exactly singular with no simple hedge to show it,
 one with an eigenvalue within about 1e-20 of 0, and one with two within about 1e-12. They're worked out
 in exact fractions, and so is a range that ends at one. A key can then take 4 seconds at 200 assets and
-minutes at 500, and can't be stopped.
+minutes at 500, and can't be stopped. A block's ranges need many such verdicts, and took 100 seconds
+on one of 200 assets that was built to be that near.
 
 ## What's proved
 A matrix is *possible* if no portfolio has a negative variance under it (src/variance.stet).
@@ -73,6 +116,13 @@ A matrix is *possible* if no portfolio has a negative variance under it (src/var
   evidence, and whole numbers check it.
 - The selected cell's range has every value that makes the matrix possible, and no other. It has no
   range only if no value does. The range is never left over from another cell or an earlier matrix.
+- A block's two ranges have every value and every shift that makes the matrix possible when it's applied
+  to the block's unlocked cells, and no other. So one is empty only if none does. They're never left
+  over from other sets, other locks or an earlier matrix. If a shift is permitted, `<` and `>` leave the
+  matrix valid.
+- The block has just the pairs that its sets pick out. While it has any, no cell outside it changes,
+  except by undo, redo or an accepted repair. Space locks all of it, or unlocks it if it's all locked,
+  and leaves other locks as they are.
 - An impossible matrix has at least one group in its list, and a possible one has none.
 - No key but undo and redo changes a locked cell. Only those and Space change which are locked.
 - The search for a repair is given your matrix and your locks, and changes neither. It doesn't end
@@ -94,10 +144,11 @@ The code tests these answers before it gives them, and it's proved that none can
   nothing outside the part of the matrix that its preview names.
 - The correlations in each group that's listed really are impossible together.
 - A file reads back, by the editor's own reader, as a possible matrix.
+- A portfolio that exact fractions propose, to narrow a block's range, really has a negative variance.
 - The square roots and the common divisors that exact fractions take from the big-integer library.
 
 ## What's only tested
-- That the screen shows the state: the matrix, the preview, the range, the groups and the marks.
+- That the screen shows the state: the matrix, the preview, the ranges, the groups and the marks.
   Tests compare the drawn matrix with the preview before it, and with the exported file.
 - The range for a cell's group alone, that a group has no asset to spare, and the warning that a matrix
   is singular. They're compared with exact determinants on small matrices.
@@ -105,15 +156,19 @@ The code tests these answers before it gives them, and it's proved that none can
   and then says that it found none.
 - That a singular matrix is quick, on six kinds of 51 assets and, in the built program, two of 200.
   So is one that's a hair from the edge, at 30 assets and at 500.
+- Which assets `a`, `b`, `A` and `B` choose, and that typing, `s` and the nudges give a block the amount
+  that you meant. Random keys are compared with a plain model, and a block among 50 of 200 assets is
+  run in the built program.
 - The eigenvalue and the risk that are shown, reading files and typed values, what undo brings back,
   and what the other keys do.
 
 ## The code
 | In src/ | What it has |
 |-|-|
-| correlation, matrix, scenario, portfolio | The data |
+| correlation, matrix, scenario, portfolio, sectors | The data |
 | validity, certificate, riskless, elimination | The exact verdict |
 | range, conflicts, assessment | What's worked out about a matrix |
+| block, change, block_range, stress | A block, an edit of it, and its ranges |
 | repair, attempt, nearest, twins | The search for a repair |
 | floats, eigen, cholesky | Linear algebra in floats |
 | csv_file, matrix_file, export | Files |

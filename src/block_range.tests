@@ -4,8 +4,7 @@ import ./matrix { Cell }
 import ./model
 import ./samples
 
-// Whether the edit is allowed and leaves a possible matrix, from the ticket's words and
-// determinants.
+// Whether the edit is allowed, and leaves a matrix that's possible by determinants.
 fn is_valid_by_model(matrix: Matrix, change: Change, amount: Int) -> Bool {
   var edited = copy matrix
   for cell in change.cells {

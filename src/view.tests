@@ -606,7 +606,7 @@ test "the help lists every key, on 80 by 24" {
   }
 }
 
-// The block, from the ticket's words.
+// A plain model of the block.
 fn pairs(first: Set<Size>, second: Set<Size>) -> Set<Cell> {
   var cells = Set<Cell>()
   for a in first {
