@@ -1,8 +1,12 @@
 # Notes
 
 ## Open questions
-- **Is a block quick enough on the rare matrices that need exact fractions?** There a key takes 4 seconds
-  at 200 assets with no block, and took 100 with one. No ordinary market that was tried got there.
+- **What should `e` do when rounding to `--places` makes a valid matrix impossible?** 0.9, 0.9 and 0.62
+  are valid, but 0.9, 0.9 and 0.6 aren't. The ticket says to write the rounded numbers, and rule 2 forbids
+  it, so for now `e` writes nothing and says why. It can happen after `<`, `>` or a repair, which stop at
+  the edge. Ranges and repairs keep four places, so the cells have to be eased by hand. Should `r` help?
+- **Should an invalid matrix be exported if rounding happens to make it valid?** For now it isn't, since
+  the screen says that it can't be, and the option is only about the file.
 
 ## What must always hold
 1. My matrix is exactly symmetric, with ones on the diagonal.
@@ -13,19 +17,25 @@
 6. Every value in the range that I'm shown makes the matrix valid, and no value outside it does.
 7. The assumptions in a group that I'm shown really can't all be true. If my matrix is impossible,
    I'm shown at least one group.
-8. A file that I export has the names and the matrix that are on my screen.
+8. A file that I export has the names on my screen, and each number in it is the one on my screen,
+   rounded to the places that I asked for.
 9. The matrix that I get by accepting a repair is the one that I previewed.
 10. I'm asked before an export replaces anything but my own last export from this session.
 11. Every value or shift in a block's range makes the matrix valid, and none outside it does, so a
     range is empty only if none would.
 12. Editing a block never changes a locked cell, or a cell outside the block.
+13. Exporting changes no value and no lock in the editor.
 
 ## Other rules
 - A singular matrix passes, with a warning, since a backtest that takes a Cholesky factor may refuse
   it. One that's valid by less than about 1e-16 may be refused there too, and only says "just above 0".
-- Four places are saved. Drafts aren't: the only file that's written is an export, and locks and sets
-  last for one session.
-- A tie in the fifth place is rounded away from zero.
+  If an export with fewer places is singular as it's saved, its message gives the warning.
+- The editor keeps four places. An export has four by default, or 1, 2 or 3 with `--places`, and then
+  its message says how many. Any other `--places` is refused, with exit code 2.
+- Drafts aren't saved: the only file that's written is an export, and locks and sets last for one session.
+- A tie is rounded away from zero, and a number that rounds to zero has no minus sign. An export is
+  rounded from the four places on the screen, so 0.12496 is shown as 0.1250, and saved in two as 0.13.
+- An export with fewer places counts like any other: `q` doesn't ask after it, and the next `e` replaces it.
 - A file is refused, with exit code 2, if its two triangles differ after rounding, its diagonal isn't
   1, or its names are blank, repeated or in a different order down the side. An invalid matrix opens.
 - A file with no names is refused. It's known by a 1 in its corner, or by a blank diagonal below a
@@ -61,3 +71,4 @@
   on one cell too, but with no block `[` `]` `{` `}` stop at 1 and -1.
 - An edit of a block, or Space on one, is one step of undo. An edit that changes no value isn't a step.
 - With 200 assets and a block among 50 of them, a key takes about a second at most on an ordinary market.
+  It may be slow on the rare matrices that need exact fractions, and README.md gives that limit.
