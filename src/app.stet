@@ -445,7 +445,7 @@ pub fn App.export(edit self, is_confirmed: Bool = false) {
     is_confirmed or any io.read_text(read_from, _) returned text {
       read_from == path
         and old @exported is some(last)
-        and text.bytes == file_bytes(old @names, last.matrix)
+        and text.bytes == file_bytes(old @names, last.matrix, 4)
     }
   }
 

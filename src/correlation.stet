@@ -1,7 +1,10 @@
-// A correlation, held as the exact decimal that's shown and saved.
+// A correlation, held as the exact decimal that's shown.
 import decimal
 
 pub const places = 4
+
+// How many places an export has.
+pub type Places = Int where 1 <= it <= places, "must be 1, 2, 3 or 4"
 
 // A correlation of 1, in units of the last place.
 pub const one = 10_000
@@ -60,3 +63,19 @@ pub fn text(value: Int) -> Text {
 
   decimal.text(value, places)
 }
+
+// Returns the nearest correlation that has only `kept` places. A tie goes away from zero.
+pub fn rounded(value: Correlation, kept: Places) -> Correlation {
+  rounded_units(value, kept) * last_place(kept)
+}
+
+pub fn rounded_text(value: Correlation, kept: Places) -> Text {
+  decimal.text(rounded_units(value, kept), kept)
+}
+
+// It counts in the last place that's kept, so 0.8149 in two places is 81.
+fn rounded_units(value: Correlation, kept: Places) -> Int {
+  value.mul_div(1, last_place(kept), :half_up) else panic("a quotient is no larger than the value")
+}
+
+fn last_place(kept: Places) -> Int { 10.pow(places - kept) }

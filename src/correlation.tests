@@ -39,3 +39,28 @@ test "a shift is from -2 to 2, and is rounded as a value is" {
   expect read_shift(each("2.00005", "-2.0001", "10", "1e999")) fails :shift_out_of_range
   expect read_shift("up") fails :not_a_number
 }
+
+test "in fewer places, a tie goes away from zero, and zero has no sign" {
+  expect rounded_text(8149, 2) == "0.81" and rounded_text(8149, 3) == "0.815"
+  expect rounded_text(1250, 2) == "0.13" and rounded_text(-3050, 2) == "-0.31"
+  expect rounded_text(-40, 2) == "0.00" and rounded_text(-499, 1) == "0.0"
+  expect rounded_text(-9950, 2) == "-1.00" and rounded_text(one, 1) == "1.0"
+}
+
+// This rounds the text that's on the screen, as one would by hand.
+fn rounded_by_hand(shown: Str, kept: Places) -> Text {
+  digits = shown.trim_prefix("-").replace(".", "") + "0"
+  head = digits[..=kept].to_int() else panic("they're digits")
+  units = head + if digits[kept + 1] >= '5' { 1 } else { 0 }
+  padded = units.zero_pad(kept + 1)
+  sign = if shown.starts_with("-") and units > 0 { "-" } else { "" }
+  "{sign}{padded[..1]}.{padded[1..]}"
+}
+
+test "every correlation is rounded as it would be by hand, and reads back as that" {
+  kept: Places = each(1, 2, 3, 4)
+  for value in -one..=one {
+    expect rounded_text(value, kept) == rounded_by_hand(text(value), kept)
+    expect read(rounded_text(value, kept)).value == rounded(value, kept)
+  }
+}

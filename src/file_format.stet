@@ -5,20 +5,31 @@ import ./matrix { Matrix }
 import ./variance { mirrored, triangle }
 
 // A line that names the assets, and then a line for each, with its name and all its correlations.
-pub spec fn file_bytes(names: [Text], matrix: Matrix) -> [u8] {
-  first_lines(names, matrix, names.size)
+pub spec fn file_bytes(names: [Text], matrix: Matrix, places: Int) -> [u8] {
+  first_lines(names, matrix, places, names.size)
 }
 
 // The header, and the lines of the first `count` assets.
-pub spec fn first_lines(names: [Text], matrix: Matrix, count: Int) -> [u8] {
+pub spec fn first_lines(names: [Text], matrix: Matrix, places: Int, count: Int) -> [u8] {
   if not 0 < count <= names.size { return line("asset", as_bytes(names)) }
-  first_lines(names, matrix, count - 1) + line(names[count - 1], numbers(matrix, count - 1))
+  first_lines(names, matrix, places, count - 1)
+    + line(names[count - 1], numbers(matrix, count - 1, places))
 }
 
-// An asset's correlation with each asset in turn, in four places, as in -0.0500.
-pub spec fn numbers(matrix: Matrix, row: Int) -> [List<u8>] {
-  range_list(0, matrix.size())
-    .map(column => fixed_point_text(mirrored(triangle(matrix), row, column), 4))
+// An asset's correlation with each asset in turn, as in -0.0500 for four places, or -0.1 for one.
+pub spec fn numbers(matrix: Matrix, row: Int, places: Int) -> [List<u8>] {
+  range_list(0, matrix.size()).map(
+    column => fixed_point_text(digits(mirrored(triangle(matrix), row, column), places), places)
+  )
+}
+
+// The digits that are written for a value of four places, so -3050 in two places is -31. They go
+// up by one if the first digit that's dropped is 5 or more, whatever the sign.
+pub spec fn digits(value: Int, places: Int) -> Int {
+  if places >= 4 { return value }
+  with_next = max(value, -value) / pow10(3 - places)
+  magnitude = with_next / 10 + if with_next % 10 >= 5 { 1 } else { 0 }
+  if value < 0 { -magnitude } else { magnitude }
 }
 
 pub spec fn as_bytes(cells: [Text]) -> [List<u8>] { cells.map(cell => cell.bytes) }

@@ -1,6 +1,6 @@
 // A correlation matrix. Each pair of assets is stored once and the diagonal isn't stored at all, so
 // a matrix that isn't symmetric, or that has anything but ones on its diagonal, can't be written.
-import ./correlation { Correlation, one }
+import ./correlation { Correlation, Places, one }
 
 // A pair of different assets, which stands for both of its places in the matrix.
 pub data Cell { row: Size, column: Size } where column < row
@@ -95,6 +95,10 @@ pub fn Matrix.with_value(self, cell: Cell, value: Correlation) -> Matrix {
   var changed = copy self
   changed.set(cell, value)
   changed
+}
+
+pub fn Matrix.rounded(self, places: Places) -> Matrix {
+  Matrix.filled_by(@size(), (row, column) => correlation.rounded(@get(row, column), places))
 }
 
 pub spec fn Matrix.lower_triangle(self) -> [List<Int>] {

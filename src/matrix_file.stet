@@ -1,6 +1,6 @@
 // A scenario as CSV, with the assets' names along the top and down the side.
 import csv
-import ./correlation { Correlation, Reading, one }
+import ./correlation { Correlation, Places, Reading, one }
 import ./csv_file { BadFile }
 import ./file_format { file_bytes }
 import ./matrix { Matrix }
@@ -101,15 +101,17 @@ fn read_pair(names: [Text], body: [List<Text>], row: Size, column: Size) -> Read
   (lower else upper) else fail BadFile { message: "{names[row]} and {names[column]} have no value" }
 }
 
-pub fn encode(saved: Scenario) -> Text {
-  claim result == file_bytes(saved.names, saved.matrix)
+pub fn encode(saved: Scenario, places: Places = correlation.places) -> Text {
+  claim result == file_bytes(saved.names, saved.matrix, places)
 
   var out = ""
   add_line(edit out, "asset", saved.names)
   for row, name in saved.names {
-    values =
-      List.filled_by(saved.names.size, column => correlation.text(saved.matrix.get(row, column)))
-    prove file_format.as_bytes(values) == file_format.numbers(saved.matrix, row)
+    values = List.filled_by(saved.names.size, column => {
+      correlation.rounded_text(saved.matrix.get(row, column), places)
+    })
+
+    prove file_format.as_bytes(values) == file_format.numbers(saved.matrix, row, places)
     add_line(edit out, name, values)
   }
 

@@ -21,6 +21,18 @@ test "a scenario reads back as it was written" (values: [Correlation; 6]) {
   expect decode(encode(written)) == Loaded { scenario: written, rounded_pairs: 0 }
 }
 
+test "with fewer places, only the numbers differ" {
+  pair = Scenario { names: ["0.1234", "B, Inc"], matrix: Matrix.from_rows([[], [-500]]) }
+  expect encode(pair, 1) == "asset,0.1234,\"B, Inc\"\n0.1234,1.0,-0.1\n\"B, Inc\",-0.1,1.0\n"
+}
+
+test "a file reads back as the rounded matrix" (values: [Correlation; 3], places: Places) {
+  names: List<Text> = ["A", "B", "C"]
+  matrix = samples.triple(values[0], values[1], values[2])
+  expect decode(encode(Scenario { names, matrix }, places)).scenario
+    == Scenario { names, matrix: matrix.rounded(places) }
+}
+
 test "either triangle is enough, as is a spreadsheet's layout" {
   text = each(",A,B\nA,1\nB,.5,1", ",A,B\nA,,.5\nB,,", "\u{feff},A, B\r\nA,1, .5\r\nB,.5,1\r\n\r\n")
   expect decode(text).scenario
