@@ -3,7 +3,7 @@ import io
 import ./assessment { Assessment }
 import ./block { Block, Side }
 import ./change { Change, Kind }
-import ./correlation { Amount, AmountReading, Correlation, one }
+import ./correlation { Amount, AmountReading, Correlation, Places, one }
 import ./export
 import ./file_format { file_bytes }
 import ./history { History }
@@ -53,7 +53,8 @@ pub type App {
   pub readonly block: Block = Block {},
   pub readonly stress: Stress = Stress {},
   pub readonly out: Path,
-  // What was last exported to `out` in this session.
+  pub readonly places: Places,
+  // What was last exported to `out` in this session, before it was rounded to `places`.
   exported: Frozen<Assessment>? = none,
   pub readonly opened: Frozen<Assessment>,
   pub readonly mode: Mode = :browsing,
@@ -97,6 +98,7 @@ pub fn App.new(
   take portfolio: Portfolio,
   take sectors: Sectors,
   take out: Path,
+  places: Places = correlation.places,
 ) -> App {
   opened = Frozen.of(Assessment(scenario.matrix))
   cursor = Position { row: min(1, scenario.names.size - 1), column: 0 }
@@ -108,6 +110,7 @@ pub fn App.new(
     current: opened,
     opened,
     out,
+    places,
     cursor,
     range: whole,
     group_range: within_group,
@@ -445,7 +448,7 @@ pub fn App.export(edit self, is_confirmed: Bool = false) {
     is_confirmed or any io.read_text(read_from, _) returned text {
       read_from == path
         and old @exported is some(last)
-        and text.bytes == file_bytes(old @names, last.matrix, 4)
+        and text.bytes == file_bytes(old @names, last.matrix, old @places)
     }
   }
 
@@ -453,23 +456,34 @@ pub fn App.export(edit self, is_confirmed: Bool = false) {
   claim identical(@exported, old @exported) or io.save returned _ or io.save_new returned _
 
   @mode = :browsing
+  if not @current.is_valid() {
+    @notice = :warning("Not exported: the matrix is invalid.")
+    return
+  }
+
   scenario = Scenario { names: @names, matrix: @current.matrix }
-  outcome = export.save(@out, scenario, is_confirmed or @is_last_export_in_place()) catch e {
+  may_replace = is_confirmed or @is_last_export_in_place()
+  outcome = export.save(@out, scenario, @places, may_replace) catch e {
     @notice = :warning("Not exported: {e.unquoted()}.")
     return
   }
 
+  places = @places.with_noun("place", "places")
   match outcome {
     :saved => {
       @exported = @current
-      @notice = :info("Exported to {@out.display()}.")
+      detail = if @places < correlation.places { ", with {places} saved" } else { "" }
+      @notice = :info("Exported to {@out.display()}{detail}.")
     }
-    :invalid => @notice = :warning("Not exported: the matrix is invalid.")
+    :invalid => @notice = :warning(
+      "Not exported: your matrix is valid, but wouldn't be once rounded to {places}. "
+        + "Ease the cells that are near an end of their range."
+    )
     :already_exists => @mode = :confirming_replace
   }
 }
 
 fn App.is_last_export_in_place(self) -> Bool {
   last = @exported else return false
-  export.is_saved_at(@out, Scenario { names: @names, matrix: last.matrix })
+  export.is_saved_at(@out, Scenario { names: @names, matrix: last.matrix }, @places)
 }

@@ -1,5 +1,6 @@
 // The only place where a file is written.
 import io
+import ./correlation { Places }
 import ./matrix_file
 import ./scenario { Scenario }
 import ./validity
@@ -7,15 +8,19 @@ import ./variance { is_possible }
 
 pub type Outcome = saved | invalid | already_exists
 
-// Saves the scenario if it's valid. What's judged is the text of the file, read back, and not
-// anything that the editor worked out earlier.
-pub fn save(path: Path, exported: Scenario, may_replace: Bool) -> Outcome {
-  claim if succeeds { (result is :invalid) == not is_possible(exported.matrix) }
+// Saves the scenario if it's valid once it's rounded. What's judged is the text of the file, read
+// back, and not anything that the editor worked out earlier.
+pub fn save(path: Path, exported: Scenario, places: Places, may_replace: Bool) -> Outcome {
+  claim if succeeds {
+    (result is :invalid) == not is_possible(exported.matrix.rounded(places))
+  }
+
   claim if succeeds and result is :saved { io.save returned _ or io.save_new returned _ }
 
-  text = matrix_file.encode(exported)
+  text = matrix_file.encode(exported, places)
   loaded = matrix_file.decode(text) catch _ { panic("an export can be read back") }
-  if loaded.scenario != exported { panic("an export reads back unchanged") }
+  rounded = Scenario { names: exported.names, matrix: exported.matrix.rounded(places) }
+  if loaded.scenario != rounded { panic("an export reads back as it was rounded") }
   if not validity.is_valid(loaded.scenario.matrix) { return :invalid }
 
   if may_replace {
@@ -29,7 +34,7 @@ pub fn save(path: Path, exported: Scenario, may_replace: Bool) -> Outcome {
 
 // Returns true if the file is this scenario's export, byte for byte. One that can't be read isn't,
 // and neither is a pipe or a terminal, where a read would wait.
-pub fn is_saved_at(path: Path, exported: Scenario) -> Bool {
-  expected = matrix_file.encode(exported)
+pub fn is_saved_at(path: Path, exported: Scenario, places: Places) -> Bool {
+  expected = matrix_file.encode(exported, places)
   (io.stat(path)?.kind == :file and io.read_text(path, expected.size) == expected) catch _ { false }
 }

@@ -79,7 +79,7 @@ pub fn handle(edit app: App, event: Event) -> Bool {
 spec fn is_export_of(app: App, path: Path, bytes: [u8]) -> Bool {
   app.mode is :browsing | :confirming_replace
     and path == app.out
-    and bytes == file_bytes(app.names, app.current.matrix, 4)
+    and bytes == file_bytes(app.names, app.current.matrix, app.places)
     and is_possible(app.current.matrix)
 }
 

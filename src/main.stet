@@ -1,4 +1,4 @@
-// corredit [MATRIX] [--portfolio FILE] [--sectors FILE] [--out FILE]
+// corredit [MATRIX] [--portfolio FILE] [--sectors FILE] [--out FILE] [--places N]
 //
 // Edits a correlation matrix on the terminal.
 import cli
@@ -9,7 +9,7 @@ import terminal
 import unicode
 import extra/term_ui as ui
 import ./app { App }
-import ./correlation
+import ./correlation { Places }
 import ./csv_file { BadFile }
 import ./keys
 import ./matrix_file { Loaded }
@@ -39,14 +39,17 @@ claim never uses files except [io.read_text, keys.handle]
 
 // Edits a correlation matrix. With no MATRIX and no --assets, it opens a sample.
 data Options {
-  matrix: cli.File?,     // a CSV file, with names along the top and down the side
-  assets: Text?,         // start with these assets uncorrelated, as in A,B,C
-  portfolio: cli.File?,  // a CSV file of asset,weight,volatility
-  sectors: cli.File?,    // a CSV file of asset,sector
-  out: cli.File?,        // where to export, which is scenario.csv by default
+  matrix: cli.File?,                    // a CSV file, with names along the top and down the side
+  assets: Text?,                        // start with these assets uncorrelated, as in A,B,C
+  portfolio: cli.File?,                 // a CSV file of asset,weight,volatility
+  sectors: cli.File?,                   // a CSV file of asset,sector
+  out: cli.File?,                       // where to export, which is scenario.csv by default
+  places: Places = correlation.places,  // export N decimal places, from 1 to 4
 } where matrix is none or assets is none, "give MATRIX or --assets, but not both"
 
-Options is cli.Cli { matrix as "MATRIX", assets as "--assets NAMES" }
+Options is cli.Cli {
+  matrix as "MATRIX", assets as "--assets NAMES", places as "--places N"
+}
 
 // How long the program has to finish after a signal such as SIGTERM.
 const time_to_stop = 5s
@@ -86,11 +89,17 @@ fn start(options: Options) -> App {
   loaded = load_scenario(options)
   out: Path = if options.out is some(file) { file.path() } else { "scenario.csv" }
   names = loaded.scenario.names
-  var app =
-    App.new(loaded.scenario, load_portfolio(options, names), load_sectors(options, names), out)
+  var app = App.new(
+    loaded.scenario,
+    load_portfolio(options, names),
+    load_sectors(options, names),
+    out,
+    options.places,
+  )
   if loaded.rounded_pairs > 0 {
     count = loaded.rounded_pairs.with_noun("correlation", "correlations")
-    app.notice = :info("Rounded {count} to the {correlation.places} places that are saved.")
+    use = if options.places < correlation.places { "shown" } else { "saved" }
+    app.notice = :info("Rounded {count} to the {correlation.places} places that are {use}.")
   }
 
   app

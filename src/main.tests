@@ -44,7 +44,8 @@ test "it opens a file, and says what it rounded" {
   Fs.files["in.csv"] = copy ",A,B\nA,1\nB,0.33333,1".bytes
   Env.arguments = ["in.csv"]
   Stdin.after(1s, "q")
-  expect main() == 0 and Stdout.out.contains("0.3333") and Stdout.out.contains("Rounded")
+  expect main() == 0 and Stdout.out.contains("0.3333")
+  expect Stdout.out.contains("Rounded 1 correlation to the 4 places that are saved.")
 }
 
 test "it starts from a list of assets, with a portfolio" {
@@ -80,6 +81,41 @@ test "it reads the sectors, and refuses a file that has an unknown asset" {
 
   Fs.files["sectors.csv"].extend("Tin,Metal\n")
   expect refusal(["--sectors", "sectors.csv"]) == "corredit: sectors.csv: Tin isn't in the matrix"
+}
+
+test "an export is rounded from the four places on the screen" {
+  run_as_written()
+  Fs.files["in.csv"] = copy ",Tin,Zinc\nTin,1\nZinc,0.12496,1".bytes
+  Env.arguments = ["in.csv", "--places", "2"]
+  Stdin.after(1s, "e")
+  Stdin.after(2s, "q")
+  expect main() == 0 and Stdout.out.contains("0.1250")
+  expect Stdout.out.contains("to the 4 places that are shown.")
+  expect Fs.files["scenario.csv"] == "asset,Tin,Zinc\nTin,1.00,0.13\nZinc,0.13,1.00\n"
+}
+
+test "four places are the default, and aren't mentioned after an export" {
+  run_as_written()
+  Env.arguments = each([], ["--places", "4"])
+  Stdin.after(1s, "e")
+  Stdin.after(2s, "q")
+  expect main() == 0 and Stdout.out.contains("Exported to scenario.csv.")
+  expect Fs.files["scenario.csv"] == """
+    asset,US eq,EU eq,EM eq,Credit,Bonds,Gold,Oil
+    US eq,1.0000,0.8000,0.7000,0.6500,-0.3000,0.0500,0.3000
+    EU eq,0.8000,1.0000,0.7200,0.6000,-0.2800,0.0800,0.2800
+    EM eq,0.7000,0.7200,1.0000,0.5800,-0.2200,0.2000,0.3800
+    Credit,0.6500,0.6000,0.5800,1.0000,-0.0500,0.1000,0.3500
+    Bonds,-0.3000,-0.2800,-0.2200,-0.0500,1.0000,0.3000,-0.2000
+    Gold,0.0500,0.0800,0.2000,0.1000,0.3000,1.0000,0.1500
+    Oil,0.3000,0.2800,0.3800,0.3500,-0.2000,0.1500,1.0000
+
+    """
+}
+
+test "--places is from 1 to 4" {
+  run_as_written()
+  expect refusal(["--places", each("0", "5", "two", "-1", "2.5", "")]).contains("--places")
 }
 
 test "an export is the old file or the new one, whatever the disk does" {

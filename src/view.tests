@@ -2,7 +2,7 @@
 import random
 import system { FakeDisk }
 import ./block_range { Span }
-import ./correlation { Correlation }
+import ./correlation { Correlation, Places }
 import ./matrix { Cell, Matrix }
 import ./matrix_file
 import ./model
@@ -18,10 +18,20 @@ const escape = "\x1b"
 
 type Editor { app: App, session: ui.Session }
 
-fn Editor.new(start: Scenario = scenario.sample(), size: (Int, Int) = (80, 24)) -> Editor {
+fn Editor.new(
+  start: Scenario = scenario.sample(),
+  size: (Int, Int) = (80, 24),
+  places: Places = 4,
+) -> Editor {
   count = start.names.size
   Editor {
-    app: App.new(start, portfolio.equal_weights(count), sectors.all_in_one(count), "out.csv"),
+    app: App.new(
+      start,
+      portfolio.equal_weights(count),
+      sectors.all_in_one(count),
+      "out.csv",
+      places,
+    ),
     session: ui.Session.new(size),
   }
 }
@@ -685,4 +695,109 @@ test "a block's edits and ranges agree with a plain model, whatever keys are pre
   }
 
   expect edit_count > 200
+}
+
+fn exported_lines() -> List<Text> {
+  Fs.files["out.csv"].utf8_lossy().lines().map(line => copy line)
+}
+
+test "an export with fewer places says how many" {
+  var two = Editor(places: 2), one = Editor(places: 1)
+  expect two.press("e").contains("Exported to out.csv, with 2 places saved.")
+  expect exported_lines()[0] == "asset,US eq,EU eq,EM eq,Credit,Bonds,Gold,Oil"
+  expect exported_lines()[1] == "US eq,1.00,0.80,0.70,0.65,-0.30,0.05,0.30"
+  expect one.press("ey").contains("Exported to out.csv, with 1 place saved.")
+  expect exported_lines()[4] == "Credit,0.7,0.6,0.6,1.0,-0.1,0.1,0.4"
+}
+
+// Types values for US eq with EU eq, Bonds and Gold, and for Credit with Bonds.
+const awkward_values = "0.8149\rjjj-0.305\rj0.125\rklll-0.004\r"
+
+test "the file is rounded, and the screen isn't" {
+  var editor = Editor(places: 2)
+  _ = editor.press(awkward_values)
+  screen = editor.press("e")
+  expect exported_lines()[1] == "US eq,1.00,0.81,0.70,0.65,-0.31,0.13,0.30"
+  expect exported_lines()[5] == "Bonds,-0.31,-0.28,-0.22,0.00,1.00,0.30,-0.20"
+  expect ["0.8149", "-0.3050", "0.1250", "-0.0040"].all(value => screen.count(value) >= 2)
+  _ = editor.press("q")
+  expect editor.session.has_quit()
+}
+
+test "three places keep what two would round" {
+  var editor = Editor(places: 3)
+  _ = editor.press("{awkward_values}e")
+  expect exported_lines()[1] == "US eq,1.000,0.815,0.700,0.650,-0.305,0.125,0.300"
+  expect exported_lines()[5] == "Bonds,-0.305,-0.280,-0.220,-0.004,1.000,0.300,-0.200"
+}
+
+test "a rounded export is replaced without asking, and isn't a step of undo" {
+  var editor = Editor(places: 2)
+  expect editor.press("e{equities}s0.0555\re").contains("Exported")
+  expect exported_lines()[2] == "EU eq,0.86,1.00,0.78,0.60,-0.28,0.08,0.28"
+  expect editor.press("e").contains("Exported") and editor.equity_cells() == [8555, 7555, 7755]
+  _ = editor.press("u")
+  expect editor.equity_cells() == [8000, 7000, 7200]
+
+  var reopened = Editor(matrix_file.decode(Fs.files["out.csv"].utf8_lossy()).scenario)
+  expect reopened.press("").contains("EU eq × US eq = 0.8600")
+}
+
+test "it asks before it replaces the same matrix in other places" {
+  var mine = Editor(places: 2), theirs = Editor()
+  expect mine.press("e").contains("Exported") and theirs.press("ey").contains("Exported")
+  expect mine.press("e").contains("already exists") and exported_lines()[1].contains("0.8000")
+}
+
+test "a valid matrix isn't exported if rounding would make it impossible" {
+  // With 0.9 and 0.91, the third correlation has to be at least 0.6383. With 0.9 and 0.9051, 0.63.
+  var editor = Editor(uncorrelated(3), places: 2)
+  _ = editor.press(each("", "e"))
+  before = copy Fs.files
+  screen = editor.press(".9\rj.9051\rl.63\re")
+  expect screen.starts_with(" VALID") and Fs.files == before
+  expect screen.contains("your matrix is valid, but wouldn't be once rounded to 2 places.")
+  expect editor.press("q").contains("Quit anyway?")
+  expect editor.press("n]e").contains("Exported") and exported_lines()[3] == "A2,0.91,0.64,1.00"
+}
+
+test "it doesn't ask to replace a file with what it can't export" {
+  Fs.files["out.csv"] = copy "precious".bytes
+  var editor = Editor(uncorrelated(3), places: 1)
+  expect editor.press(".9\rj.9\rl.64\re").contains("once rounded to 1 place.")
+  _ = editor.press("y")
+  expect Fs.files["out.csv"] == "precious"
+}
+
+test "an invalid matrix isn't exported, even if rounding would mend it" {
+  var editor = Editor(uncorrelated(3), places: 2)
+  expect editor.press(".6\rj.8\rl.9601\re").contains("Not exported: the matrix is invalid.")
+  expect not Fs.files.has("out.csv")
+}
+
+test "e saves just when the matrix and its rounding are both possible, and changes neither" {
+  places: Places = each(1, 2, 3)
+  step = [1000, 100, 10][places - 1]
+  var saved = 0, refused = 0
+  for seed in u64(0)..200 {
+    matrix = samples.small(seed)
+    rounded = Matrix.filled_by(matrix.size(), (row, column) => {
+      value = matrix.get(row, column)
+      value.sign() * ((value.abs() + step / 2) / step * step)
+    })
+
+    Fs.files.clear()
+    var editor = Editor(Scenario { ..uncorrelated(matrix.size()), matrix }, places: places)
+    _ = editor.press(" e")
+    expect editor.app.current.matrix == matrix and editor.app.locks.size == 1
+    if model.is_possible(matrix) and model.is_possible(rounded) {
+      expect matrix_file.decode(Fs.files["out.csv"].utf8_lossy()).scenario.matrix == rounded
+      saved += 1
+    } else {
+      expect not Fs.files.has("out.csv")
+      if model.is_possible(matrix) { refused += 1 }
+    }
+  }
+
+  expect saved > 50 and refused > 0
 }
