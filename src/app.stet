@@ -470,10 +470,18 @@ pub fn App.export(edit self, is_confirmed: Bool = false) {
 
   places = @places.with_noun("place", "places")
   match outcome {
-    :saved => {
+    :saved(verdict) => {
       @exported = @current
-      detail = if @places < correlation.places { ", with {places} saved" } else { "" }
-      @notice = :info("Exported to {@out.display()}{detail}.")
+      done = "Exported to {@out.display()}"
+
+      // With fewer places, the verdict on the screen isn't the file's.
+      @notice = if @places == correlation.places {
+        :info("{done}.")
+      } else if verdict is :singular {
+        :warning("{done}, with {places} saved. The file is singular, so it has no Cholesky factor.")
+      } else {
+        :info("{done}, with {places} saved.")
+      }
     }
     :invalid => @notice = :warning(
       "Not exported: your matrix is valid, but wouldn't be once rounded to {places}. "

@@ -3,10 +3,11 @@ import io
 import ./correlation { Places }
 import ./matrix_file
 import ./scenario { Scenario }
-import ./validity
+import ./validity { Verdict }
 import ./variance { is_possible }
 
-pub type Outcome = saved | invalid | already_exists
+// The verdict is on the numbers in the file.
+pub type Outcome = saved(Verdict) | invalid | already_exists
 
 // Saves the scenario if it's valid once it's rounded. What's judged is the text of the file, read
 // back, and not anything that the editor worked out earlier.
@@ -15,13 +16,14 @@ pub fn save(path: Path, exported: Scenario, places: Places, may_replace: Bool) -
     (result is :invalid) == not is_possible(exported.matrix.rounded(places))
   }
 
-  claim if succeeds and result is :saved { io.save returned _ or io.save_new returned _ }
+  claim if succeeds and result is :saved(_) { io.save returned _ or io.save_new returned _ }
 
   text = matrix_file.encode(exported, places)
   loaded = matrix_file.decode(text) catch _ { panic("an export can be read back") }
   rounded = Scenario { names: exported.names, matrix: exported.matrix.rounded(places) }
   if loaded.scenario != rounded { panic("an export reads back as it was rounded") }
-  if not validity.is_valid(loaded.scenario.matrix) { return :invalid }
+  verdict = validity.settle(loaded.scenario.matrix)
+  if not verdict.is_valid { return :invalid }
 
   if may_replace {
     io.save(path, text)
@@ -29,7 +31,7 @@ pub fn save(path: Path, exported: Scenario, places: Places, may_replace: Bool) -
     io.save_new(path, text) catch io.Error { reason: :exists, .. } { return :already_exists }
   }
 
-  :saved
+  :saved(verdict)
 }
 
 // Returns true if the file is this scenario's export, byte for byte. One that can't be read isn't,

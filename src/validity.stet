@@ -41,7 +41,8 @@ fn judge(matrix: Matrix, pairs: [Eigenpair]) -> Verdict {
   settle(matrix)
 }
 
-fn settle(matrix: Matrix) -> Verdict {
+// It tells a singular matrix from a definite one too.
+pub fn settle(matrix: Matrix) -> Verdict {
   claim result.is_valid == is_possible(matrix)
 
   if judge_by_factors(matrix) is some(verdict) { return verdict }

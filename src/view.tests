@@ -775,6 +775,18 @@ test "an invalid matrix isn't exported, even if rounding would mend it" {
   expect not Fs.files.has("out.csv")
 }
 
+test "it warns if the file is singular, which the screen's matrix may not be" {
+  var editor = Editor(uncorrelated(2), places: 2)
+  expect not editor.press(".9949\re").contains("ingular")
+  screen = editor.press("}e")
+  expect screen.contains("with 2 places saved. The file is singular")
+  expect not screen.contains("Singular") and exported_lines()[1] == "A0,1.00,1.00"
+
+  // With four, the top line says so already.
+  var four = Editor(uncorrelated(2))
+  expect four.press("1\rey").contains("Exported to out.csv.\n")
+}
+
 test "e saves just when the matrix and its rounding are both possible, and changes neither" {
   places: Places = each(1, 2, 3)
   step = [1000, 100, 10][places - 1]
@@ -788,10 +800,11 @@ test "e saves just when the matrix and its rounding are both possible, and chang
 
     Fs.files.clear()
     var editor = Editor(Scenario { ..uncorrelated(matrix.size()), matrix }, places: places)
-    _ = editor.press(" e")
+    screen = editor.press(" e")
     expect editor.app.current.matrix == matrix and editor.app.locks.size == 1
     if model.is_possible(matrix) and model.is_possible(rounded) {
       expect matrix_file.decode(Fs.files["out.csv"].utf8_lossy()).scenario.matrix == rounded
+      expect screen.contains("The file is singular") == model.is_singular(rounded)
       saved += 1
     } else {
       expect not Fs.files.has("out.csv")
