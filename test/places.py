@@ -1,0 +1,43 @@
+#!/usr/bin/env python3
+"""Exports 200 assets with fewer places, and checks the files with Python's own decimals."""
+import os
+import subprocess
+from decimal import ROUND_HALF_UP, Decimal
+
+from driver import editor, estimate, has_cholesky_factor, read_rows, write_matrix
+
+ASSETS = 200
+
+
+def export(name, places, message):
+    """Returns the rows of the file, or None if there's no file."""
+    out = f"{name}-{places}.csv"
+    with editor(f"{name}.csv", "--out", out, "--places", str(places)) as terminal:
+        terminal.wait_for(b" VALID")
+        terminal.press(b"e")
+        terminal.wait_for(message)
+        terminal.press(b"q")
+        terminal.wait_for_end()
+    return read_rows(out) if os.path.exists(out) else None
+
+
+def rounded(cell, places):
+    value = Decimal(cell).quantize(Decimal(10) ** -places, ROUND_HALF_UP)
+    return str(abs(value) if value == 0 else value)
+
+
+# A long history leaves room for three places or two, but not for one.
+write_matrix("market.csv", estimate(ASSETS, 3 * ASSETS))
+header, *shown = export("market", 4, b"Exported")
+for places in [3, 2, 1]:
+    cells = [[rounded(cell, places) for cell in row[1:]] for row in shown]
+    is_possible = has_cholesky_factor([[float(cell) for cell in row] for row in cells])
+    assert is_possible == (places > 1)
+    if is_possible:
+        expected = [header] + [row[:1] + values for row, values in zip(shown, cells)]
+        assert export("market", places, b"saved.") == expected
+    else:
+        assert export("market", places, b"wouldn't") is None
+
+usage = subprocess.run([os.environ["PROGRAM"], "--help"], capture_output=True, check=True)
+assert b"--places N" in usage.stdout
