@@ -14,6 +14,7 @@ import ./repair { Repair, Scope, Search, keeps_locks }
 import ./scenario { Scenario }
 import ./sectors { Sectors }
 import ./stress { Stress }
+import ./variance { is_possible }
 
 pub data Position { row: Size, column: Size }
 
@@ -92,6 +93,9 @@ pub type App {
   claim every pub method except [toggle_asset, add_sector, empty_sets] {
     identical(@block, old @block)
   }
+
+  // Every export of a session has the same places.
+  claim every pub method { @places == old @places }
 
 pub fn App.new(
   scenario: Scenario,
@@ -451,6 +455,12 @@ pub fn App.export(edit self, is_confirmed: Bool = false) {
         and text.bytes == file_bytes(old @names, last.matrix, old @places)
     }
   }
+
+  // Exporting changes no value, no lock and nothing that undo brings back.
+  claim identical(self, App { ..old self, mode: @mode, notice: @notice, exported: @exported })
+
+  // A possible matrix is only refused by `export.save`, which says when.
+  claim if is_possible(old @current.matrix) { export.save called }
 
   // It only counts as exported once it's been saved.
   claim identical(@exported, old @exported) or io.save returned _ or io.save_new returned _

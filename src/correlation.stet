@@ -1,5 +1,6 @@
 // A correlation, held as the exact decimal that's shown.
 import decimal
+import ./file_format { digits }
 
 pub const places = 4
 
@@ -66,15 +67,24 @@ pub fn text(value: Int) -> Text {
 
 // Returns the nearest correlation that has only `kept` places. A tie goes away from zero.
 pub fn rounded(value: Correlation, kept: Places) -> Correlation {
+  claim result == digits(value, kept) * pow10(4 - kept)
+
+  // It moves by half of the last place that's kept, at most. So four places change nothing.
+  claim 2 * (result - value).abs() <= pow10(4 - kept)
+
   rounded_units(value, kept) * last_place(kept)
 }
 
 pub fn rounded_text(value: Correlation, kept: Places) -> Text {
+  claim result == fixed_point_text(digits(value, kept), kept)
+
   decimal.text(rounded_units(value, kept), kept)
 }
 
 // It counts in the last place that's kept, so 0.8149 in two places is 81.
 fn rounded_units(value: Correlation, kept: Places) -> Int {
+  claim result == digits(value, kept)
+
   value.mul_div(1, last_place(kept), :half_up) else panic("a quotient is no larger than the value")
 }
 

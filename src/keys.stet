@@ -40,8 +40,13 @@ pub fn handle(edit app: App, event: Event) -> Bool {
   claim (was.mode is :browsing and event is :key(:char('u' | 'U' | ' '), :plain))
     or identical(app.locks, was.locks)
 
-  // What's written is the matrix and the names that were on the screen, and goes where the user
-  // said.
+  // A key that exports, or tries to, changes no value and no lock.
+  claim if App.export called {
+    identical(app.current, was.current) and identical(app.locks, was.locks)
+  }
+
+  // What's written is the names that were on the screen and its matrix, rounded to the places that
+  // the user asked for. It goes where they said.
   claim before io.save(path, bytes, _) { is_export_of(old app, path, bytes) }
   claim before io.save_new(path, bytes, _) { is_export_of(old app, path, bytes) }
 
@@ -81,6 +86,7 @@ spec fn is_export_of(app: App, path: Path, bytes: [u8]) -> Bool {
     and path == app.out
     and bytes == file_bytes(app.names, app.current.matrix, app.places)
     and is_possible(app.current.matrix)
+    and is_possible(app.current.matrix.rounded(app.places))
 }
 
 fn browse(edit app: App, key: Key) {

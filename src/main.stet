@@ -86,6 +86,8 @@ fn load_sectors(options: Options, names: [Text]) -> Sectors {
 }
 
 fn start(options: Options) -> App {
+  claim if succeeds { result.places == options.places }
+
   loaded = load_scenario(options)
   out: Path = if options.out is some(file) { file.path() } else { "scenario.csv" }
   names = loaded.scenario.names

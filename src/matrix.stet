@@ -1,6 +1,7 @@
 // A correlation matrix. Each pair of assets is stored once and the diagonal isn't stored at all, so
 // a matrix that isn't symmetric, or that has anything but ones on its diagonal, can't be written.
 import ./correlation { Correlation, Places, one }
+import ./file_format
 
 // A pair of different assets, which stands for both of its places in the matrix.
 pub data Cell { row: Size, column: Size } where column < row
@@ -98,6 +99,13 @@ pub fn Matrix.with_value(self, cell: Cell, value: Correlation) -> Matrix {
 }
 
 pub fn Matrix.rounded(self, places: Places) -> Matrix {
+  claim result.size() == @size()
+  claim every a in 0..@size(), b in 0..@size() {
+    result.get(a, b) == file_format.digits(@get(a, b), places) * pow10(4 - places)
+  }
+
+  claim if places == 4 { result == self }
+
   Matrix.filled_by(@size(), (row, column) => correlation.rounded(@get(row, column), places))
 }
 
