@@ -40,7 +40,7 @@ To get the screen above, press Down three times, type `0.7` and Enter, and lock 
 
 A matrix is a CSV file with the assets' names along the top and down the side, and one triangle is
 enough. Values are rounded to four places as they're read or typed, so what you see is what's checked
-and saved. Without `--portfolio`, the assets have equal weights and a volatility of 20% each.
+and, by default, saved. Without `--portfolio`, the assets have equal weights and a volatility of 20% each.
 
 | Key | What it does |
 |-|-|
@@ -91,6 +91,20 @@ To send all the equities to 0.9 instead, press Esc, `A` on one of their rows, `0
 A sectors file is a CSV file headed `asset,sector`. An asset that it leaves out is alone in its sector.
 With no file, all are one sector.
 
+## Exporting with fewer places
+
+    tmp/main --places 2
+
+`--places` is 1, 2, 3 or 4, and 4 by default. `e` writes each number with exactly that many, rounded from
+the four on the screen, with a tie away from zero. Everything else keeps four places, and you go on
+working from the unrounded matrix.
+
+**Rounding can make a valid matrix impossible, and then `e` writes nothing and says so.** 0.9, 0.9 and
+0.64 are valid, but 0.9, 0.9 and 0.6 aren't. It's likeliest at the edge, where `<`, `>` and repairs stop,
+and with many assets: an estimate of 200 from 220 days passed in three places but not in two. Ease the
+cells that are near an end of their range, and export again. A matrix that's invalid on the screen is
+never exported. If rounding leaves the file singular, as 0.996 in two places does, it's saved with a warning.
+
 ## Speed
 With 200 assets a move of the cursor takes a few thousandths of a second, an edit up to about a tenth,
 and most repairs up to three seconds. With 500 a move takes up to a tenth of a second, an edit up to
@@ -100,6 +114,9 @@ two minutes at 500. Esc stops a repair, once its step is done.
 
 A block adds up to a quarter of a second to an edit, a lock or a change of the sets at 200 assets, and
 a second and a half at 500. It adds nothing to a move.
+
+An export takes under a tenth of a second at 500 assets. With fewer places it's the rounded matrix that's
+judged, so the exceptions below apply to that.
 
 A matrix at the edge is about as quick, whether it got there by `<` and `>`, a correlation of 1, or
 three assets at -0.5. The exceptions are one that's exactly singular with no simple hedge to show it,
@@ -128,10 +145,13 @@ A matrix is *possible* if no portfolio has a negative variance under it (src/var
 - The search for a repair is given your matrix and your locks, and changes neither. It doesn't end
   without a preview or a warning, unless you stop it. In a preview, Enter gives you the previewed
   matrix, and no other key changes yours.
-- Every file that's written has the editor's names and its current matrix, in order and to four places.
-  That matrix is possible, and isn't written while a preview hides it. The file's bytes are described
-  in src/file_format.stet, apart from the editor's reader and writer. The quoting of a name is taken
-  from the csv library's own description. A possible matrix is never refused as invalid.
+- Every file that's written has the editor's names and its current matrix, in order, with each number
+  rounded to the places that you asked for. That matrix is possible both before and after rounding, and
+  isn't written while a preview hides it. The file's bytes and the rounding are described in
+  src/file_format.stet, apart from the editor's reader and writer. The quoting of a name is taken from
+  the csv library's own description. A possible matrix is only refused as invalid if its rounding is
+  impossible, and so never with four places.
+- Exporting changes no value, no lock and nothing that undo brings back.
 - A file is only replaced if you answered `y`, or it has just been read and is this session's last export.
 
 The proofs are about the editor's state, and stop before it's drawn. They don't say that a key is
@@ -159,6 +179,8 @@ The code tests these answers before it gives them, and it's proved that none can
 - Which assets `a`, `b`, `A` and `B` choose, and that typing, `s` and the nudges give a block the amount
   that you meant. Random keys are compared with a plain model, and a block among 50 of 200 assets is
   run in the built program.
+- Reading `--places`, and what an export's message says, including that the file is singular. Files of
+  200 assets are compared with Python's own rounding.
 - The eigenvalue and the risk that are shown, reading files and typed values, what undo brings back,
   and what the other keys do.
 
