@@ -4,7 +4,8 @@
 - **What should `e` do when rounding to `--places` makes a valid matrix impossible?** 0.9, 0.9 and 0.62
   are valid, but 0.9, 0.9 and 0.6 aren't. The ticket says to write the rounded numbers, and rule 2 forbids
   it, so for now `e` writes nothing and says why. It can happen after `<`, `>` or a repair, which stop at
-  the edge. Ranges and repairs keep four places, so the cells have to be eased by hand. Should `r` help?
+  the edge, and to a large estimate from a short history. Ranges and repairs keep four places, so the
+  cells have to be eased by hand, which is hard with hundreds of assets. Should `r` help?
 - **Should an invalid matrix be exported if rounding happens to make it valid?** For now it isn't, since
   the screen says that it can't be, and the option is only about the file.
 
