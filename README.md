@@ -131,49 +131,51 @@ A matrix is *possible* if no portfolio has a negative variance under it (src/var
 - The matrix is exactly symmetric, with ones on the diagonal.
 - It's judged valid exactly when it's possible, with no tolerance either way. Floats propose the
   evidence, and whole numbers check it.
-- The selected cell's range has every value that makes the matrix possible, and no other. It has no
-  range only if no value does. The range is never left over from another cell or an earlier matrix.
-- A block's two ranges have every value and every shift that makes the matrix possible when it's applied
-  to the block's unlocked cells, and no other. So one is empty only if none does. They're never left
-  over from other sets, other locks or an earlier matrix. If a shift is permitted, `<` and `>` leave the
-  matrix valid.
+- The selected cell's permitted range has every value that makes the matrix possible, and no other.
+  It's never left over from another cell or an earlier matrix.
+- A block's permitted values and shifts are just those that make the matrix possible when they're applied
+  to its unlocked cells. They're never left over from other sets, other locks or an earlier matrix.
+- If a block has a permitted shift, `<` and `>` leave the matrix valid. That they go to the end you asked
+  for is only tested.
 - The block has just the pairs that its sets pick out. While it has any, no cell outside it changes,
   except by undo, redo or an accepted repair. Space locks all of it, or unlocks it if it's all locked,
   and leaves other locks as they are.
 - An impossible matrix has at least one group in its list, and a possible one has none.
 - No key but undo and redo changes a locked cell. Only those and Space change which are locked.
 - The search for a repair is given your matrix and your locks, and changes neither. It doesn't end
-  without a preview or a warning, unless you stop it. In a preview, Enter gives you the previewed
-  matrix, and no other key changes yours.
+  without a preview or a warning, unless you stop it. It may miss a repair that exists.
+- In a preview, Enter gives you the previewed matrix, and no other key changes yours.
 - Every file that's written has the editor's names and its current matrix, in order, with each number
-  rounded to the places that you asked for. That matrix is possible both before and after rounding, and
-  isn't written while a preview hides it. The file's bytes and the rounding are described in
-  src/file_format.stet, apart from the editor's reader and writer. The quoting of a name is taken from
-  the csv library's own description. A possible matrix is only refused as invalid if its rounding is
-  impossible, and so never with four places.
+  rounded to the places that you asked for (src/file_format.stet). Nothing is written during a preview.
+- An exported matrix is possible both before and after rounding. One that's possible both ways is never
+  refused as invalid.
 - Exporting changes no value, no lock and nothing that undo brings back.
-- A file is only replaced if you answered `y`, or it has just been read and is this session's last export.
+- A file is only replaced if you answered `y`, or if it has just been read and matches what the editor
+  remembers as its last export. That it remembers the right one is only tested.
 
-The proofs are about the editor's state, and stop before it's drawn. They don't say that a key is
-quick or ever finishes, and don't rule out a panic, which would undo that key and say so.
+The proofs are about the editor's state, and stop before it's drawn. That Space, `<`, `>` and `e` start
+the actions above, and that `e` does save a valid matrix, is only tested. The proofs don't say that a key
+is quick or ever finishes, and don't rule out a panic, which would undo that key and say so.
 
 ## What's checked on every call
 The code tests these answers before it gives them, and it's proved that none can skip its test.
 
 - A repair that's previewed is possible, and has every cell that you locked unchanged. It changes
-  nothing outside the part of the matrix that its preview names.
+  nothing outside the part of the matrix that its preview names. Working out which cells are in that
+  part is only tested.
 - The correlations in each group that's listed really are impossible together.
-- A file reads back, by the editor's own reader, as a possible matrix.
-- A portfolio that exact fractions propose, to narrow a block's range, really has a negative variance.
-- The square roots and the common divisors that exact fractions take from the big-integer library.
+- An export reads back, by the editor's own reader, as a possible matrix.
+- When a verdict or a range needs exact fractions, the steps that aren't proved, such as a square root,
+  gave the right answer.
 
 ## What's only tested
 - That the screen shows the state: the matrix, the preview, the ranges, the groups and the marks.
   Tests compare the drawn matrix with the preview before it, and with the exported file.
 - The range for a cell's group alone, that a group has no asset to spare, and the warning that a matrix
   is singular. They're compared with exact determinants on small matrices.
-- That a repair is found when the locks leave room, and is near your matrix. The search can miss one,
-  and then says that it found none.
+- That a repair is found when the locks leave room, and is near your matrix. The search can miss one
+  even when there's plenty of room, as with a large locked block. So "No valid repair was found" doesn't
+  mean that your locks are impossible.
 - That a singular matrix is quick, on six kinds of 51 assets and, in the built program, two of 200.
   So is one that's a hair from the edge, at 30 assets and at 500.
 - Which assets `a`, `b`, `A` and `B` choose, and that typing, `s` and the nudges give a block the amount
