@@ -27,6 +27,15 @@ test "Ctrl-C isn't a success" {
   expect main() == 130
 }
 
+test "after keys are lost, Ctrl-C is the only key that works" {
+  run_as_written()
+  Stdin.after(1s, "A")
+  Stdin.after(2s, "\x1b[j0.5\req\x1a")
+  Stdin.after(3s, "\x03")
+  expect main() == 130 and Stdout.out.contains("keys were lost")
+  expect not Stdout.out.contains("0.5000") and not Fs.files.has("scenario.csv")
+}
+
 test "the terminal is put back after SIGTERM" {
   run_as_written()  // If the signal were lost, the program would rightly keep running.
   Signals.after(1s, :term)

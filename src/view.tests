@@ -814,3 +814,31 @@ test "e saves just when the matrix and its rounding are both possible, and chang
 
   expect saved > 50 and refused > 0
 }
+
+fn says_keys_were_lost(screen: Str) -> Bool {
+  screen.contains("keys were lost") and screen.contains("Press Esc")
+}
+
+test "after keys are lost, nothing changes until Esc, which does nothing else" {
+  var editor = Editor()
+  before = editor.press("A")
+  expect says_keys_were_lost(editor.press(escape + each("[j0.5\r", "[[[")))
+  expect says_keys_were_lost(editor.press("]"))
+  expect editor.press(escape) == before and before.contains("Block: 21 cells")
+
+  _ = editor.press("]")
+  sample = scenario.sample().matrix
+  expect sample.cells().all(cell => editor.app.current.matrix.at(cell) == sample.at(cell) + 100)
+}
+
+test "Esc and [ are two keys if there's a pause between them" {
+  var editor = Editor()
+  for key in "A{escape}[j0.5\r".chars { _ = editor.press("{key}") }
+  expect editor.equity_cells() == [7900, 5000, 7200]
+  expect editor.app.current.matrix.differences(scenario.sample().matrix).size == 2
+}
+
+test "arrows can be typed ahead" {
+  screen = screen_after("{escape}[B".repeat(3) + "0.2\r")
+  expect screen.contains("Bonds × US eq = 0.2000") and not screen.contains("lost")
+}
