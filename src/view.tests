@@ -842,3 +842,33 @@ test "arrows can be typed ahead" {
   screen = screen_after("{escape}[B".repeat(3) + "0.2\r")
   expect screen.contains("Bonds × US eq = 0.2000") and not screen.contains("lost")
 }
+
+// After Esc and [, each of these spells a key, as A does Up.
+const key_endings = "ABCDFHPQRSZabcd~"
+
+test "keys that arrive with an Esc spell a key, or work as if they'd come apart, or are refused" {
+  opening = each("", "A", "s0.", "?", "]q", "]e", "-.9\rr")
+  second = each("[", "O", "]", "P", "j")
+  Fs.files["out.csv"] = copy "precious".bytes
+  var start = Editor()
+  before = start.press_and_wait(opening)
+  for code in u8(9)..127 {
+    third = Char(code)
+    if second is "[" | "O" and key_endings.has(code) { continue }
+    if code < 32 and third is not '\t' | '\r' { continue }
+
+    typed = "{escape}{second}{third}0.5\r]y\x1b[200~1\x1b[201~"
+    var together = copy start
+    screen = together.press(typed)
+    if says_keys_were_lost(screen) {
+      expect together.press(escape) == before and not together.session.has_quit()
+      expect together.app.current.matrix == start.app.current.matrix
+      expect Fs.files["out.csv"] == "precious"
+      continue
+    }
+
+    var apart = copy start
+    _ = apart.press(escape)
+    expect screen == apart.press(typed[1..])
+  }
+}
