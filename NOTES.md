@@ -26,6 +26,8 @@
     range is empty only if none would.
 12. Editing a block never changes a locked cell, or a cell outside the block.
 13. Exporting changes no value and no lock in the editor.
+14. If the editor can tell that it lost some of my keys, it says so, and what I typed after them changes
+    nothing until I press Esc.
 
 ## Other rules
 - A singular matrix passes, with a warning, since a backtest that takes a Cholesky factor may refuse
@@ -61,6 +63,9 @@
 - Two editors can share an `--out`. Each asks before it replaces the other's export, unless the two
   are saved in the same instant. Neither is told that its own has been replaced.
 - `q` asks first if there are changes that haven't been exported. Ctrl-C doesn't, and exits with 130.
+- Any input that's no key counts as lost keys: Esc and `[` by themselves, Esc with `O` or `]` and what
+  they swallow, or bytes that aren't UTF-8. Pastes and Ctrl-Z are then ignored too. A search goes on, and
+  a prompt, a question or a preview is still there after the Esc.
 - A sectors file is refused, with exit code 2, for a wrong heading or row, a blank sector, or an asset
   that's unknown or listed twice. Its heading may be in any case, but `Equity` and `equity` are two sectors.
 - Choosing sets isn't an edit: undo doesn't bring them back, and `q` doesn't ask about them. They can't

@@ -58,6 +58,17 @@ and, by default, saved. Without `--portfolio`, the assets have equal weights and
 | `u`, `U` | undo, redo |
 | `e`, `?`, `q` | export, list the keys, quit |
 
+### Typing ahead
+A terminal sends an arrow as Esc, `[` and a letter. So if you press Esc and `[` while the editor is busy,
+they arrive together with the keys after them. If that spells no key, the editor says that keys were lost,
+and ignores every key but Ctrl-C until you press Esc, which does nothing else. It can't always tell:
+
+- **If they spell a key, it's that key,** with no warning. Esc `[` `A` is Up, and Esc `[` `c` is Shift-Right,
+  which does nothing. Your sets are then still there. Esc `[` `M` and three more keys spell a click of the
+  mouse, which is only noticed if it's on the screen, or on the list of keys while that's open.
+- **A slow link can split an arrow** into Esc, `[` and a letter. They then act as those three keys, so
+  the sets are emptied and the cell is lowered by 0.01. `h` `j` `k` `l` can't be split.
+
 ## Stressing a block
 With one set of assets (`a:`), the block (`#`) is every pair within it. With a second (`b:`), it's every
 pair with one asset from each. While the block has a cell, typing, `s`, `[` `]` `{` `}` and Space act on
@@ -144,7 +155,9 @@ A matrix is *possible* if no portfolio has a negative variance under it (src/var
 - No key but undo and redo changes a locked cell. Only those and Space change which are locked.
 - The search for a repair is given your matrix and your locks, and changes neither. It doesn't end
   without a preview or a warning, unless you stop it. It may miss a repair that exists.
-- In a preview, Enter gives you the previewed matrix, and no other key changes yours.
+- In a preview, Enter gives you the previewed matrix, unless keys were lost. No other key changes yours.
+- Once the editor is handed input that's no key, no key changes anything or exports, up to and including
+  the next Esc. That lost keys reach it that way, and that it says so, is only tested.
 - Every file that's written has the editor's names and its current matrix, in order, with each number
   rounded to the places that you asked for (src/file_format.stet). Nothing is written during a preview.
 - An exported matrix is possible both before and after rounding. One that's possible both ways is never

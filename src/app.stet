@@ -60,6 +60,8 @@ pub type App {
   pub readonly opened: Frozen<Assessment>,
   pub readonly mode: Mode = :browsing,
   pub notice: Notice? = none,
+  // Whatever the mode, keys are then ignored until Esc.
+  pub has_lost_keys: Bool = false,
 }
   // The range is the selected cell's, in the matrix as it is now.
   claim if Cell.at(@cursor.row, @cursor.column) is some(cell) {
@@ -119,6 +121,11 @@ pub fn App.new(
     range: whole,
     group_range: within_group,
   }
+}
+
+// Whether nothing differs, unless it's whether keys were lost.
+pub spec fn App.is_untouched_since(self, was: App) -> Bool {
+  identical(self, App { ..was, has_lost_keys: @has_lost_keys })
 }
 
 // Returns none on the diagonal.

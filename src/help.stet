@@ -1,6 +1,6 @@
 // The list of keys.
 import extra/term_ui as ui
-import extra/tui { Run, Style }
+import extra/tui { Event, Run, Style }
 
 const keys: List<(Text, Text)> = [
   ("arrows, h j k l", "move, as do Home, End, Page Up and Page Down"),
@@ -21,8 +21,10 @@ const keys: List<(Text, Text)> = [
   ("q", "quit"),
 ]
 
-pub fn show() {
+// While a dialog is open, `ui.on_event` only works inside it, so this takes the editor's handler.
+pub fn show(handle: fn(Event) -> Bool) {
   ui.dialog("help", "Keys", width: :fixed(76), () => {
+    ui.on_event(handle)
     for (key, meaning) in keys {
       ui.styled_text([
         Run { text: key.pad_end(17), style: Style { bold: true } },

@@ -18,8 +18,15 @@ const page = 10
 pub fn handle(edit app: App, event: Event) -> Bool {
   spec was = old app
 
+  // Once keys are lost, nothing changes and nothing is exported. Only Esc ends that.
+  spec is_refused = was.has_lost_keys or hides_keys(event)
+  claim app.has_lost_keys == (is_refused and event is not :key(:escape, :plain))
+  claim if is_refused {
+    app.is_untouched_since(was) and App.export never called and ui.quit never called
+  }
+
   // Enter gives the user the matrix that was previewed. Until then, no key changes theirs.
-  claim if was.mode is :previewing(preview) {
+  claim if was.mode is :previewing(preview) and not was.has_lost_keys {
     app.current.matrix
       == if event is :key(:enter, :plain) { preview.repair.matrix } else { was.current.matrix }
   }
@@ -55,6 +62,11 @@ pub fn handle(edit app: App, event: Event) -> Bool {
     not is_confirmed or (was.mode is :confirming_replace and event is :key(:char('y'), :plain))
   }
 
+  if app.has_lost_keys or hides_keys(event) {
+    app.has_lost_keys = event is not :key(:escape, :plain)
+    return event is not :key(:char('c'), :ctrl)
+  }
+
   if event is :paste(pasted) {
     if app.mode is :browsing { app.show_typed(:value, "") }
     if app.mode is :typing(kind, text) { app.show_typed(kind, text + pasted.trim()) }
@@ -78,6 +90,17 @@ pub fn handle(edit app: App, event: Event) -> Bool {
   }
 
   true
+}
+
+// Keys that arrive together with an Esc can be read as one event that isn't a key. The editor asks
+// the terminal for no reports, so those were typed too.
+fn hides_keys(event: Event) -> Bool {
+  match event {
+    // This is how Esc and [ or O are read, if what's next can't go on with a sequence.
+    :key(:char('[' | 'O'), :alt) => true
+    :key(_, _) | :paste(_) => false
+    :unknown(_) | :mouse(_) | :focus_gained | :focus_lost | :answer(_, _) => true
+  }
 }
 
 // A preview shows another matrix, so nothing is exported from one.

@@ -17,6 +17,7 @@ const min_grid_rows = 4
 // This runs again after every key or timer, so it changes the state only inside a handler.
 pub fn show(edit app: App) {
   ui.intercept_keys(event => keys.handle(edit app, event))
+  ui.on_event(event => keys.handle(edit app, event))  // Only this one gets what isn't a key.
   if app.mode is :repairing(_) and ui.every("repair", 1ms) { app.continue_repair() }
 
   verdict_line.show(app)
@@ -27,7 +28,7 @@ pub fn show(edit app: App) {
 
   notice_line(app)
   prompt_line(app)
-  if app.mode is :showing_help { help.show() }
+  if app.mode is :showing_help { help.show(event => keys.handle(edit app, event)) }
 }
 
 fn panels(app: App) {
@@ -39,13 +40,15 @@ fn panels(app: App) {
 fn notice_line(app: App) {
   match app.notice {
     some(:info(text)) => ui.text(text, style: Style { color: :green })
-    some(:warning(text)) => ui.text(text, style: Style { color: :yellow, bold: true })
+    some(:warning(text)) => warning(text)
     none => ui.label("")
   }
 }
 
 fn prompt_line(app: App) {
   match app.mode {
+    _ if app.has_lost_keys =>
+      warning("Some keys were lost, so the rest are being ignored. Press Esc to go on.")
     :browsing if app.has_block() =>
       hint("0-9 set  s shift  Space lock  Esc clear  r repair  u undo  e export  ? keys")
     :browsing =>
@@ -64,6 +67,6 @@ fn prompt_line(app: App) {
 
 fn hint(text: Str) { ui.label(text, style: Style { dim: true }) }
 
-fn question(text: Str) {
-  ui.text("{text} (y/n)", style: Style { color: :yellow, bold: true })
-}
+fn warning(text: Str) { ui.text(text, style: Style { color: :yellow, bold: true }) }
+
+fn question(text: Str) { warning("{text} (y/n)") }

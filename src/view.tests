@@ -843,8 +843,11 @@ test "arrows can be typed ahead" {
   expect screen.contains("Bonds × US eq = 0.2000") and not screen.contains("lost")
 }
 
-// After Esc and [, each of these spells a key, as A does Up.
-const key_endings = "ABCDFHPQRSZabcd~"
+// As Esc, [ and A spell Up.
+fn spells_key(second: Str, third: u8) -> Bool {
+  (second == "[" and "ABCDFHPQRSZabcd~".has(third))
+    or (second == "O" and "ABCDFHMPQRSabcd~".has(third))
+}
 
 test "keys that arrive with an Esc spell a key, or work as if they'd come apart, or are refused" {
   opening = each("", "A", "s0.", "?", "]q", "]e", "-.9\rr")
@@ -854,7 +857,7 @@ test "keys that arrive with an Esc spell a key, or work as if they'd come apart,
   before = start.press_and_wait(opening)
   for code in u8(9)..127 {
     third = Char(code)
-    if second is "[" | "O" and key_endings.has(code) { continue }
+    if spells_key(second, code) { continue }
     if code < 32 and third is not '\t' | '\r' { continue }
 
     typed = "{escape}{second}{third}0.5\r]y\x1b[200~1\x1b[201~"
