@@ -875,3 +875,10 @@ test "keys that arrive with an Esc spell a key, or work as if they'd come apart,
     expect screen == apart.press(typed[1..])
   }
 }
+
+test "a typographic minus that's sent as plain keys is refused" {
+  minus = each("−", "–")
+  screen = screen_after("{minus}0.5\r")
+  expect screen.contains("\"{minus}0.5\" isn't a number") and screen.contains("US eq = 0.8000")
+  expect screen_after("-0.5\r").contains("US eq = -0.5000")
+}
