@@ -1,6 +1,7 @@
 // These tests type into the editor, with no terminal.
 import random
 import system { FakeDisk }
+import unicode
 import ./block_range { Span }
 import ./correlation { Correlation, Places }
 import ./matrix { Cell, Matrix }
@@ -881,4 +882,24 @@ test "a typographic minus that's sent as plain keys is refused" {
   screen = screen_after("{minus}0.5\r")
   expect screen.contains("\"{minus}0.5\" isn't a number") and screen.contains("US eq = 0.8000")
   expect screen_after("-0.5\r").contains("US eq = -0.5000")
+}
+
+// Unicode's dashes, and the other characters that stand for a minus in print or on a keyboard.
+fn dashes() -> List<Char> {
+  var all = "\u{ad}±˗⁃⁒∓─➖ーｰ".char_list()
+  for ends in (unicode.property_ranges("Dash") else panic("it's a property")).chunks(2) {
+    for code in ends[0]..=ends[1] { all.push(Char.of(u32(code)) else panic("it's a character")) }
+  }
+
+  all
+}
+
+test "a value with any dash does the same as plain keys as it does in a marked paste" {
+  opening = each("", "A", "s", "\r")
+  expect dashes().size > 30
+  for dash in dashes() {
+    screen = screen_after("{opening}{dash}0.5\r")
+    expect screen == screen_after("{opening}\x1b[200~{dash}0.5\x1b[201~\r")
+    expect screen.contains("isn't a number") == (dash != '-')
+  }
 }
