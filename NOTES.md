@@ -63,6 +63,8 @@
 - Two editors can share an `--out`. Each asks before it replaces the other's export, unless the two
   are saved in the same instant. Neither is told that its own has been replaced.
 - `q` asks first if there are changes that haven't been exported. Ctrl-C doesn't, and exits with 130.
+- Any dash or minus sign begins a value, but Enter refuses all except `-`. That goes for `±` too. Other
+  keys that mean nothing are ignored in silence.
 - Any input that's no key counts as lost keys: Esc and `[` by themselves, Esc with `O` or `]` and what
   they swallow, or bytes that aren't UTF-8. Pastes and Ctrl-Z are then ignored too. A search goes on, and
   a prompt, a question or a preview is still there after the Esc.

@@ -1,5 +1,6 @@
 // What each key does.
 import io
+import unicode
 import extra/term_ui as ui
 import extra/tui { Event, Key }
 import ./app { App }
@@ -13,6 +14,12 @@ const coarse_step = 100
 const fine_step = 1
 
 const page = 10
+
+const dash_ranges = unicode.property_ranges("Dash") else panic("Unicode has that property")
+
+// Unicode doesn't count these as dashes. The last two are what a Japanese keyboard's minus can
+// type.
+const other_minus_signs = "\u{ad}±˗⁃⁒∓─➖ーｰ"
 
 // Returns false for an event that's left to the terminal library, such as Ctrl-Z.
 pub fn handle(edit app: App, event: Event) -> Bool {
@@ -114,9 +121,7 @@ spec fn is_export_of(app: App, path: Path, bytes: [u8]) -> Bool {
 
 fn browse(edit app: App, key: Key) {
   match key {
-    :char('0'..='9' | '-' | '+' | '.') => if key is :char(first) {
-      app.show_typed(:value, "{first}")
-    }
+    :char(first) if begins_value(first) => app.show_typed(:value, "{first}")
     :enter => app.show_typed(:value, "")
     :char('s') => app.show_typed(:shift, "")
     :char('[') => app.nudge(-coarse_step)
@@ -141,6 +146,14 @@ fn browse(edit app: App, key: Key) {
     :char('q') => if app.has_unexported_changes() { app.ask_before_quitting() } else { ui.quit() }
     else => move_cursor(edit app, key)
   }
+}
+
+// Only `-` is read as a minus, but any other dash has to begin a value too. If it were ignored, the
+// digits after it would be taken with the wrong sign.
+fn begins_value(first: Char) -> Bool {
+  first is '0'..='9' | '+' | '.'
+    or dash_ranges.chunks(2).any(ends => ends[0] <= Int(first) <= ends[1])
+    or other_minus_signs.contains("{first}")
 }
 
 fn review_repair(edit app: App, key: Key) {
