@@ -1,4 +1,5 @@
 import random
+import ./correlation { Correlation }
 import ./model
 import ./samples
 import ./twins
@@ -158,4 +159,24 @@ test "no valid matrix that keeps the locks is nearer than the repair, whatever t
   }
 
   expect tried > 12
+}
+
+// Sets the cells between two of three equal sectors to a value, and returns them too.
+fn with_block(
+  take matrix: Matrix,
+  sectors: (Int, Int),
+  value: Correlation,
+) -> (Matrix, List<Cell>) {
+  size = matrix.size()
+  block = matrix.cells().filter(pair => (3 * pair.row / size, 3 * pair.column / size) == sectors)
+  for pair in block { matrix.set(pair, value) }
+  (matrix, block)
+}
+
+test "a curve is repaired with one sector locked against the next" {
+  value = each(9000, 8800)
+  (matrix, locks) = with_block(samples.curve(30, gap => F64(0.9).pow(gap)), (1, 0), value)
+  found = repaired(matrix, locks).matrix
+  expect locks.size == 100 and locks.all(locked => found.at(locked) == value)
+  expect (distance(matrix, found) / 1e4).powi(2) < 6.1
 }

@@ -127,3 +127,10 @@ pub fn shuffled(matrix: Matrix, seed: u64) -> Matrix {
   rng.shuffle(edit order)
   matrix.block(order)
 }
+
+// Assets in a line, such as futures by expiry, whose correlation depends on how far apart they are.
+pub fn curve(size: Size, at_distance: fn(F64) -> F64) -> Matrix {
+  Matrix.filled_by(size, (row, column) => {
+    (at_distance(F64(row - column)) * F64(one)).round().to_int_clamped(-one, one)
+  })
+}

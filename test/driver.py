@@ -85,3 +85,8 @@ def has_cholesky_factor(matrix):
             return False
         lower.append(row + [math.sqrt(variance)])
     return True
+
+
+def curve(assets, at_distance):
+    """The lower triangle of assets in a line, whose correlation depends on how far apart they are."""
+    return [[round(at_distance(i - j), 4) for j in range(i + 1)] for i in range(assets)]

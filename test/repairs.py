@@ -1,0 +1,44 @@
+#!/usr/bin/env python3
+"""Times the hard repairs of 200 assets in the built program, and checks the results separately."""
+import time
+
+from driver import curve, editor, has_cholesky_factor, read_rows, write_matrix
+
+ASSETS = 200
+
+# Each repair takes two seconds at most. This leaves room for a slow and busy machine.
+SECONDS = 30
+
+
+def sector(asset):
+    return 3 * asset // ASSETS
+
+
+def repair(name, triangle, keys=b""):
+    """Returns the matrix that's exported after these keys and a repair, and the repair's time."""
+    write_matrix(f"{name}.csv", triangle)
+    with editor(f"{name}.csv", "--sectors", "sectors.csv", "--out", f"{name}-out.csv") as terminal:
+        terminal.wait_for(b"VALID", SECONDS)
+        terminal.press(keys + b"?")  # The list of keys is only drawn once those keys are done.
+        terminal.wait_for(b"closes", SECONDS)
+        start = time.monotonic()
+        terminal.press(b"xr")
+        terminal.wait_for(b"PREVIEW", SECONDS)
+        seconds = time.monotonic() - start
+        terminal.press(b"\req")
+        terminal.wait_for_end(SECONDS)
+
+    print(f"{name} took {seconds:.2f} s")
+    matrix = [[float(cell) for cell in row[1:]] for row in read_rows(f"{name}-out.csv")[1:]]
+    assert has_cholesky_factor(matrix)
+    return matrix, seconds
+
+
+with open("sectors.csv", "w") as file:
+    file.write("asset,sector\n")
+    file.writelines(f"A{i},S{sector(i)}\n" for i in range(ASSETS))
+
+# One sector is locked at 0.7 against the next.
+matrix, _ = repair("block", curve(ASSETS, lambda gap: 0.95**gap), b"A" + b"j" * 80 + b"B0.7\r ")
+pairs = [(i, j) for i in range(ASSETS) for j in range(i)]
+assert all(matrix[i][j] == 0.7 for i, j in pairs if (sector(i), sector(j)) == (1, 0))
