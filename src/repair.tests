@@ -180,3 +180,17 @@ test "a curve is repaired with one sector locked against the next" {
   expect locks.size == 100 and locks.all(locked => found.at(locked) == value)
   expect (distance(matrix, found) / 1e4).powi(2) < 6.1
 }
+
+test "a locked block with room is repaired, and one last place hardly changes how near that is" {
+  var rng = random.new(u64(each(0..12)))
+  fade = 0.75 + 0.2 * rng.float()
+  curve = samples.curve(15 + rng.below(19), gap => fade.pow(gap))
+  sectors = (1 + rng.below(2), 0)
+  value = 7000 + 100 * rng.below(28)
+  distances = [value, value - 1].map(locked_value => {
+    (matrix, locks) = with_block(curve, sectors, locked_value)
+    distance(matrix, repaired(matrix, locks, :whole).matrix)
+  })
+
+  expect distances[0] < 1.01 * distances[1] and distances[1] < 1.01 * distances[0]
+}
