@@ -55,7 +55,8 @@
 - A locked cell refuses typing and nudges too. Undo covers locks as well as values.
 - Typing doesn't lock a cell, so a repair may take back part of a stress that was just typed.
 - A repair mends the whole matrix. It tries the conflicts' own cells first, then their assets' rows,
-  and then every unlocked cell, and changes them as little as it can by least squares.
+  and then every unlocked cell, and changes them as little as it can by least squares. It moves on
+  from a narrow part that's proving slow, though that part might have been enough.
 - A repair isn't singular, unless cells that it has to keep leave no room, as a correlation of 1 does.
 - If locked cells are exactly singular, other than by a correlation of 1, the search seldom finds a
   repair, and says so. Locking 0.9, 0.9 and 0.62 in the sample shows it, and easing one by 0.0001 helps.

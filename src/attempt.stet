@@ -1,6 +1,7 @@
 // One try at a valid matrix, in four places, that keeps a given set of cells.
 import ./correlation { one }
-import ./floats
+import ./eigen { Eigenpair }
+import ./floats { Square, dot }
 import ./matrix { Cell, Matrix }
 import ./nearest { Floor, Problem, Solver }
 import ./twins { Families }
@@ -8,7 +9,14 @@ import ./validity
 
 // The nearest valid matrix is singular, so rounding it usually makes it invalid again. The solver
 // therefore keeps the eigenvalues above a floor, which rises until the rounded matrix passes.
-pub type Attempt { solver: Solver, families: Families, room: Room }
+pub type Attempt {
+  solver: Solver,
+  families: Families,
+  room: Room,
+  // How many steps the solver may crawl for at one floor, and how many it has.
+  patience: Size,
+  crawled: Size = 0,
+}
 
 // How room is made for rounding. A margin changes the matrix less, but a barrier works even when
 // the fixed cells are themselves very near the edge.
@@ -22,7 +30,12 @@ const max_barrier = 0.1
 // A proposal still has to be checked, since fixed cells can contradict each other through twins.
 pub type Outcome = working | proposed(Matrix) | failed
 
-pub fn Attempt.new(original: Matrix, is_fixed: fn(Cell) -> Bool, room: Room) -> Attempt {
+pub fn Attempt.new(
+  original: Matrix,
+  is_fixed: fn(Cell) -> Bool,
+  room: Room,
+  patience: Size,
+) -> Attempt {
   // Fixed twins leave no room for a margin, and their rows have to round alike. So each family of
   // them is solved for as one asset.
   families = twins.find(original, is_fixed)
@@ -50,7 +63,7 @@ pub fn Attempt.new(original: Matrix, is_fixed: fn(Cell) -> Bool, room: Room) -> 
     barrier: negligible_barrier,
   }
 
-  Attempt { solver: Solver(Problem { target, is_fixed: fixed }, floor), families, room }
+  Attempt { solver: Solver(Problem { target, is_fixed: fixed }, floor), families, room, patience }
 }
 
 fn scale(families: Families, a: Size, b: Size) -> F64 {
@@ -71,15 +84,23 @@ pub fn Attempt.step(edit self) -> Outcome {
   progress = @solver.step()
   if progress is :moving { return :working }
 
-  // An estimate that's stuck can be beyond 1, and then 1 is the nearest correlation.
-  rounded = Matrix.filled_by(@families.sizes.size, (row, column) => {
-    estimate = @solver.estimate(row, column) / scale(@families, row, column)
-    (estimate * F64(one)).round().to_int_clamped(-one, one)
+  // An estimate that hasn't settled can be beyond 1, and then 1 is the nearest correlation.
+  estimate = floats.square(@families.sizes.size, (row, column) => {
+    (@solver.estimate(row, column) / scale(@families, row, column)).clamp(-1.0, 1.0)
+  })
+
+  rounded = Matrix.filled_by(estimate.size, (row, column) => {
+    (estimate[row][column] * F64(one)).round().to_int_clamped(-one, one)
   })
 
   check = validity.check(rounded)
   if check.verdict is :definite or (check.verdict is :singular and @room is :barrier) {
     return :proposed(twins.expand(rounded, @families.origins))
+  }
+
+  if progress is :crawling and not @is_spoiled_by_rounding(estimate, check.smallest) {
+    @crawled += 1
+    return if @crawled < @patience { :working } else { :failed }
   }
 
   var floor = copy @solver.floor
@@ -90,5 +111,13 @@ pub fn Attempt.step(edit self) -> Outcome {
 
   if progress is :stuck or floor.barrier > max_barrier { return :failed }
   @solver.set_floor(floor)
+  @crawled = 0
   :working
+}
+
+// Whether the rounded estimate's weakest portfolio has lost more to rounding than to the solver's
+// error. If it has, more steps won't help, and a higher floor will.
+fn Attempt.is_spoiled_by_rounding(self, estimate: Square, weakest: Eigenpair) -> Bool {
+  unrounded = dot(weakest.vector, estimate.map(row => dot(row, weakest.vector)))
+  unrounded - weakest.value >= @solver.floor.margin - unrounded
 }

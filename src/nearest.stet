@@ -11,13 +11,14 @@ import ./floats { Square, add_scaled, dot, inner_product }
 // fixed entries leave room. It's the weight of the logarithm of the determinant, and isn't 0.
 pub data Floor { margin: F64, barrier: F64 }
 
-// `reach` limits the length of the next step.
+// `reach` limits the length of the next step. `steps` and `work` are counted for each floor.
 pub type Solver {
   problem: Problem,
   pub readonly floor: Floor,
   point: Point,
   reach: F64 = 10.0,
   steps: Size = 0,
+  work: Size = 0,
 }
 
 // `is_fixed` is symmetric, and true on the diagonal.
@@ -27,13 +28,17 @@ pub data Problem { target: Square, is_fixed: List<List<Bool>> }
 // off.
 type Point { guess: Square, pairs: List<Eigenpair>, lifted: Square, error: Square }
 
-// It's stuck if the fixed entries don't allow the floor, or it's taking too long to tell.
-pub type Progress = moving | settled | stuck
+// It's stuck if the fixed entries don't allow the floor, or no step helps. If many eigenvalues of
+// the answer are on the floor, as with a large fixed block, it comes near quickly but may never
+// settle. It's then crawling, with cheaper steps, and the caller has to say when that's near
+// enough.
+pub type Progress = moving | crawling | settled | stuck
 
 // It usually settles in under ten steps.
 const max_steps = 60
 const max_halvings = 30
 const max_conjugate_steps = 200
+const crawling_conjugate_steps = 20
 const min_tolerance = 1e-10
 
 pub fn Solver.new(take problem: Problem, floor: Floor) -> Solver {
@@ -49,14 +54,14 @@ pub fn Solver.estimate(self, row: Size, column: Size) -> F64 {
 
 // It carries on from the answer for the last floor.
 pub fn Solver.set_floor(edit self, floor: Floor) {
-  (@floor, @steps) = (floor, 0)
+  (@floor, @steps, @work) = (floor, 0, 0)
   @point = @problem.evaluate(@point.guess, floor)
 }
 
 pub fn Solver.step(edit self) -> Progress {
   error = inner_product(@point.error, @point.error).sqrt()
   if error < max(@floor.margin / 100.0, min_tolerance) { return :settled }
-  if @steps == max_steps or @is_hopeless() { return :stuck }
+  if @is_hopeless() { return :stuck }
   @steps += 1
 
   // The step is halved until it no longer overshoots by much.
@@ -70,7 +75,7 @@ pub fn Solver.step(edit self) -> Progress {
     if inner_product(next.error, direction) <= -0.3 * slope {
       @point = next
       @reach *= if length == 1.0 { 4.0 } else { length }
-      return :moving
+      return if @is_crawling() { :crawling } else { :moving }
     }
 
     length /= 2.0
@@ -133,12 +138,15 @@ fn Solver.is_hopeless(self) -> Bool {
 }
 
 // Solves for the change that would cancel the error, roughly, by conjugate gradients.
-fn Solver.newton_direction(self, damping: F64) -> Square {
+fn Solver.newton_direction(edit self, damping: F64) -> Square {
   var direction = floats.square(@point.guess.size, (_, _) => 0.0)
   var residual = @point.error.map(row => row.map(entry => -entry))
   var search = copy residual, remaining = inner_product(residual, residual)
   enough = remaining / 1000.0
-  for _ in 0..max_conjugate_steps {
+  for count in 0..max_conjugate_steps {
+    @work += @low_count()
+    if @is_crawling() and count >= crawling_conjugate_steps { break }
+
     var response = @response(search)
     floats.add_scaled_square(edit response, damping, search)
     curvature = inner_product(search, response)
@@ -155,11 +163,22 @@ fn Solver.newton_direction(self, damping: F64) -> Square {
   direction
 }
 
+// Work is counted in the low eigenvalues that `response` goes through. The limit takes as long as
+// about twenty decompositions, or a tenth of a second if that's longer.
+fn Solver.is_crawling(self) -> Bool {
+  size = @point.pairs.size
+  @steps > max_steps or @work > max(60 * size, 50_000_000 / (size * size))
+}
+
+fn Solver.low_count(self) -> Size {
+  @point.pairs.partition_point(pair => @floor.loss(pair.value, pair.value) > 0.01)
+}
+
 // How the error responds to a small change in the guess. Lifting hardly touches the high
 // eigenvalues, so this takes time only for the low ones, which are usually few.
 fn Solver.response(self, change: Square) -> Square {
   pairs = @point.pairs
-  low_count = pairs.partition_point(pair => @floor.loss(pair.value, pair.value) > 0.01)
+  low_count = @low_count()
   var response = copy change
   for low in pairs[..low_count] {
     moved = change.map(row => dot(row, low.vector))

@@ -6,11 +6,12 @@ import ./matrix { Cell, Matrix }
 import ./validity
 import ./variance { is_possible, value_at }
 
-// Which of the unlocked cells a repair may change.
-pub table Scope | description: Str {
-  block         | "within the conflicts"
-  rows          | "in the conflicting assets' rows"
-  whole         | "anywhere in the matrix"
+// Which of the unlocked cells a repair may change. A slow attempt is given less patience if there's
+// a wider scope to try.
+pub table Scope | description: Str                  | patience: Size {
+  block         | "within the conflicts"            | 12
+  rows          | "in the conflicting assets' rows" | 12
+  whole         | "anywhere in the matrix"          | 60
 }
 
 pub fn Scope.wider(self) -> Scope? { Scope.all.get(Int(self) + 1) }
@@ -69,7 +70,12 @@ pub fn Search.new(
 }
 
 fn start(original: Assessment, locks: Set<Cell>, scope: Scope, room: Room) -> Attempt {
-  Attempt(original.matrix, cell => locks.has(cell) or not scope.covers(original, cell), room)
+  Attempt(
+    original.matrix,
+    cell => locks.has(cell) or not scope.covers(original, cell),
+    room,
+    scope.patience,
+  )
 }
 
 pub fn Search.step(edit self) -> Outcome {
