@@ -1,8 +1,9 @@
 #!/usr/bin/env python3
 """Times the hard repairs of 200 assets in the built program, and checks the results separately."""
+import math
 import time
 
-from driver import curve, editor, has_cholesky_factor, read_rows, write_matrix
+from driver import curve, editor, estimate, has_cholesky_factor, read_rows, write_matrix
 
 ASSETS = 200
 
@@ -42,3 +43,10 @@ with open("sectors.csv", "w") as file:
 matrix, _ = repair("block", curve(ASSETS, lambda gap: 0.95**gap), b"A" + b"j" * 80 + b"B0.7\r ")
 pairs = [(i, j) for i in range(ASSETS) for j in range(i)]
 assert all(matrix[i][j] == 0.7 for i, j in pairs if (sector(i), sector(j)) == (1, 0))
+
+# A smooth curve that's only invalid by rounding is no slower than an estimate from a short history.
+smooth = curve(ASSETS, lambda gap: math.exp(-((gap / 10) ** 2)))
+_, estimate_seconds = repair("estimate", estimate(ASSETS, 60))
+matrix, smooth_seconds = repair("smooth", smooth)
+assert all(abs(matrix[i][j] - smooth[i][j]) <= 0.002 for i, j in pairs)
+assert smooth_seconds <= estimate_seconds
