@@ -45,8 +45,21 @@ pairs = [(i, j) for i in range(ASSETS) for j in range(i)]
 assert all(matrix[i][j] == 0.7 for i, j in pairs if (sector(i), sector(j)) == (1, 0))
 
 # A smooth curve that's only invalid by rounding is no slower than an estimate from a short history.
-smooth = curve(ASSETS, lambda gap: math.exp(-((gap / 10) ** 2)))
+# Most take under a fifth of that time, and the slowest half.
+SHAPES = {
+    "bell": lambda x: math.exp(-x * x),
+    "hill": lambda x: 1 / (1 + x * x),
+    "wave": math.cos,
+}
+
 _, estimate_seconds = repair("estimate", estimate(ASSETS, 60))
-matrix, smooth_seconds = repair("smooth", smooth)
-assert all(abs(matrix[i][j] - smooth[i][j]) <= 0.002 for i, j in pairs)
-assert smooth_seconds <= estimate_seconds
+slow = []
+for name, shape in SHAPES.items():
+    for width in [8, 10, 15]:
+        smooth = curve(ASSETS, lambda gap: shape(gap / width))
+        matrix, seconds = repair(f"{name}{width}", smooth)
+        assert all(abs(matrix[i][j] - smooth[i][j]) <= 0.002 for i, j in pairs)
+        if seconds > estimate_seconds:
+            slow.append(f"{name}{width}")
+
+assert not slow, f"{slow} took longer than the estimate"
