@@ -79,7 +79,7 @@ pub fn Factor.hedged(self, matrix: Matrix, asset: Size) -> List<F64> {
 }
 
 // The vector that the factor takes to `vector`.
-fn Factor.solve(self, take vector: List<F64>) -> List<F64> {
+pub fn Factor.solve(self, take vector: List<F64>) -> List<F64> {
   for at, row in @rows {
     vector[at] = (vector[at] - dot(vector[..at], row[..at])) / row[at]
   }

@@ -4,6 +4,7 @@
 // Lifting the low eigenvalues of the target would give the nearest such matrix, but would move the
 // fixed entries. So this looks for other values to put in their places, from which lifting moves
 // them to just where they should be. It's Newton's method on the dual problem (Qi and Sun, 2006).
+import ./cholesky { Factor }
 import ./eigen { Eigenpair }
 import ./floats { Square, add_scaled, dot, inner_product }
 
@@ -41,6 +42,9 @@ const max_conjugate_steps = 200
 const crawling_conjugate_steps = 20
 const min_tolerance = 1e-10
 
+// Up to this size it's cheap to go on without room, and the estimate may still be valid.
+const small_size = 50
+
 pub fn Solver.new(take problem: Problem, floor: Floor) -> Solver {
   point = problem.evaluate(problem.target, floor)
   Solver { problem, floor, point }
@@ -62,6 +66,10 @@ pub fn Solver.step(edit self) -> Progress {
   error = inner_product(@point.error, @point.error).sqrt()
   if error < max(@floor.margin / 100.0, min_tolerance) { return :settled }
   if @is_hopeless() { return :stuck }
+  if @steps == 0 and @point.pairs.size > small_size and not @problem.has_room(@floor.margin) {
+    return :stuck
+  }
+
   @steps += 1
 
   // The step is halved until it no longer overshoots by much.
@@ -118,6 +126,23 @@ fn Problem.fixed_part(self, matrix: Square) -> Square {
   floats.square(matrix.size, (row, column) => {
     if @is_fixed[row][column] { matrix[max(row, column)][min(row, column)] } else { 0.0 }
   })
+}
+
+// No answer has more margin than a block whose entries are all fixed. If that's only just short,
+// `is_hopeless` would take very many steps to tell. This looks at one such block, a large one.
+fn Problem.has_room(self, margin: F64) -> Bool {
+  rows = List.filled_by(@target.size, row => row)
+  var block = List<Size>(), lower = Factor.new(0.0)
+  for row in rows.sorted_by(at => @is_fixed[at].count(is_fixed => not is_fixed)) {
+    if not block.all(column => @is_fixed[row][column]) { continue }
+    loadings = lower.solve(block.map(column => @target[row][column]))
+    variance = @target[row][row] - margin + min_tolerance - dot(loadings, loadings)
+    if not variance > 0.0 { return false }
+    lower.add(row, loadings, variance)
+    block.push(row)
+  }
+
+  true
 }
 
 // What lifting adds has no negative eigenvalue, so its inner product with any answer, less the

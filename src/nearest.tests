@@ -32,3 +32,12 @@ test "it settles when a fixed entry leaves very little room" {
   // By hand, the other two can differ by 0.0135 at most, and their best mean is 0.2989.
   expect solve(samples.triple(9999, 8000, -2000), [(0, 1)]) == (:settled, "1.000 0.306 0.292")
 }
+
+test "it gives up at once if a fixed block is just short of the margin, and not if it just has it" {
+  // The first two of many assets are fixed at 0.99, so they have an eigenvalue of 0.01.
+  target = floats.of_matrix(Matrix.filled_by(60, (row, _) => if row == 1 { 9900 } else { -500 }))
+  is_fixed = List.filled_by(60, a => List.filled_by(60, b => a == b or a + b == 1))
+  (margin, expected) = each((0.010_001, Progress.stuck), (0.009_999, Progress.moving))
+  var solver = Solver(Problem { target, is_fixed }, Floor { margin, barrier: 1e-14 })
+  expect solver.step() == expected
+}
