@@ -903,3 +903,35 @@ test "a value with any dash does the same as plain keys as it does in a marked p
     expect screen.contains("isn't a number") == (dash != '-')
   }
 }
+
+test "r eases a matrix that's only refused for rounding, and e then exports it" {
+  var editor = Editor(places: 2)
+  _ = editor.press_and_wait("jjj0.7\r r")
+  refusal = editor.press("\re")
+  expect refusal.contains("Not exported") and refusal.contains("Press r")
+  refused = editor.app.current.matrix
+
+  expect editor.press_and_wait("r").starts_with(" PREVIEW")
+  expect editor.press_and_wait("w").contains("may already change every cell")
+  expect editor.press(escape).starts_with(" VALID") and editor.app.current.matrix == refused
+
+  _ = editor.press_and_wait("r")
+  expect editor.press("\re").contains("Exported") and exported_lines()[5].starts_with("Bonds,0.70,")
+  eased = editor.app.current.matrix
+  expect eased.get(4, 0) == 7000
+  expect eased.cells().all(cell => (eased.at(cell) - refused.at(cell)).abs() <= 200)
+  expect editor.press("r").contains("valid already")
+  _ = editor.press("u")
+  expect editor.app.current.matrix == refused
+}
+
+test "a repair for rounding keeps the locks, or says that it found none" {
+  var editor = Editor(uncorrelated(3), places: 1), all_locked = Editor(uncorrelated(3), places: 1)
+  expect all_locked.press_and_wait(".9\r j.9\r l.64\r r").contains("No valid repair was found")
+  expect all_locked.press("e").contains("Not exported") and not Fs.files.has("out.csv")
+  expect all_locked.equity_cells() == [9000, 9000, 6400]
+
+  expect editor.press_and_wait(".9\r j.9\r l.64\rr").contains("Repair: 1 cell")
+  expect editor.press("\re").contains("Exported") and exported_lines()[3] == "A2,0.9,0.7,1.0"
+  expect editor.equity_cells()[..2] == [9000, 9000] and 6500 <= editor.equity_cells()[2] <= 7499
+}
