@@ -392,6 +392,11 @@ fn App.shift_to_end(edit self, end: End) {
 }
 
 pub fn App.start_repair(edit self, scope: Scope) {
+  // Whatever `export` would refuse as invalid gets a search, or a warning that it can't have one.
+  claim if not is_exportable(old @current.matrix, @places) {
+    @mode is :repairing(_) or @notice is some(:warning(_))
+  }
+
   if @current.is_valid() {
     @notice = :info("The matrix is valid already.")
   } else if @locked_conflict() is some(at) {
@@ -399,6 +404,10 @@ pub fn App.start_repair(edit self, scope: Scope) {
   } else {
     @mode = :repairing(Search(@current, @locks, scope))
   }
+}
+
+spec fn is_exportable(matrix: Matrix, places: Places) -> Bool {
+  is_possible(matrix) and is_possible(matrix.rounded(places))
 }
 
 fn App.locked_conflict(self) -> Size? {

@@ -935,3 +935,32 @@ test "a repair for rounding keeps the locks, or says that it found none" {
   expect editor.press("\re").contains("Exported") and exported_lines()[3] == "A2,0.9,0.7,1.0"
   expect editor.equity_cells()[..2] == [9000, 9000] and 6500 <= editor.equity_cells()[2] <= 7499
 }
+
+test "whichever cell of the sample is stressed and locked, two repairs at most lead to an export" {
+  places: Places = each(1, 2, 3)
+  value = each("0.9", "-0.9", "0.996")
+  for cell in scenario.sample().matrix.cells() {
+    Fs.files.clear()
+    var editor = Editor(places: places)
+    _ = editor.press("{at_row(cell.row)}{"l".repeat(cell.column)}{value}\r ")
+    stress = editor.app.current.matrix.at(cell)
+    if not editor.app.current.is_valid() {
+      // While it's invalid on the screen, the places make no difference.
+      var four = Editor(Scenario { ..scenario.sample(), matrix: editor.app.current.matrix })
+      _ = four.press("{at_row(cell.row)}{"l".repeat(cell.column)} ")
+      expect editor.press_and_wait("r").lines()[..9] == four.press_and_wait("r").lines()[..9]
+      _ = editor.press("\r")
+    }
+
+    if editor.press("e").contains("Exported") { continue }
+    refused = editor.app.current.matrix
+    expect editor.press_and_wait("r").starts_with(" PREVIEW")
+    expect editor.press("\re").contains("Exported")
+
+    // No cell moves by more than two of the file's last places.
+    eased = editor.app.current.matrix
+    expect eased.at(cell) == stress
+    expect eased.cells()
+      .all(pair => (eased.at(pair) - refused.at(pair)).abs() <= 2 * 10.pow(4 - places))
+  }
+}
