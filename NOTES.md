@@ -1,13 +1,12 @@
 # Notes
 
 ## Open questions
-- **What should `e` do when rounding to `--places` makes a valid matrix impossible?** 0.9, 0.9 and 0.62
-  are valid, but 0.9, 0.9 and 0.6 aren't. The ticket says to write the rounded numbers, and rule 2 forbids
-  it, so for now `e` writes nothing and says why. It can happen after `<`, `>` or a repair, which stop at
-  the edge, and to a large estimate from a short history. Ranges and repairs keep four places, so the
-  cells have to be eased by hand, which is hard with hundreds of assets. Should `r` help?
-- **Should an invalid matrix be exported if rounding happens to make it valid?** For now it isn't, since
-  the screen says that it can't be, and the option is only about the file.
+- **How far may a repair for rounding go?** The ticket says "nearby" and gives no limit, so `r` previews
+  the first matrix that it finds, with its largest changes listed. On the sample that's a last place or
+  so. With 200 assets in one place it can weaken most correlations by 0.3 or more. Should it refuse then?
+- **Should a key that the editor doesn't use, such as Shift-Right, count as lost keys?** Esc, `[` and one
+  of `a`, `b` or `c` spell a Shift-arrow when they're typed ahead, so the sets stay with no warning. For
+  now it's that key, as the ticket says.
 
 ## What must always hold
 1. My matrix is exactly symmetric, with ones on the diagonal.
@@ -28,6 +27,8 @@
 13. Exporting changes no value and no lock in the editor.
 14. If the editor can tell that it lost some of my keys, it says so, and what I typed after them changes
     nothing until I press Esc.
+15. If I accept a repair of a matrix that was refused only for rounding, `e` doesn't refuse the result
+    for rounding.
 
 ## Other rules
 - A singular matrix passes, with a warning, since a backtest that takes a Cholesky factor may refuse
@@ -58,6 +59,9 @@
   and then every unlocked cell, and changes them as little as it can by least squares. It moves on
   from a narrow part that's proving slow, though that part might have been enough.
 - A repair isn't singular, unless cells that it has to keep leave no room, as a correlation of 1 does.
+- A repair for rounding may change any unlocked cell, so `w` has nothing to add. Each cell moves just far
+  enough to be saved differently, or stays, unless the screen's matrix would then be invalid. Its file
+  isn't singular if there's room, so it may ease an unlocked cell that would be saved as 1.
 - If locked cells are exactly singular, other than by a correlation of 1, the search seldom finds a
   repair, and says so. Locking 0.9, 0.9 and 0.62 in the sample shows it, and easing one by 0.0001 helps.
 - There's no limit on the number of assets. README.md says how slow 200 and 500 can be.

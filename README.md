@@ -112,9 +112,16 @@ working from the unrounded matrix.
 
 **Rounding can make a valid matrix impossible, and then `e` writes nothing and says so.** 0.9, 0.9 and
 0.64 are valid, but 0.9, 0.9 and 0.6 aren't. It's likeliest at the edge, where `<`, `>` and repairs stop,
-and with many assets: an estimate of 200 from 220 days passed in three places but not in two. Ease the
-cells that are near an end of their range, and export again. A matrix that's invalid on the screen is
-never exported. If rounding leaves the file singular, as 0.996 in two places does, it's saved with a warning.
+and with many assets: an estimate of 200 from 220 days passed in three places but not in two.
+
+`r` then previews a nearby matrix that `e` will export, or says that it found none. Its changes have four
+places, and locks, the preview's keys and undo work as for any repair. Read the preview, since the more
+assets and the fewer places there are, the further it has to go. An estimate of 200 assets from 150 days
+moved by under 0.01 for two places, and by up to 0.25 for one.
+
+A matrix that's invalid on the screen is never exported, and `--places` makes no difference to its repair.
+So it may take `r` and Enter twice. If rounding leaves the file singular, as 0.996 in two places does, it's
+saved with a warning.
 
 ## Speed
 With 200 assets a move of the cursor takes a few thousandths of a second, an edit up to about a tenth,

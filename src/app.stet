@@ -78,6 +78,12 @@ pub type App {
     keeps_locks(preview.repair.matrix, @current.matrix, @locks.value)
   }
 
+  // If the matrix is valid, they're for one that can be exported in the session's places.
+  claim if @current.is_valid() and @mode is :repairing(search) { search.places == @places }
+  claim if @current.is_valid() and @mode is :previewing(preview) {
+    preview.repair.places == @places
+  }
+
   // Only going back through the history can change a locked cell, or lose a lock unasked.
   claim every pub method except [undo, redo] {
     keeps_locks(@current.matrix, old @current.matrix, old @locks.value)
@@ -369,6 +375,9 @@ pub fn App.set_to_end(edit self, end: End) {
 
   if @has_block() { return @shift_to_end(end) }
 
+  prove every cell in @stress.unlocked { @stress.cells.has(cell) }
+  prove @stress.unlocked.is_empty()
+  prove @stress.shifts is none
   cell = @editable_cell() else return
   ends = (@range else @group_range) else {
     @notice = :warning("This cell has no range.")
@@ -397,8 +406,11 @@ pub fn App.start_repair(edit self, scope: Scope) {
     @mode is :repairing(_) or @notice is some(:warning(_))
   }
 
-  if @current.is_valid() {
+  if @current.is_valid() and repair.survives_rounding(@current.matrix, @places) {
     @notice = :info("The matrix is valid already.")
+  } else if @current.is_valid() {
+    // It has no conflicts, so the narrower scopes are empty.
+    @mode = :repairing(Search(@current, @locks, :whole, @places))
   } else if @locked_conflict() is some(at) {
     @notice = :warning("No repair exists, since every cell of group {at + 1} is locked.")
   } else {
@@ -450,6 +462,11 @@ pub fn App.widen_repair(edit self) {
 pub fn App.accept_repair(edit self) {
   claim if old @mode is :previewing(preview) {
     @current.matrix == preview.repair.matrix and @current.is_valid()
+  }
+
+  // After a repair of a matrix that was only refused for rounding, `export` doesn't refuse it.
+  claim if old @mode is :previewing(_) and is_possible(old @current.matrix) {
+    is_exportable(@current.matrix, @places)
   }
 
   :previewing(preview) = copy @mode else return
@@ -511,7 +528,7 @@ pub fn App.export(edit self, is_confirmed: Bool = false) {
     }
     :invalid => @notice = :warning(
       "Not exported: your matrix is valid, but wouldn't be once rounded to {places}. "
-        + "Ease the cells that are near an end of their range."
+        + "Press r to look for a nearby one that would."
     )
     :already_exists => @mode = :confirming_replace
   }

@@ -1,15 +1,19 @@
-// One try at a valid matrix, in four places, that keeps a given set of cells.
-import ./correlation { one }
+// One try at a valid matrix, in four places, that keeps a given set of cells, and is still valid
+// when it's rounded to `places`.
+import ./correlation { Correlation, Places, one }
 import ./eigen { Eigenpair }
 import ./floats { Square, dot }
 import ./matrix { Cell, Matrix }
-import ./nearest { Floor, Problem, Solver }
+import ./nearest { Floor, Problem, Progress, Solver }
 import ./twins { Families }
 import ./validity
 
 // The nearest valid matrix is singular, so rounding it usually makes it invalid again. The solver
 // therefore keeps the eigenvalues above a floor, which rises until the rounded matrix passes.
 pub type Attempt {
+  original: Matrix,
+  fixed: List<Cell>,
+  places: Places,
   solver: Solver,
   families: Families,
   room: Room,
@@ -32,13 +36,14 @@ pub type Outcome = working | proposed(Matrix) | failed
 
 pub fn Attempt.new(
   original: Matrix,
+  places: Places,
   is_fixed: fn(Cell) -> Bool,
   room: Room,
   patience: Size,
 ) -> Attempt {
   // Fixed twins leave no room for a margin, and their rows have to round alike. So each family of
-  // them is solved for as one asset.
-  families = twins.find(original, is_fixed)
+  // them is solved for as one asset. That includes those that are only twins once they're rounded.
+  families = twins.find(original.rounded(places), is_fixed)
   size = families.sizes.size
   var merged = List.filled(size, List.filled(size, Merged {}))
   for a, first in families.origins {
@@ -57,13 +62,15 @@ pub fn Attempt.new(
     scale(families, a, b) * (entry.fixed else (entry.total / F64(entry.count)))
   })
 
-  fixed = merged.map(row => row.map(entry => entry.fixed is not none))
+  fixed_entries = merged.map(row => row.map(entry => entry.fixed is not none))
   floor = Floor {
     margin: if room is :margin { first_margin } else { 0.0 },
     barrier: negligible_barrier,
   }
 
-  Attempt { solver: Solver(Problem { target, is_fixed: fixed }, floor), families, room, patience }
+  solver = Solver(Problem { target, is_fixed: fixed_entries }, floor)
+  fixed = original.cells().filter(cell => is_fixed(cell))
+  Attempt { original, fixed, places, solver, families, room, patience }
 }
 
 fn scale(families: Families, a: Size, b: Size) -> F64 {
@@ -93,9 +100,15 @@ pub fn Attempt.step(edit self) -> Outcome {
     (estimate[row][column] * F64(one)).round().to_int_clamped(-one, one)
   })
 
-  check = validity.check(rounded)
+  check = validity.check(rounded.rounded(@places))
   if check.verdict is :definite or (check.verdict is :singular and @room is :barrier) {
-    return :proposed(twins.expand(rounded, @families.origins))
+    proposal = twins.expand(rounded, @families.origins)
+    if @places == correlation.places { return :proposed(proposal) }
+
+    eased = @with_least_change(proposal)
+    shown = validity.check(eased)
+    if shown.verdict.is_valid { return :proposed(eased) }
+    return @raise_floor(progress, shown.smallest.value)
   }
 
   if progress is :crawling and not @is_spoiled_by_rounding(estimate, check.smallest) {
@@ -103,16 +116,49 @@ pub fn Attempt.step(edit self) -> Outcome {
     return if @crawled < @patience { :working } else { :failed }
   }
 
+  @raise_floor(progress, check.smallest.value)
+}
+
+// The matrix that's nearest to the original and has the same file as the proposal, if that's valid.
+// Otherwise it's the proposal, with the fixed cells put back that were moved to make twins.
+fn Attempt.with_least_change(self, take proposal: Matrix) -> Matrix {
+  least = Matrix.filled_by(proposal.size(), (row, column) => {
+    saved = correlation.rounded(proposal.get(row, column), @places)
+    nearest_saved_as(saved, @original.get(row, column), @places)
+  })
+
+  if validity.is_valid(least) { return least }
+  for cell in @fixed { proposal.set(cell, @original.at(cell)) }
+  proposal
+}
+
+// The correlation that's nearest to `value`, of those that round to `saved`.
+fn nearest_saved_as(saved: Correlation, value: Correlation, places: Places) -> Correlation {
+  half = correlation.last_place(places) / 2
+  edge = value.clamp(saved - half, saved + half)
+  if correlation.rounded(edge, places) == saved { edge } else { edge + (saved - edge).sign() }
+}
+
+// `smallest` is the eigenvalue that was too low.
+fn Attempt.raise_floor(edit self, progress: Progress, smallest: F64) -> Outcome {
   var floor = copy @solver.floor
   match @room {
-    :margin => floor.margin += first_margin - 1.5 * check.smallest.value
+    :margin if @places == correlation.places => floor.margin += first_margin - 1.5 * smallest
+    :margin => floor.margin = gently_raised(floor.margin, smallest, @places)
     :barrier => floor.barrier = max(3.0 * floor.barrier, min_useful_barrier)
   }
 
-  if progress is :stuck or floor.barrier > max_barrier { return :failed }
+  if progress is :stuck or floor.margin > 1.0 or floor.barrier > max_barrier { return :failed }
   @solver.set_floor(floor)
   @crawled = 0
   :working
+}
+
+// With fewer places, the user would notice too much margin, so it rises in smaller steps. They slow
+// down near 1, which is all the margin that even uncorrelated assets have.
+fn gently_raised(margin: F64, smallest: F64, places: Places) -> F64 {
+  share = min(0.1 * margin - 0.5 * smallest, 0.5)
+  margin + share * (1.0 - margin) + 0.05 / F64(10.pow(places))
 }
 
 // Whether the rounded estimate's weakest portfolio has lost more to rounding than to the solver's

@@ -88,4 +88,4 @@ fn rounded_units(value: Correlation, kept: Places) -> Int {
   value.mul_div(1, last_place(kept), :half_up) else panic("a quotient is no larger than the value")
 }
 
-fn last_place(kept: Places) -> Int { 10.pow(places - kept) }
+pub fn last_place(kept: Places) -> Int { 10.pow(places - kept) }

@@ -2,6 +2,7 @@
 // a time, so that the user can stop it.
 import ./assessment { Assessment }
 import ./attempt { Attempt, Room }
+import ./correlation { Places }
 import ./matrix { Cell, Matrix }
 import ./validity
 import ./variance { is_possible, value_at }
@@ -25,8 +26,13 @@ pub fn Scope.covers(self, original: Assessment, cell: Cell) -> Bool {
   }
 }
 
-pub type Repair { pub readonly matrix: Matrix, pub readonly scope: Scope }
-  claim is_possible(@matrix)
+// It's possible both as it is and once it's rounded to `places`.
+pub type Repair {
+  pub readonly matrix: Matrix,
+  pub readonly scope: Scope,
+  pub readonly places: Places,
+}
+  claim is_possible(@matrix) and is_possible(@matrix.rounded(@places))
 
 // Whether `after` has every locked cell as `before` does.
 pub spec fn keeps_locks(after: Matrix, before: Matrix, locks: Set<Cell>) -> Bool {
@@ -50,6 +56,7 @@ pub type Search {
   pub readonly original: Frozen<Assessment>,
   pub readonly locks: Frozen<Set<Cell>>,
   pub readonly scope: Scope,
+  pub readonly places: Places,
   pub readonly steps: Size = 0,
   attempt: Attempt,
   is_last_resort: Bool = false,
@@ -64,14 +71,22 @@ pub fn Search.new(
   take original: Frozen<Assessment>,
   take locks: Frozen<Set<Cell>>,
   scope: Scope,
+  places: Places = correlation.places,
 ) -> Search {
-  attempt = start(original.value, locks.value, scope, :margin)
-  Search { original, locks, scope, attempt }
+  attempt = start(original.value, locks.value, scope, places, :margin)
+  Search { original, locks, scope, places, attempt }
 }
 
-fn start(original: Assessment, locks: Set<Cell>, scope: Scope, room: Room) -> Attempt {
+fn start(
+  original: Assessment,
+  locks: Set<Cell>,
+  scope: Scope,
+  places: Places,
+  room: Room,
+) -> Attempt {
   Attempt(
     original.matrix,
+    places,
     cell => locks.has(cell) or not scope.covers(original, cell),
     room,
     scope.patience,
@@ -80,14 +95,17 @@ fn start(original: Assessment, locks: Set<Cell>, scope: Scope, room: Room) -> At
 
 pub fn Search.step(edit self) -> Outcome {
   claim @original.matrix == (old self).original.matrix and identical(@locks, old @locks)
+  claim @places == old @places and if result is :found(repair) { repair.places == @places }
   claim if result is :found(repair) { keeps_locks(repair.matrix, @original.matrix, @locks.value) }
   claim if result is :found(repair) { keeps_to_scope(repair.matrix, @original.value, repair.scope) }
 
   @steps += 1
   outcome = @attempt.step()
   if outcome is :working { return :working }
-  if outcome is :proposed(matrix) and passes(matrix, @original.value, @locks.value, @scope) {
-    return :found(Repair { matrix, scope: @scope })
+  if outcome is :proposed(matrix)
+      and passes(matrix, @original.value, @locks.value, @scope)
+      and survives_rounding(matrix, @places) {
+    return :found(Repair { matrix, scope: @scope, places: @places })
   }
 
   if @is_last_resort { return :not_found }
@@ -95,7 +113,7 @@ pub fn Search.step(edit self) -> Outcome {
   // The locked cells may leave no room for a margin, so the last try uses a barrier.
   if @scope.wider() is some(wider) { @scope = wider } else { @is_last_resort = true }
   room: Room = if @is_last_resort { :barrier } else { :margin }
-  @attempt = start(@original.value, @locks.value, @scope, room)
+  @attempt = start(@original.value, @locks.value, @scope, @places, room)
   :working
 }
 
@@ -104,4 +122,11 @@ fn passes(proposed: Matrix, original: Assessment, locks: Set<Cell>, scope: Scope
     and locks.all(cell => proposed.at(cell) == original.matrix.at(cell))
     and original.matrix.differences(proposed).all(cell => scope.covers(original, cell))
     and validity.is_valid(proposed)
+}
+
+// A valid matrix always does in four places, so it isn't judged again.
+pub fn survives_rounding(valid: Matrix, places: Places) -> Bool {
+  claim if is_possible(valid) { result == is_possible(valid.rounded(places)) }
+
+  places == correlation.places or validity.is_valid(valid.rounded(places))
 }

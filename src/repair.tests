@@ -4,8 +4,8 @@ import ./model
 import ./samples
 import ./twins
 
-fn search(matrix: Matrix, locks: [Cell], scope: Scope = :block) -> Repair? {
-  var running = Search(Frozen.of(Assessment(matrix)), Frozen.of(Set.of(locks)), scope)
+fn search(matrix: Matrix, locks: [Cell], scope: Scope = :block, places: Places = 4) -> Repair? {
+  var running = Search(Frozen.of(Assessment(matrix)), Frozen.of(Set.of(locks)), scope, places)
   loop {
     match running.step() {
       :working => {}
@@ -193,4 +193,47 @@ test "a locked block with room is repaired, and one last place hardly changes ho
   })
 
   expect distances[0] < 1.01 * distances[1] and distances[1] < 1.01 * distances[0]
+}
+
+test "a repair for rounding is valid both ways and keeps the locks, and there's always one with none" {
+  places: Places = each(1, 2, 3)
+  var tried = 0
+  for seed in u64(0)..400 {
+    var rng = random.new(seed), matrix = samples.small(seed)
+    if not model.is_possible(matrix) { matrix = repaired(matrix, []).matrix }
+    if model.is_possible(matrix.rounded(places)) { continue }
+
+    tried += 1
+    for locks in [[], matrix.cells().filter(_ => rng.below(3) == 0)] {
+      found = search(matrix, locks, :whole, places)?.matrix else {
+        expect not locks.is_empty()
+        continue
+      }
+
+      expect model.is_possible(found) and model.is_possible(found.rounded(places))
+      expect locks.all(locked => found.at(locked) == matrix.at(locked))
+    }
+  }
+
+  expect tried > 50
+}
+
+test "a repair for rounding leaves a cell alone if the file wouldn't show its change" {
+  matrix = Matrix.from_rows([[], [9000], [9000, 6400], [1234, 2345, 1234]])
+  found = search(matrix, [cell(1, 0), cell(2, 0)], :whole, 1)?.matrix else panic("none was found")
+  expect matrix.differences(found) == [cell(2, 1)]
+}
+
+test "a repair for rounding doesn't make the file singular if there's room" {
+  // The locks are saved as 0.90, and with them 0.62 is singular.
+  matrix = samples.triple(8950, 8950, 6100)
+  found = search(matrix, [cell(1, 0), cell(2, 0)], :whole, 2)?.matrix else panic("none was found")
+  expect found.rounded(2) == samples.triple(9000, 9000, 6300)
+}
+
+test "a repair for rounding copes with locks that are only saved as 1" {
+  // All three have to be saved as 1.0, but 0.96, 0.97 and 1 are impossible on the screen.
+  matrix = samples.triple(9600, 9700, 8800)
+  found = search(matrix, [cell(1, 0), cell(2, 0)], :whole, 1)?.matrix
+  expect found == samples.triple(9600, 9700, 9500)
 }

@@ -957,10 +957,11 @@ test "whichever cell of the sample is stressed and locked, two repairs at most l
     expect editor.press_and_wait("r").starts_with(" PREVIEW")
     expect editor.press("\re").contains("Exported")
 
-    // No cell moves by more than two of the file's last places.
+    // No cell moves by more than two of the file's last places. But 0.996 lets two rows differ by
+    // 0.09, and if it's saved as 1 they have to meet.
+    limit = max(2 * 10.pow(4 - places), if value == "0.996" and places < 3 { 450 } else { 0 })
     eased = editor.app.current.matrix
     expect eased.at(cell) == stress
-    expect eased.cells()
-      .all(pair => (eased.at(pair) - refused.at(pair)).abs() <= 2 * 10.pow(4 - places))
+    expect eased.cells().all(pair => (eased.at(pair) - refused.at(pair)).abs() <= limit)
   }
 }

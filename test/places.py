@@ -39,5 +39,30 @@ for places in [3, 2, 1]:
     else:
         assert export("market", places, b"wouldn't") is None
 
+# An estimate from a short history needs a repair, and then another for its rounding.
+write_matrix("short.csv", estimate(ASSETS, 150))
+with editor("short.csv", "--out", "eased.csv", "--places", "2") as terminal:
+    terminal.wait_for(b"INVALID")
+    for keys, word in [(b" r", b"PREVIEW"), (b"\re", b"wouldn't"), (b"r", b"PREVIEW")]:
+        terminal.press(keys)
+        terminal.wait_for(word)
+    terminal.press(b"\req")
+    terminal.wait_for_end()
+
+eased = [[float(cell) for cell in row[1:]] for row in read_rows("eased.csv")[1:]]
+assert has_cholesky_factor(eased)
+for i, row in enumerate(estimate(ASSETS, 150)):
+    assert all(abs(eased[i][j] - row[j]) <= 0.02 for j in range(i))
+
+# With no locks there's a repair even in one place, though it's far from the estimate.
+with editor("market.csv", "--out", "coarse.csv", "--places", "1") as terminal:
+    terminal.wait_for(b" VALID")
+    terminal.press(b"r")
+    terminal.wait_for(b"PREVIEW")
+    terminal.press(b"\req")
+    terminal.wait_for_end()
+
+assert has_cholesky_factor([[float(cell) for cell in row[1:]] for row in read_rows("coarse.csv")[1:]])
+
 usage = subprocess.run([os.environ["PROGRAM"], "--help"], capture_output=True, check=True)
 assert b"--places N" in usage.stdout
