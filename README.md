@@ -58,6 +58,10 @@ and, by default, saved. Without `--portfolio`, the assets have equal weights and
 | `u`, `U` | undo, redo |
 | `e`, `?`, `q` | export, list the keys, quit |
 
+**Locks that are singular, or nearly so, may get no repair even though one exists,** and `r` then says that
+it found none. Neighbors that are locked at 0.9995 can do it, or a large block at 0.999. Ease a lock a
+little, or if the cell's panel shows a permitted range, use `<` or `>`.
+
 ### Typing ahead
 A terminal sends an arrow as Esc, `[` and a letter. So if you press Esc and `[` while the editor is busy,
 they arrive together with the keys after them. If that spells no key, the editor says that keys were lost,
@@ -124,11 +128,23 @@ So it may take `r` and Enter twice. If rounding leaves the file singular, as 0.9
 saved with a warning.
 
 ## Speed
-With 200 assets a move of the cursor takes a few thousandths of a second, an edit up to about a tenth,
-and most repairs up to three seconds. With 500 a move takes up to a tenth of a second, an edit up to
-three or four seconds, and most repairs under a minute. The slowest repair is of a matrix that was
-estimated from far fewer days than it has assets. From 60 days, it takes 10 seconds at 200 assets and
-two minutes at 500. Esc stops a repair, once its step is done.
+With 200 assets a move of the cursor takes a few thousandths of a second, and an edit up to about a tenth.
+With 500 a move takes up to a tenth of a second, and an edit up to three or four seconds.
+
+These are the seconds that a repair took on one machine. Esc stops a repair, once its step is done.
+
+| The repair | 200 assets | 500 assets |
+|-|-:|-:|
+| A stressed cell or block in an ordinary market | 0.2 | 1 to 3 |
+| A smooth curve that's only invalid by rounding | 0.1 to 0.7 | 1 to 7 |
+| An estimate from 60 days | 1 | 11 |
+| A repair for rounding to two places, if it's found | 0.1 to 1.5 | 1 to 3 |
+| A curve with one sector locked against the next, at 0.7 to 0.99 | 1 to 3 | 10 to 25 |
+| A repair for rounding to one place, or one that the locks leave no room for | up to 3 | up to 55 |
+| An estimate from 60 days with a cell locked at 0.9999 | 4 | 80 |
+| A miss, on a curve with one sector locked against the next at 0.999 | 11 | 170 |
+
+So the last four kinds can be slower than the estimate, and nearly singular locks are the slowest known.
 
 A block adds up to a quarter of a second to an edit, a lock or a change of the sets at 200 assets, and
 a second and a half at 500. It adds nothing to a move.
@@ -160,11 +176,13 @@ A matrix is *possible* if no portfolio has a negative variance under it (src/var
   and leaves other locks as they are.
 - An impossible matrix has at least one group in its list, and a possible one has none.
 - No key but undo and redo changes a locked cell. Only those and Space change which are locked.
+- If the matrix is impossible on the screen or once it's rounded, asking for a repair starts a search or
+  gives a warning.
 - The search for a repair is given your matrix and your locks, and changes neither. It doesn't end
   without a preview or a warning, unless you stop it. It may miss a repair that exists.
 - In a preview, Enter gives you the previewed matrix, unless keys were lost. No other key changes yours.
-- Once the editor is handed input that's no key, no key changes anything or exports, up to and including
-  the next Esc. That lost keys reach it that way, and that it says so, is only tested.
+- Once the editor has noticed that keys were lost, no key changes anything or exports, up to and
+  including the next Esc. Noticing it, and saying so, is only tested.
 - Every file that's written has the editor's names and its current matrix, in order, with each number
   rounded to the places that you asked for (src/file_format.stet). Nothing is written during a preview.
 - An exported matrix is possible both before and after rounding. One that's possible both ways is never
@@ -173,7 +191,7 @@ A matrix is *possible* if no portfolio has a negative variance under it (src/var
 - A file is only replaced if you answered `y`, or if it has just been read and matches what the editor
   remembers as its last export. That it remembers the right one is only tested.
 
-The proofs are about the editor's state, and stop before it's drawn. That Space, `<`, `>` and `e` start
+The proofs are about the editor's state, and stop before it's drawn. That Space, `<`, `>`, `r` and `e` start
 the actions above, and that `e` does save a valid matrix, is only tested. The proofs don't say that a key
 is quick or ever finishes, and don't rule out a panic, which would undo that key and say so.
 
@@ -183,6 +201,8 @@ The code tests these answers before it gives them, and it's proved that none can
 - A repair that's previewed is possible, and has every cell that you locked unchanged. It changes
   nothing outside the part of the matrix that its preview names. Working out which cells are in that
   part is only tested.
+- A repair of a matrix that was only refused for rounding is possible once it's rounded too, so `e`
+  doesn't refuse it as invalid.
 - The correlations in each group that's listed really are impossible together.
 - An export reads back, by the editor's own reader, as a possible matrix.
 - When a verdict or a range needs exact fractions, the steps that aren't proved, such as a square root,
@@ -193,9 +213,13 @@ The code tests these answers before it gives them, and it's proved that none can
   Tests compare the drawn matrix with the preview before it, and with the exported file.
 - The range for a cell's group alone, that a group has no asset to spare, and the warning that a matrix
   is singular. They're compared with exact determinants on small matrices.
-- That a repair is found when the locks leave room, and is near your matrix. The search can miss one
-  even when there's plenty of room, as with a large locked block. So "No valid repair was found" doesn't
-  mean that your locks are impossible.
+- That a repair is found when the locks leave room, and is near your matrix. The tests have scattered
+  locks, curves with a locked block, and each cell of the sample in each number of places. The search can
+  miss one, mostly with nearly singular locks, or with locks and too few places for that many assets. So
+  "No valid repair was found" doesn't mean that your locks are impossible.
+- That smooth curves of 200 assets are repaired no more slowly than an estimate from 60 days.
+- That `--places` makes no difference to the repair of a matrix that's invalid on the screen.
+- That a value that begins with any other dash than `-` is refused, even in a paste that isn't marked.
 - That a singular matrix is quick, on six kinds of 51 assets and, in the built program, two of 200.
   So is one that's a hair from the edge, at 30 assets and at 500.
 - Which assets `a`, `b`, `A` and `B` choose, and that typing, `s` and the nudges give a block the amount

@@ -375,9 +375,11 @@ pub fn App.set_to_end(edit self, end: End) {
 
   if @has_block() { return @shift_to_end(end) }
 
+  // With no block there are no shifts, so the claim asks nothing of what follows.
   prove every cell in @stress.unlocked { @stress.cells.has(cell) }
   prove @stress.unlocked.is_empty()
   prove @stress.shifts is none
+
   cell = @editable_cell() else return
   ends = (@range else @group_range) else {
     @notice = :warning("This cell has no range.")
