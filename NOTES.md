@@ -1,13 +1,5 @@
 # Notes
 
-## Open questions
-- **How far may a repair for rounding go?** The ticket says "nearby" and gives no limit, so `r` previews
-  the first matrix that it finds, with its largest changes listed. On the sample that's a last place or
-  so. With 200 assets in one place it can weaken most correlations by 0.3 or more. Should it refuse then?
-- **Should a key that the editor doesn't use, such as Shift-Right, count as lost keys?** Esc, `[` and one
-  of `a`, `b` or `c` spell a Shift-arrow when they're typed ahead, so the sets stay with no warning. For
-  now it's that key, as the ticket says.
-
 ## What must always hold
 1. My matrix is exactly symmetric, with ones on the diagonal.
 2. No file that I export holds an impossible matrix, judged on the digits in that file.
@@ -61,7 +53,8 @@
 - A repair isn't singular, unless cells that it has to keep leave no room, as a correlation of 1 does.
 - A repair for rounding may change any unlocked cell, so `w` has nothing to add. Each cell moves just far
   enough to be saved differently, or stays, unless the screen's matrix would then be invalid. Its file
-  isn't singular if there's room, so it may ease an unlocked cell that would be saved as 1.
+  isn't singular if there's room, so it may ease an unlocked cell that would be saved as 1. There's no limit
+  on how far it goes, since its preview shows the largest changes first.
 - If locked cells are exactly singular, other than by a correlation of 1, the search seldom finds a
   repair, and says so. Locking 0.9, 0.9 and 0.62 in the sample shows it, and easing one by 0.0001 helps.
 - There's no limit on the number of assets. README.md says how slow 200 and 500 can be.
