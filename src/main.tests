@@ -92,6 +92,20 @@ test "it reads the sectors, and refuses a file that has an unknown asset" {
   expect refusal(["--sectors", "sectors.csv"]) == "corredit: sectors.csv: Tin isn't in the matrix"
 }
 
+test "a file with two faults is refused for the first that's met" {
+  run_as_written()
+  (portfolio_heading, sectors_heading) = ("asset,weight,volatility", "asset,sector")
+  for (option, heading, rows, fault) in [
+    ("--portfolio", portfolio_heading, "Gold,1,-0.2\nTin,1,0.2", "Gold has a negative volatility"),
+    ("--portfolio", portfolio_heading, "Gold,1,0.2\nGold,1,-0.2", "Gold is listed twice"),
+    ("--sectors", sectors_heading, "Gold,\nTin,Metal", "Gold has a blank sector"),
+    ("--sectors", sectors_heading, "Gold,Metal\nGold,", "Gold is listed twice"),
+  ] {
+    Fs.files["in.csv"] = copy "{heading}\n{rows}\n".bytes
+    expect refusal([option, "in.csv"]) == "corredit: in.csv: {fault}"
+  }
+}
+
 test "an export is rounded from the four places on the screen" {
   run_as_written()
   Fs.files["in.csv"] = copy ",Tin,Zinc\nTin,1\nZinc,0.12496,1".bytes

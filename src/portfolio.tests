@@ -13,6 +13,11 @@ test "assets are matched by name, and one that's left out isn't held" {
   expect held.exposures == [0.25, 0.0, -0.25]
 }
 
+test "the heading may have its commas in quotes" {
+  heading = each(`"asset,weight,volatility"`, `"asset,weight",volatility`)
+  expect decode("{heading}\nA,1,25%", names).exposures == [0.25, 0.0, 0.0]
+}
+
 test "the risk of 60/40, as it's worked out by hand" {
   // 0.12² + 0.04² + 2 × 0.25 × 0.12 × 0.04 is 0.0184.
   held = decode("{header}A,0.6,0.2\nB,0.4,0.1", names)

@@ -965,3 +965,78 @@ test "whichever cell of the sample is stressed and locked, two repairs at most l
     expect eased.cells().all(pair => (eased.at(pair) - refused.at(pair)).abs() <= limit)
   }
 }
+
+const home = "\x1b[H"
+const end = "\x1b[F"
+const page_up = "\x1b[5~"
+const page_down = "\x1b[6~"
+
+test "Home and End go along the row, and a page is ten rows" {
+  var editor = Editor(uncorrelated(25))
+  expect editor.press(page_down).contains("╭ A11 × A0 ")
+  expect editor.press(end).contains("╭ A11 × A24 ")
+  expect editor.press(page_down.repeat(2)).contains("╭ A24 × A24 ")
+  expect editor.press(home).contains("╭ A24 × A0 ")
+  expect editor.press(page_up).contains("╭ A14 × A0 ")
+}
+
+test "q cancels a preview, and doesn't quit" {
+  var editor = Editor()
+  before = editor.press("-0.9\r")
+  expect editor.press_and_wait("r").starts_with(" PREVIEW")
+  expect editor.press("q") == before and not editor.session.has_quit()
+  expect editor.press("q").contains("Quit anyway?")
+}
+
+test "Backspace takes away a whole character, and a value may begin with +" {
+  var editor = Editor()
+  expect editor.press("−\x7f").contains("New value: _")
+  expect editor.press("-0.5\r").contains("EU eq × US eq = -0.5000")
+  expect editor.press("+0.5\r").contains("EU eq × US eq = 0.5000")
+}
+
+test "a nudge that changes nothing isn't a step of undo" {
+  var editor = Editor()
+  expect editor.press("0.995\r]]").contains("EU eq × US eq = 1.0000")
+  expect editor.press("u").contains("EU eq × US eq = 0.9950")
+  expect editor.press("u").contains("EU eq × US eq = 0.8000")
+  expect editor.press("u").contains("nothing to undo")
+}
+
+// The lines of the panel of conflicts, without its border.
+fn listed_groups(screen: Str) -> List<Text> {
+  lines = screen.lines()
+  title = lines.find_where(line => line.contains("Can't all be true")) else return []
+  below = lines[title + 1..]
+  count = below.find_where(line => line.starts_with("╰")) else panic("the panel has a border")
+  below[..count].map(line => line.replace("│", "").words().list().join(" "))
+}
+
+test "the list of groups turns a page after three" {
+  matrix = Matrix.filled_by(12, (row, column) => {
+    if row / 3 == column / 3 { -9000 + 1000 * (row / 3) } else { 0 }
+  })
+
+  first_page: List<Text> = [
+    "▶ 1. A0 × A1 -0.9000, A0 × A2 -0.9000, A1 × A2 -0.9000",
+    "2. A3 × A4 -0.8000, A3 × A5 -0.8000, A4 × A5 -0.8000",
+    "3. A6 × A7 -0.7000, A6 × A8 -0.7000, A7 × A8 -0.7000",
+  ]
+
+  var editor = Editor(Scenario { ..uncorrelated(12), matrix }, (80, 30))
+  screen = editor.press("")
+  expect screen.contains("Can't all be true: 4 groups") and listed_groups(screen) == first_page
+  expect listed_groups(editor.press("ccc"))
+    == ["▶ 4. A9 × A10 -0.6000, A9 × A11 -0.6000, A10 × A11 -0.6000"]
+  expect listed_groups(editor.press("c")) == first_page
+}
+
+test "a repair for rounding may change a cell outside the block, whose ranges then follow" {
+  matrix = Matrix.from_rows([[], [9000], [9000, 6400], [0, 0, 0]])
+  var editor = Editor(Scenario { names: ["A", "B", "C", "D"], matrix }, places: 1)
+  preview = editor.press_and_wait(" j ajbr")
+  expect preview.contains("Repair: 1 cell") and preview.contains("B × C 0.6400 → 0.6500")
+  screen = editor.press("\r")
+  expect screen.contains("Block: 1 cell,") and screen.contains("values: -0.2350 to 0.2350.")
+  expect editor.press("e").contains("Exported") and exported_lines()[2] == "B,0.9,1.0,0.7,0.0"
+}
