@@ -9,7 +9,7 @@ import ./file_format { file_bytes }
 import ./history { History }
 import ./matrix { Cell, Matrix }
 import ./portfolio { Portfolio }
-import ./range { End, Range }
+import ./cell_range { End, Range }
 import ./repair { Repair, Scope, Search, keeps_locks }
 import ./scenario { Scenario }
 import ./sectors { Sectors }
@@ -65,7 +65,7 @@ pub type App {
 }
   // The range is the selected cell's, in the matrix as it is now.
   claim if Cell.at(@cursor.row, @cursor.column) is some(cell) {
-    range.is_exact(@range, @current.matrix, cell)
+    cell_range.is_exact(@range, @current.matrix, cell)
   }
 
   // What's kept about the block is for the sets, the matrix and the locks as they are now.
@@ -154,13 +154,13 @@ fn App.go_to(edit self, cursor: Position) {
 // Returns the range of the cell that's there, and if it has none, its range within its group.
 fn ranges_at(current: Assessment, cursor: Position) -> (Range?, Range?) {
   claim if Cell.at(cursor.row, cursor.column) is some(cell) {
-    range.is_exact(result.0, current.matrix, cell)
+    cell_range.is_exact(result.0, current.matrix, cell)
   }
 
   cell = Cell.at(cursor.row, cursor.column) else return (none, none)
-  whole = range.permitted(current.matrix, cell)
+  whole = cell_range.permitted(current.matrix, cell)
   if whole is none and current.conflict_at(cell) is some(at) {
-    return (none, range.permitted_among(current.matrix, cell, current.conflicts[at].assets))
+    return (none, cell_range.permitted_among(current.matrix, cell, current.conflicts[at].assets))
   }
 
   (whole, none)

@@ -10,7 +10,7 @@ import ./change { Change }
 import ./correlation { Amount, one }
 import ./elimination
 import ./matrix { Matrix }
-import ./range { End }
+import ./cell_range { End }
 import ./validity
 import ./variance { entry }
 
@@ -114,7 +114,7 @@ fn tested(matrix: Matrix, change: Change, start: Span, amount: Amount, rigor: Ri
   }
 
   var bounds = start
-  for portfolio in range.weakest_portfolios(changed) {
+  for portfolio in cell_range.weakest_portfolios(changed) {
     invariant is_narrowing(bounds, start, matrix, change)
 
     weights = certificate.whole_weights(portfolio).map(weight => Integer.from_int(weight))

@@ -71,7 +71,7 @@ test "the values of a block of one cell are that cell's range" {
     matrix = samples.small(seed)
     cell = Cell { row: matrix.size() - 1, column: 0 }
     expect permitted(matrix, Change { kind: :value, cells: Set.of([cell]) })
-      == range.permitted(matrix, cell).map(ends => Span { low: ends.low, high: ends.high })
+      == cell_range.permitted(matrix, cell).map(ends => Span { low: ends.low, high: ends.high })
   }
 }
 

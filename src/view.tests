@@ -8,7 +8,7 @@ import ./matrix { Cell, Matrix }
 import ./matrix_file
 import ./model
 import ./portfolio
-import ./range
+import ./cell_range
 import ./samples
 import ./scenario { Scenario }
 import ./sectors
@@ -321,7 +321,10 @@ test "the rules hold whatever keys are pressed, on a screen of any size" {
     now = editor.app.current.matrix
     expect editor.app.current.is_valid() == model.is_possible(now)
     if typed != "u" and typed != "U" { expect locks.all(cell => now.at(cell) == before.at(cell)) }
-    if editor.app.selected() is some(cell) { expect editor.app.range == range.permitted(now, cell) }
+    if editor.app.selected() is some(cell) {
+      expect editor.app.range == cell_range.permitted(now, cell)
+    }
+
     if Fs.files.get("out.csv") is some(saved) {
       expect model.is_possible(matrix_file.decode(saved.utf8_lossy()).scenario.matrix)
     }
