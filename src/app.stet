@@ -9,7 +9,8 @@ import ./file_format { file_bytes }
 import ./history { History }
 import ./matrix { Cell, Matrix }
 import ./portfolio { Portfolio }
-import ./cell_range { End, Range }
+import ./cell_range { Values }
+import ./range { End }
 import ./repair { Repair, Scope, Search, keeps_locks }
 import ./scenario { Scenario }
 import ./sectors { Sectors }
@@ -48,9 +49,9 @@ pub type App {
   history: History<Version> = History.new(),
   pub readonly cursor: Position,
   // The selected cell's, which is kept because the screen is drawn several times for each key.
-  pub readonly range: Range?,
+  pub readonly range: Values?,
   // If no value of the cell mends the whole matrix, these are the ones that mend its own group.
-  pub readonly group_range: Range?,
+  pub readonly group_range: Values?,
   pub readonly block: Block = Block {},
   pub readonly stress: Stress = Stress {},
   pub readonly out: Path,
@@ -152,7 +153,7 @@ fn App.go_to(edit self, cursor: Position) {
 }
 
 // Returns the range of the cell that's there, and if it has none, its range within its group.
-fn ranges_at(current: Assessment, cursor: Position) -> (Range?, Range?) {
+fn ranges_at(current: Assessment, cursor: Position) -> (Values?, Values?) {
   claim if Cell.at(cursor.row, cursor.column) is some(cell) {
     cell_range.is_exact(result.0, current.matrix, cell)
   }
@@ -386,10 +387,7 @@ pub fn App.set_to_end(edit self, end: End) {
     return
   }
 
-  @set(cell, match end {
-    :low => ends.low
-    :high => ends.high
-  })
+  @set(cell, ends.at(end))
 }
 
 fn App.shift_to_end(edit self, end: End) {

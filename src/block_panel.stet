@@ -1,7 +1,7 @@
 // The panel about the block, which takes the place of the selected cell's.
 import extra/term_ui as ui
 import ./app { App }
-import ./block_range { Span }
+import ./range { Range }
 import ./cell_panel
 import ./correlation
 
@@ -22,7 +22,7 @@ pub fn show(app: App) {
   })
 }
 
-fn range_text(noun: Str, range: Span?) -> Text {
+fn range_text(noun: Str, range: Range?) -> Text {
   ends = range else return "No {noun} of this block makes the matrix valid."
   "Permitted {noun}s: {correlation.text(ends.low)} to {correlation.text(ends.high)}."
 }

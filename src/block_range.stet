@@ -10,33 +10,18 @@ import ./change { Change }
 import ./correlation { Amount, one }
 import ./elimination
 import ./matrix { Matrix }
-import ./cell_range { End }
+import ./cell_range
+import ./range { End, Range, between, is_within }
 import ./validity
 import ./variance { entry }
 
-pub data Span { low: Amount, high: Amount } where low <= high
-
-pub fn Span.has(self, amount: Amount) -> Bool { @low <= amount <= @high }
-
-pub fn Span.at(self, end: End) -> Amount {
-  if end is :low { @low } else { @high }
-}
-
-fn Span.opposite(self, end: End) -> Amount {
-  if end is :low { @high } else { @low }
-}
-
-// Whether the amounts in `span` are just those that the change permits.
-pub spec fn is_exact(span: Span?, matrix: Matrix, change: Change) -> Bool {
-  every amount: Amount { is_within(span, amount) == change.permits(matrix, amount) }
-}
-
-spec fn is_within(span: Span?, amount: Int) -> Bool {
-  span is some(ends) and ends.low <= amount <= ends.high
+// Whether the amounts in `range` are just those that the change permits.
+pub spec fn is_exact(range: Range?, matrix: Matrix, change: Change) -> Bool {
+  every amount: Amount { is_within(range, amount) == change.permits(matrix, amount) }
 }
 
 // Whether `after` is a part of `before` that still has each of its permitted amounts.
-spec fn is_narrowing(after: Span?, before: Span, matrix: Matrix, change: Change) -> Bool {
+spec fn is_narrowing(after: Range?, before: Range, matrix: Matrix, change: Change) -> Bool {
   (after is not some(ends) or before.low <= ends.low and ends.high <= before.high)
     and every amount: Amount {
       if is_within(before, amount) and change.permits(matrix, amount) { is_within(after, amount) }
@@ -46,7 +31,7 @@ spec fn is_narrowing(after: Span?, before: Span, matrix: Matrix, change: Change)
 type Rigor = by_floats | exact
 
 // Returns none if no amount makes the matrix valid.
-pub fn permitted(matrix: Matrix, change: Change) -> Span? {
+pub fn permitted(matrix: Matrix, change: Change) -> Range? {
   claim is_exact(result, matrix, change)
 
   var bounds = try limits(matrix, change)
@@ -66,7 +51,7 @@ pub fn permitted(matrix: Matrix, change: Change) -> Span? {
 }
 
 // The amounts that keep every cell from -1 to 1.
-fn limits(matrix: Matrix, change: Change) -> Span? {
+fn limits(matrix: Matrix, change: Change) -> Range? {
   claim every amount: Amount {
     if change.fits(matrix, amount) { is_within(result, amount) }
   }
@@ -77,11 +62,11 @@ fn limits(matrix: Matrix, change: Change) -> Span? {
     (low, high) = (max(low, -one - base), min(high, one - base))
   }
 
-  if low <= high { Span { low, high } } else { none }
+  between(low, high)
 }
 
 // Moves one end in, until it passes the test.
-fn trimmed(matrix: Matrix, change: Change, start: Span, end: End, rigor: Rigor) -> Span? {
+fn trimmed(matrix: Matrix, change: Change, start: Range, end: End, rigor: Rigor) -> Range? {
   claim is_narrowing(result, start, matrix, change)
   claim if rigor is :exact and result is some(ends) { change.permits(matrix, ends.at(end)) }
 
@@ -99,7 +84,7 @@ fn trimmed(matrix: Matrix, change: Change, start: Span, end: End, rigor: Rigor) 
 }
 
 // If this amount is found to be invalid, it's cut off, with all those on one side of it.
-fn tested(matrix: Matrix, change: Change, start: Span, amount: Amount, rigor: Rigor) -> Span? {
+fn tested(matrix: Matrix, change: Change, start: Range, amount: Amount, rigor: Rigor) -> Range? {
   claim is_narrowing(result, start, matrix, change)
   claim if rigor is :exact and is_within(result, amount) { change.permits(matrix, amount) }
 
@@ -199,21 +184,21 @@ fn variance_of(rows: [List<Int>], weights: [Integer]) -> Integer {
   total
 }
 
-// The part of `span` where the line isn't below 0. The line's `now` is at `current`.
-fn narrowed(span: Span, current: Amount, line: Line) -> Span? {
+// The part of `range` where the line isn't below 0. The line's `now` is at `current`.
+fn narrowed(range: Range, current: Amount, line: Line) -> Range? {
   claim every amount: Amount {
-    is_within(result, amount) == (is_within(span, amount) and line.at(amount - current) >= 0)
+    is_within(result, amount) == (is_within(range, amount) and line.at(amount - current) >= 0)
   }
 
   if line.slope.is_zero() {
-    return if line.now.sign() < 0 { none } else { span }
+    return if line.now.sign() < 0 { none } else { range }
   }
 
   division = line.now.div_rem_floor(line.slope.abs()) else panic("the slope isn't zero")
 
-  // If it doesn't fit an Int, the line crosses 0 far outside any span.
-  room = division.quotient.to_int() else return if line.now.sign() < 0 { none } else { span }
-  low = if line.slope.sign() > 0 { max(i128(current) - room, span.low) } else { span.low }
-  high = if line.slope.sign() < 0 { min(i128(current) + room, span.high) } else { span.high }
-  if low <= high { Span { low: Int(low), high: Int(high) } } else { none }
+  // If it doesn't fit an Int, the line crosses 0 far outside any range.
+  room = division.quotient.to_int() else return if line.now.sign() < 0 { none } else { range }
+  low = if line.slope.sign() > 0 { max(i128(current) - room, range.low) } else { range.low }
+  high = if line.slope.sign() < 0 { min(i128(current) + room, range.high) } else { range.high }
+  if low <= high { Range { low: Int(low), high: Int(high) } } else { none }
 }

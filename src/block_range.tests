@@ -28,7 +28,7 @@ fn within(matrix: Matrix, assets: [Size], kind: Kind) -> Change {
   Change { kind, cells: Set.of(cells) }
 }
 
-fn trimmed_at_both_ends(matrix: Matrix, change: Change, rigor: Rigor) -> Span? {
+fn trimmed_at_both_ends(matrix: Matrix, change: Change, rigor: Rigor) -> Range? {
   low_trimmed = try trimmed(matrix, change, try limits(matrix, change), :low, rigor)
   trimmed(matrix, change, low_trimmed, :high, rigor)
 }
@@ -39,10 +39,10 @@ test "both ends are valid, and the amounts just outside them aren't" {
   for seed in u64(0)..800 {
     matrix = samples.small(seed)
     change = random_change(matrix, kind, seed)
-    span = permitted(matrix, change)
-    expect span == trimmed_at_both_ends(matrix, change, :exact)
-    if kind is :shift { expect (span?.has(0) == true) == model.is_possible(matrix) }
-    ends = span else continue
+    range = permitted(matrix, change)
+    expect range == trimmed_at_both_ends(matrix, change, :exact)
+    if kind is :shift { expect (range?.has(0) == true) == model.is_possible(matrix) }
+    ends = range else continue
     found += 1
     for amount in [ends.low - 1, ends.low, ends.high, ends.high + 1] {
       expect is_valid_by_model(matrix, change, amount) == (ends.low <= amount <= ends.high)
@@ -71,20 +71,20 @@ test "the values of a block of one cell are that cell's range" {
     matrix = samples.small(seed)
     cell = Cell { row: matrix.size() - 1, column: 0 }
     expect permitted(matrix, Change { kind: :value, cells: Set.of([cell]) })
-      == cell_range.permitted(matrix, cell).map(ends => Span { low: ends.low, high: ends.high })
+      == cell_range.permitted(matrix, cell)
   }
 }
 
 test "known ranges" {
   opposites = samples.uniform(2, -one)
-  expect permitted(opposites, within(opposites, [0, 1], :shift)) == Span { low: 0, high: 2 * one }
+  expect permitted(opposites, within(opposites, [0, 1], :shift)) == Range { low: 0, high: 2 * one }
 
   // One cell can't rise, and the other can't fall.
   pinned = samples.triple(one, -one, -one)
-  expect permitted(pinned, within(pinned, [0, 1, 2], :shift)) == Span { low: 0, high: 0 }
+  expect permitted(pinned, within(pinned, [0, 1, 2], :shift)) == Range { low: 0, high: 0 }
 
   many = Matrix.identity(51)
-  expect permitted(many, within(many, many.assets(), :value)) == Span { low: -200, high: one }
+  expect permitted(many, within(many, many.assets(), :value)) == Range { low: -200, high: one }
 }
 
 test "floats find the ends for a large matrix at the edge, so that fractions aren't needed" {
@@ -97,9 +97,9 @@ test "floats find the ends for a large matrix at the edge, so that fractions are
   (count, kind) = (each(2, 3, 8, 26), each(Kind.all))
   for matrix in matrices {
     change = within(matrix, matrix.assets()[..count], kind)
-    span = trimmed_at_both_ends(matrix, change, :by_floats)
-    expect span == permitted(matrix, change)
-    ends = span else continue
+    range = trimmed_at_both_ends(matrix, change, :by_floats)
+    expect range == permitted(matrix, change)
+    ends = range else continue
     for amount in [ends.low, ends.high] {
       expect validity.judge_by_factors(change.applied(matrix, amount))?.is_valid == true
     }

@@ -3,7 +3,7 @@ import extra/term_ui as ui
 import extra/tui { Frame, Style }
 import ./app { App }
 import ./correlation { Correlation, one }
-import ./cell_range { Range }
+import ./range { Range }
 
 pub fn show(app: App) {
   (row, column) = (app.cursor.row, app.cursor.column)

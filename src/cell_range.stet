@@ -10,25 +10,19 @@ import ./cholesky
 import ./correlation { Correlation, one }
 import ./elimination { Remainder }
 import ./matrix { Cell, Matrix }
+import ./range { Range, between, is_within }
 import ./riskless
 import ./validity
 import ./variance { is_possible_with, triangle }
 
-pub data Range { low: Correlation, high: Correlation } where low <= high
-
-pub type End = low | high
-
-pub fn Range.has(self, value: Correlation) -> Bool { @low <= value <= @high }
+// A cell's range, unlike a block's shifts, never goes past -1 or 1.
+pub type Values = Range where -one <= it.low and it.high <= one
 
 // Whether the values in `range` are just those of this cell that make the matrix possible.
 pub spec fn is_exact(range: Range?, matrix: Matrix, cell: Cell) -> Bool {
   every value: Correlation {
     is_within(range, value) == is_possible_with(matrix, cell, value)
   }
-}
-
-spec fn is_within(range: Range?, value: Int) -> Bool {
-  range is some(ends) and ends.low <= value <= ends.high
 }
 
 // Whether no value of this cell that's outside `bounds` makes the matrix possible.
@@ -39,7 +33,7 @@ spec fn encloses(bounds: Range?, matrix: Matrix, cell: Cell) -> Bool {
 }
 
 // Returns none if no value of this cell makes the matrix valid.
-pub fn permitted(matrix: Matrix, cell: Cell) -> Range? {
+pub fn permitted(matrix: Matrix, cell: Cell) -> Values? {
   require cell.row < matrix.size()
   claim is_exact(result, matrix, cell)
 
@@ -89,7 +83,7 @@ fn is_valid_with(matrix: Matrix, cell: Cell, value: Correlation) -> Bool {
 }
 
 // The range that the cell would have if these were the only assets.
-pub fn permitted_among(matrix: Matrix, cell: Cell, assets: [Size]) -> Range? {
+pub fn permitted_among(matrix: Matrix, cell: Cell, assets: [Size]) -> Values? {
   permitted(matrix.block(cell_first(cell, assets)), Cell { row: 1, column: 0 })
 }
 
@@ -246,6 +240,7 @@ fn of_pair(left: Remainder, current: Correlation) -> Range? {
       == ((value - current) * left.denominator.value() <= reach.value() - shared.value())
   }
 
+  // It can be so narrow that it falls between two values that can be saved.
   between(current - down, current + up)
 }
 
@@ -271,9 +266,4 @@ fn quotient(number: Integer, denominator: Nat) -> Int {
 
   division = number.div_rem_floor(denominator.to_integer()) else panic("a denominator isn't zero")
   division.quotient.to_int() else panic("it's the difference between two correlations")
-}
-
-// A range can be so narrow that it falls between two values that can be saved.
-fn between(low: Int, high: Int) -> Range? {
-  if low <= high { Range { low, high } } else { none }
 }

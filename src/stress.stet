@@ -1,6 +1,7 @@
 // What's worked out about a block. It's kept, so that moving the cursor doesn't repeat the work.
 import ./block { Block }
-import ./block_range { Span }
+import ./block_range
+import ./range { Range }
 import ./change { Change }
 import ./matrix { Cell, Matrix }
 
@@ -8,8 +9,8 @@ import ./matrix { Cell, Matrix }
 pub data Stress {
   cells: List<Cell> = [],
   unlocked: Set<Cell> = Set(),
-  values: Span? = none,
-  shifts: Span? = none,
+  values: Range? = none,
+  shifts: Range? = none,
 }
 
 pub spec fn Stress.is_for(self, block: Block, matrix: Matrix, locks: Set<Cell>) -> Bool {

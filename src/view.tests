@@ -2,7 +2,7 @@
 import random
 import system { FakeDisk }
 import unicode
-import ./block_range { Span }
+import ./range { Range }
 import ./correlation { Correlation, Places }
 import ./matrix { Cell, Matrix }
 import ./matrix_file
@@ -640,15 +640,15 @@ fn edited(matrix: Matrix, cells: Set<Cell>, value: fn(Int) -> Int) -> Matrix? {
 }
 
 // Checks a range at its ends, just outside them, and at some other amounts.
-fn check_span(span: Span?, edit rng: random.Rng, after: fn(Int) -> Matrix?) {
+fn check_range(range: Range?, edit rng: random.Rng, after: fn(Int) -> Matrix?) {
   var amounts = List.filled_by(5, _ => rng.below(20_001) - 10_000)
-  if span is some(ends) {
+  if range is some(ends) {
     amounts.extend([ends.low - 1, ends.low, ends.high, ends.high + 1])
   }
 
   for amount in amounts {
     expect (after(amount) is some(matrix) and model.is_possible(matrix))
-      == (span is some(ends) and ends.low <= amount <= ends.high)
+      == (range is some(ends) and ends.low <= amount <= ends.high)
   }
 }
 
@@ -667,8 +667,8 @@ test "a block's edits and ranges agree with a plain model, whatever keys are pre
       before = app.current.matrix
       unlocked = pairs(app.block.first, app.block.second).difference(app.locks.value)
       if not unlocked.is_empty() {
-        check_span(app.stress.values, edit rng, value => edited(before, unlocked, _ => value))
-        check_span(
+        check_range(app.stress.values, edit rng, value => edited(before, unlocked, _ => value))
+        check_range(
           app.stress.shifts,
           edit rng,
           shift => edited(before, unlocked, now => now + shift),
