@@ -10,10 +10,9 @@ import ./change { Change }
 import ./correlation { Amount, one }
 import ./elimination
 import ./matrix { Matrix }
-import ./cell_range
 import ./range { End, Range, between, is_within }
 import ./validity
-import ./variance { entry }
+import ./variance_line { narrowed }
 
 // Whether the amounts in `range` are just those that the change permits.
 pub spec fn is_exact(range: Range?, matrix: Matrix, change: Change) -> Bool {
@@ -93,112 +92,20 @@ fn tested(matrix: Matrix, change: Change, start: Range, amount: Amount, rigor: R
     if validity.is_valid(changed) { return start }
 
     weights = elimination.negative_portfolio(changed)
-    bounds = try narrowed(start, amount, variance_line(matrix, change, amount, changed, weights))
+    line = variance_line.of_block(matrix, change, amount, changed, weights)
+    bounds = try narrowed(start, amount, line)
     if bounds.has(amount) { panic("that portfolio's variance is negative") }
     return bounds
   }
 
   var bounds = start
-  for portfolio in cell_range.weakest_portfolios(changed) {
+  for portfolio in variance_line.weakest_portfolios(changed) {
     invariant is_narrowing(bounds, start, matrix, change)
 
     weights = certificate.whole_weights(portfolio).map(weight => Integer.from_int(weight))
-    bounds = try narrowed(bounds, amount, variance_line(matrix, change, amount, changed, weights))
+    line = variance_line.of_block(matrix, change, amount, changed, weights)
+    bounds = try narrowed(bounds, amount, line)
   }
 
   bounds
-}
-
-// A portfolio's variance is `now`, and grows by `slope` for each last place that the amount does.
-data Line { now: Integer, slope: Integer }
-
-spec fn Line.at(self, steps: Int) -> Int { @now.value() + steps * @slope.value() }
-
-// `changed` is the matrix after the change by `current`.
-fn variance_line(
-  matrix: Matrix,
-  change: Change,
-  current: Amount,
-  changed: Matrix,
-  weights: [Integer],
-) -> Line {
-  proved require change.gives(changed, matrix, current)
-  claim every amount: Amount {
-    if change.permits(matrix, amount) { result.at(amount - current) >= 0 }
-  }
-
-  size = changed.size()
-  rows =
-    List.filled_by(size, row => List.filled_by(row + 1, column => Int(changed.get(row, column))))
-  direction = change.direction(size)
-  line = Line { now: variance_of(rows, weights), slope: variance_of(direction, weights) }
-
-  spec held = variance.Holdings { weights: values(weights) }
-  prove every i in 0..size, j in 0..=i {
-    entry(rows, i, j) == entry(change.rows(matrix, current), i, j)
-  }
-
-  prove every amount: Amount {
-    variance.variance(change.rows(matrix, amount), held.weights, size) == line.at(amount - current)
-  } by {
-    change.moves_in_a_line(matrix, current, amount, direction)
-    variance.moving_changes_variance(
-      change.rows(matrix, amount),
-      rows,
-      amount - current,
-      direction,
-      held.weights,
-      size,
-    )
-  }
-
-  line
-}
-
-spec fn values(numbers: [Integer]) -> [Int] {
-  claim every at in 0..numbers.size { variance.item(result, at) == numbers[at].value() }
-
-  numbers.map(number => number.value())
-}
-
-// `rows` is a lower triangle with its diagonal.
-fn variance_of(rows: [List<Int>], weights: [Integer]) -> Integer {
-  require weights.size == rows.size
-  claim result.value() == variance.variance(rows, values(weights), rows.size)
-
-  var total = Integer.from_int(0)
-  for row, weight in weights {
-    invariant total.value() == variance.variance(rows, values(weights), row)
-
-    var exposure = Integer.from_int(0)
-    for column in 0..row {
-      invariant exposure.value() == variance.dot(variance.row(rows, row), values(weights), column)
-
-      value = rows[row][column]
-      if value != 0 { exposure = exposure.add(weights[column].mul_int(value)) }
-    }
-
-    total = total.add(exposure.mul_int(2).add(weight.mul_int(rows[row][row])).mul(weight))
-  }
-
-  total
-}
-
-// The part of `range` where the line isn't below 0. The line's `now` is at `current`.
-fn narrowed(range: Range, current: Amount, line: Line) -> Range? {
-  claim every amount: Amount {
-    is_within(result, amount) == (is_within(range, amount) and line.at(amount - current) >= 0)
-  }
-
-  if line.slope.is_zero() {
-    return if line.now.sign() < 0 { none } else { range }
-  }
-
-  division = line.now.div_rem_floor(line.slope.abs()) else panic("the slope isn't zero")
-
-  // If it doesn't fit an Int, the line crosses 0 far outside any range.
-  room = division.quotient.to_int() else return if line.now.sign() < 0 { none } else { range }
-  low = if line.slope.sign() > 0 { max(i128(current) - room, range.low) } else { range.low }
-  high = if line.slope.sign() < 0 { min(i128(current) + room, range.high) } else { range.high }
-  if low <= high { Range { low: Int(low), high: Int(high) } } else { none }
 }

@@ -3,6 +3,7 @@ import ./change { Kind }
 import ./matrix { Cell }
 import ./model
 import ./samples
+import ./cell_range
 
 // Whether the edit is allowed, and leaves a matrix that's possible by determinants.
 fn is_valid_by_model(matrix: Matrix, change: Change, amount: Int) -> Bool {

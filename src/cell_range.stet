@@ -3,17 +3,19 @@
 // The other assets explain part of each of the cell's two. Those parts fix the middle of the range,
 // and the variances that are left fix its width. Floats only propose where its ends are, and whole
 // numbers check them. If floats can't find them, it's worked out in fractions, which is far slower.
+//
+// `block_range` gives the same answer for a block of one cell, but by a search that's too slow for
+// every move of the cursor.
 import big { Integer, Nat }
 import parallel
-import ./certificate { Line }
 import ./cholesky
 import ./correlation { Correlation, one }
 import ./elimination { Remainder }
 import ./matrix { Cell, Matrix }
 import ./range { Range, between, is_within }
-import ./riskless
 import ./validity
 import ./variance { is_possible_with, triangle }
+import ./variance_line { narrowed, weakest_portfolios }
 
 // A cell's range, unlike a block's shifts, never goes past -1 or 1.
 pub type Values = Range where -one <= it.low and it.high <= one
@@ -114,14 +116,6 @@ fn tightened(matrix: Matrix, cell: Cell, bounds: Range) -> Range? {
   cut_by(weakest, matrix, cell, bounds)
 }
 
-// The weakest portfolio by floats, and the weakest apart from those that are exactly riskless.
-pub fn weakest_portfolios(matrix: Matrix) -> List<List<F64>> {
-  var weakest: List<List<F64>> = [cholesky.weakest(matrix, [])]
-  raised = riskless.hedged_assets(riskless.find(matrix))
-  if not raised.is_empty() { weakest.push(cholesky.weakest(matrix, raised)) }
-  weakest
-}
-
 // Leaves out the values that give one of these portfolios a negative variance.
 fn cut_by(portfolios: [List<F64>], matrix: Matrix, cell: Cell, start: Range) -> Range? {
   require cell.row < matrix.size()
@@ -131,34 +125,10 @@ fn cut_by(portfolios: [List<F64>], matrix: Matrix, cell: Cell, start: Range) -> 
   for probe in portfolios {
     invariant if encloses(start, matrix, cell) { encloses(bounds, matrix, cell) }
 
-    bounds = try narrowed(bounds, matrix.at(cell), certificate.variance_line(matrix, cell, probe))
+    bounds = try narrowed(bounds, matrix.at(cell), variance_line.of_cell(matrix, cell, probe))
   }
 
   bounds
-}
-
-// The part of `range` where the line isn't below 0.
-fn narrowed(range: Range, current: Correlation, line: Line) -> Range? {
-  claim every value: Correlation {
-    is_within(result, value)
-      == (is_within(range, value) and line.now + line.slope * (value - current) >= 0)
-  }
-
-  if line.slope == 0 {
-    return if line.now < 0 { none } else { range }
-  }
-
-  room = steps_within(line.now, line.slope.abs())
-  low = if line.slope > 0 { max(current - room, range.low) } else { range.low }
-  high = if line.slope < 0 { min(current + room, range.high) } else { range.high }
-  if low <= high { Range { low: Int(low), high: Int(high) } } else { none }
-}
-
-fn steps_within(total: i128, step: i128) -> i128 {
-  require step > 0
-  claim every n: Int { (n <= result) == (n * step <= total) }
-
-  total.floor_div(step)
 }
 
 // The portfolios whose variances, by floats, are the first to go below 0 as the cell moves each

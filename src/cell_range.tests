@@ -106,7 +106,7 @@ test "a wrong probe can't rule out a valid value" (seed: u64, weights: [i8; 6]) 
   cell = Cell { row: matrix.size() - 1, column: 0 }
   probe = List.filled_by(matrix.size(), at => F64(weights[at]) + 0.5)
   if exact(matrix, cell) is some(range) {
-    expect narrowed(range, matrix.at(cell), certificate.variance_line(matrix, cell, probe)) == range
+    expect narrowed(range, matrix.at(cell), variance_line.of_cell(matrix, cell, probe)) == range
   }
 }
 

@@ -1,12 +1,12 @@
 // Checks, in whole numbers, what floats say about a matrix. They only propose the evidence, so
-// their rounding can cost time, but can't give a wrong verdict or a wrong range.
+// their rounding can cost time, but can't give a wrong verdict.
 import ./cholesky { Factor }
-import ./correlation { Correlation, one }
+import ./correlation { one }
 import ./eigen { Eigenpair }
 import ./floats
-import ./matrix { Cell, Matrix }
+import ./matrix { Matrix }
 import ./riskless { Riskless }
-import ./variance { entry, is_possible, is_possible_with, is_semidefinite, triangle }
+import ./variance { entry, is_possible, is_semidefinite, triangle }
 
 // Evidence is scaled up by this much, which keeps nearly all of a float's digits.
 const precision = 1_000_000_000_000_000
@@ -27,47 +27,12 @@ pub fn shows_impossible(matrix: Matrix, vector: [F64]) -> Bool {
   variance_of(matrix, whole_weights(vector)) < 0
 }
 
-// A portfolio's variance is `now`, and grows by `slope` for each last place that a cell grows by.
-pub data Line { now: i128, slope: i128 }
-
-// The variance of holding the assets in the proportions of `vector`, as this cell changes.
-pub fn variance_line(matrix: Matrix, cell: Cell, vector: [F64]) -> Line {
-  require cell.row < matrix.size()
-  claim every value: Correlation {
-    if is_possible_with(matrix, cell, value) {
-      result.now + result.slope * (value - matrix.at(cell)) >= 0
-    }
-  }
-
-  weights = whole_weights(vector)
-  line = Line {
-    now: variance_of(matrix, weights),
-    slope: 2 * i128(weights[cell.row]) * weights[cell.column],
-  }
-
-  prove every value: Correlation {
-    variance.variance(variance.with_value(matrix, cell, value), weights, matrix.size())
-      == line.now + line.slope * (value - matrix.at(cell))
-  } by {
-    variance.bump_changes_variance(
-      variance.with_value(matrix, cell, value),
-      triangle(matrix),
-      cell.row,
-      cell.column,
-      value - matrix.at(cell),
-      weights,
-      matrix.size(),
-    )
-  }
-
-  line
-}
-
 pub fn whole_weights(vector: [F64]) -> List<Int> {
   scaled(vector, 1.0 / floats.dot(vector, vector).sqrt())
 }
 
-fn variance_of(matrix: Matrix, weights: [Int]) -> i128 {
+// Weights from `whole_weights` are small enough for an i128.
+pub fn variance_of(matrix: Matrix, weights: [Int]) -> i128 {
   require weights.size == matrix.size()
   claim result == variance.variance(triangle(matrix), weights, matrix.size())
 
