@@ -3,7 +3,7 @@ import io
 import ./assessment { Assessment }
 import ./block { Block, Side }
 import ./change { Change, Kind }
-import ./correlation { Amount, AmountReading, Correlation, Places, one }
+import ./correlation { Amount, Correlation, Places, Reading, one }
 import ./export
 import ./file_format { file_bytes }
 import ./history { History }
@@ -353,10 +353,11 @@ pub fn App.enter(edit self, kind: Kind, text: Str) {
   @apply(Change { kind, cells }, reading.value, reading.is_rounded)
 }
 
-fn read_typed(kind: Kind, text: Str) -> AmountReading {
-  if kind is :shift { return correlation.read_shift(text) }
-  reading = correlation.read(text)
-  AmountReading { value: reading.value, is_rounded: reading.is_rounded }
+fn read_typed(kind: Kind, text: Str) -> Reading {
+  match kind {
+    :value => correlation.read(text)
+    :shift => correlation.read_shift(text)
+  }
 }
 
 // With no block, the value stops at -1 and 1.

@@ -21,26 +21,25 @@ pub table ReadError  | message: Str {
   shift_out_of_range | "isn't between -2 and 2"
 }
 
-// `is_rounded` is true if the text had more places than a Correlation keeps.
-pub data Reading { value: Correlation, is_rounded: Bool }
-pub data AmountReading { value: Amount, is_rounded: Bool }
+// `is_rounded` is true if the text had more places than are kept.
+pub data Reading { value: Amount, is_rounded: Bool }
 
 pub fn read(text: Str) -> Reading {
+  claim if succeeds { -one <= result.value <= one }
+
   reading = read_amount(text) else fail ReadError.out_of_range
-  value = Correlation.of(reading.value) else fail ReadError.out_of_range
-  Reading { value, is_rounded: reading.is_rounded }
+  if reading.value.abs() > one { fail ReadError.out_of_range }
+  reading
 }
 
-pub fn read_shift(text: Str) -> AmountReading {
-  read_amount(text) else fail ReadError.shift_out_of_range
-}
+pub fn read_shift(text: Str) -> Reading { read_amount(text) else fail ReadError.shift_out_of_range }
 
 // Reads a number such as -0.35, .5 or 2e-1, and rounds a tie away from zero. It works on the
 // digits, since a float could move a number to the other side of a tie. Returns none past 2 or -2.
-fn read_amount(text: Str) -> AmountReading? {
+fn read_amount(text: Str) -> Reading? {
   written = decimal.split(text.trim()) else fail ReadError.not_a_number
   (digits, exponent) = written.significant()
-  if digits.is_empty() { return AmountReading { value: 0, is_rounded: false } }
+  if digits.is_empty() { return Reading { value: 0, is_rounded: false } }
 
   kept_digits = digits.size + exponent + places
   if kept_digits > places + 1 { return none }
@@ -50,7 +49,7 @@ fn read_amount(text: Str) -> AmountReading? {
   if digit_at(digits, kept_digits) >= 5 { units += 1 }
 
   value = try Amount.of(if written.is_negative { -units } else { units })
-  AmountReading { value, is_rounded: kept_digits < digits.size }
+  Reading { value, is_rounded: kept_digits < digits.size }
 }
 
 // A number has zeros before and after its significant digits.

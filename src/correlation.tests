@@ -34,7 +34,7 @@ test "every correlation is written as a float of four places is" {
 }
 
 test "a shift is from -2 to 2, and is rounded as a value is" {
-  expect read_shift("-1.23455") == AmountReading { value: -12_346, is_rounded: true }
+  expect read_shift("-1.23455") == Reading { value: -12_346, is_rounded: true }
   expect read_shift("2.00004").value == 2 * one and read_shift("-2").value == -2 * one
   expect read_shift(each("2.00005", "-2.0001", "10", "1e999")) fails :shift_out_of_range
   expect read_shift("up") fails :not_a_number
