@@ -4,6 +4,7 @@ import extra/tui { Frame, Style }
 import ./app { App }
 import ./correlation { Correlation, one }
 import ./range { Range }
+import ./risk_lines
 
 pub fn show(app: App) {
   (row, column) = (app.cursor.row, app.cursor.column)
@@ -15,9 +16,10 @@ pub fn show(app: App) {
       (edit frame) => draw_gauge(edit frame, value, app.range else app.group_range),
     )
     ui.label(range_text(app, value))
-    variance = app.portfolio.variance(app.current.matrix)
-    ui.label(risk_text(app, variance))
-    ui.label(effect_text(app, variance))
+    risk_lines.show(app, "this cell's range", app.range, end => {
+      cell = app.selected() else panic("the diagonal has no range")
+      app.portfolio.variance_change(cell, end - value)
+    })
   })
 }
 
@@ -39,26 +41,6 @@ fn describe(range: Range, value: Correlation) -> Text {
   }
 
   "{ends}."
-}
-
-pub fn risk_text(app: App, variance: F64) -> Text {
-  now = "Portfolio volatility: {app.portfolio.volatility_text(variance)}"
-  if not app.current.is_valid() { return "{now}, which can't be trusted while it's invalid." }
-  if app.current.matrix == app.opened.matrix { return "{now}." }
-
-  "{now}, from {app.portfolio.volatility_text(app.portfolio.variance(app.opened.matrix))} as opened."
-}
-
-// What the portfolio's volatility would be with this cell at each end of its range.
-fn effect_text(app: App, variance: F64) -> Text {
-  cell = app.selected() else return ""
-  range = app.range else return ""
-  ends = [range.low, range.high].map(end => {
-    change = app.portfolio.variance_change(cell, end - app.current.matrix.at(cell))
-    "{app.portfolio.volatility_text(variance + change)} at {correlation.text(end)}"
-  })
-
-  "Across this cell's range: {ends.join(", and ")}."
 }
 
 // A line from -1 to 1, which is thick along the range and has a mark at the value.
