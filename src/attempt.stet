@@ -1,22 +1,19 @@
-// One try at a valid matrix, in four places, that keeps a given set of cells, and is still valid
-// when it's rounded to `places`.
-import ./correlation { Correlation, Places, one }
+// One try at a valid matrix that keeps a given set of cells. It has what both kinds of repair need,
+// and `plain_repair` and `rounding_repair` each take it through their own steps.
+import ./correlation { one }
 import ./eigen { Eigenpair }
 import ./floats { Square, dot }
 import ./matrix { Cell, Matrix }
 import ./nearest { Floor, Problem, Progress, Solver }
 import ./twins { Families }
-import ./validity
+import ./validity { Verdict }
 
 // The nearest valid matrix is singular, so rounding it usually makes it invalid again. The solver
 // therefore keeps the eigenvalues above a floor, which rises until the rounded matrix passes.
 pub type Attempt {
-  original: Matrix,
-  fixed: List<Cell>,
-  places: Places,
   solver: Solver,
   families: Families,
-  room: Room,
+  pub readonly room: Room,
   // How many steps the solver may crawl for at one floor, and how many it has.
   patience: Size,
   crawled: Size = 0,
@@ -31,19 +28,26 @@ const negligible_barrier = 1e-14
 const min_useful_barrier = 1e-8
 const max_barrier = 0.1
 
+// The barrier that's needed could be of any size between those two, so each rise multiplies it.
+// Fifteen of these go all the way.
+const barrier_growth = 3.0
+
+// What the solver has found so far, with one asset for each family of twins. `matrix` is in the
+// screen's four places.
+pub type Estimate { pub readonly matrix: Matrix, unrounded: Square, progress: Progress }
+
 // A proposal still has to be checked, since fixed cells can contradict each other through twins.
 pub type Outcome = working | proposed(Matrix) | failed
 
+// Fixed twins leave no room for a margin, and their rows have to round alike. So each of the
+// `families` is solved for as one asset.
 pub fn Attempt.new(
   original: Matrix,
-  places: Places,
   is_fixed: fn(Cell) -> Bool,
+  take families: Families,
   room: Room,
   patience: Size,
 ) -> Attempt {
-  // Fixed twins leave no room for a margin, and their rows have to round alike. So each family of
-  // them is solved for as one asset. That includes those that are only twins once they're rounded.
-  families = twins.find(original.rounded(places), is_fixed)
   size = families.sizes.size
   var merged = List.filled(size, List.filled(size, Merged {}))
   for a, first in families.origins {
@@ -69,8 +73,7 @@ pub fn Attempt.new(
   }
 
   solver = Solver(Problem { target, is_fixed: fixed_entries }, floor)
-  fixed = original.cells().filter(cell => is_fixed(cell))
-  Attempt { original, fixed, places, solver, families, room, patience }
+  Attempt { solver, families, room, patience }
 }
 
 fn scale(families: Families, a: Size, b: Size) -> F64 {
@@ -87,83 +90,62 @@ fn Merged.add(edit self, value: F64, is_fixed: Bool) {
   if is_fixed { @fixed = value }
 }
 
-pub fn Attempt.step(edit self) -> Outcome {
+// Takes one step of the solver. Returns none while it's moving too fast to be worth judging.
+pub fn Attempt.advance(edit self) -> Estimate? {
   progress = @solver.step()
-  if progress is :moving { return :working }
+  if progress is :moving { return none }
 
   // An estimate that hasn't settled can be beyond 1, and then 1 is the nearest correlation.
-  estimate = floats.square(@families.sizes.size, (row, column) => {
+  unrounded = floats.square(@families.sizes.size, (row, column) => {
     (@solver.estimate(row, column) / scale(@families, row, column)).clamp(-1.0, 1.0)
   })
 
-  rounded = Matrix.filled_by(estimate.size, (row, column) => {
-    (estimate[row][column] * F64(one)).round().to_int_clamped(-one, one)
+  matrix = Matrix.filled_by(unrounded.size, (row, column) => {
+    (unrounded[row][column] * F64(one)).round().to_int_clamped(-one, one)
   })
 
-  check = validity.check(rounded.rounded(@places))
-  if check.verdict is :definite or (check.verdict is :singular and @room is :barrier) {
-    proposal = twins.expand(rounded, @families.origins)
-    if @places == correlation.places { return :proposed(proposal) }
-
-    eased = @with_least_change(proposal)
-    shown = validity.check(eased)
-    if shown.verdict.is_valid { return :proposed(eased) }
-    return @raise_floor(progress, shown.smallest.value)
-  }
-
-  if progress is :crawling and not @is_spoiled_by_rounding(estimate, check.smallest) {
-    @crawled += 1
-    return if @crawled < @patience { :working } else { :failed }
-  }
-
-  @raise_floor(progress, check.smallest.value)
+  Estimate { matrix, unrounded, progress }
 }
 
-// The matrix that's nearest to the original and has the same file as the proposal, if that's valid.
-// Otherwise it's the proposal, with the fixed cells put back that were moved to make twins.
-fn Attempt.with_least_change(self, take proposal: Matrix) -> Matrix {
-  least = Matrix.filled_by(proposal.size(), (row, column) => {
-    saved = correlation.rounded(proposal.get(row, column), @places)
-    nearest_saved_as(saved, @original.get(row, column), @places)
-  })
-
-  if validity.is_valid(least) { return least }
-  for cell in @fixed { proposal.set(cell, @original.at(cell)) }
-  proposal
+// A singular matrix only does with a barrier, since that's the last try.
+pub fn Attempt.accepts(self, verdict: Verdict) -> Bool {
+  verdict is :definite or (verdict is :singular and @room is :barrier)
 }
 
-// The correlation that's nearest to `value`, of those that round to `saved`.
-fn nearest_saved_as(saved: Correlation, value: Correlation, places: Places) -> Correlation {
-  half = correlation.last_place(places) / 2
-  edge = value.clamp(saved - half, saved + half)
-  if correlation.rounded(edge, places) == saved { edge } else { edge + (saved - edge).sign() }
+// The estimate for all of the assets.
+pub fn Attempt.with_twins(self, estimate: Estimate) -> Matrix {
+  twins.expand(estimate.matrix, @families.origins)
 }
 
-// `smallest` is the eigenvalue that was too low.
-fn Attempt.raise_floor(edit self, progress: Progress, smallest: F64) -> Outcome {
+// `weakest` is the weakest portfolio once the estimate is rounded. If it has lost less to rounding
+// than to the solver's error, more steps may help. Otherwise only a higher floor will.
+pub fn Attempt.needs_more_steps(self, estimate: Estimate, weakest: Eigenpair) -> Bool {
+  if estimate.progress is not :crawling { return false }
+  variance = dot(weakest.vector, estimate.unrounded.map(row => dot(row, weakest.vector)))
+  not variance - weakest.value >= @margin() - variance
+}
+
+// Stays at this floor, for as long as the patience lasts.
+pub fn Attempt.crawl_on(edit self) -> Outcome {
+  @crawled += 1
+  if @crawled < @patience { :working } else { :failed }
+}
+
+pub fn Attempt.margin(self) -> F64 { @solver.floor.margin }
+
+// Goes on with this margin. An attempt that makes room by a barrier raises that instead.
+pub fn Attempt.raise_floor(edit self, estimate: Estimate, margin: F64) -> Outcome {
   var floor = copy @solver.floor
   match @room {
-    :margin if @places == correlation.places => floor.margin += first_margin - 1.5 * smallest
-    :margin => floor.margin = gently_raised(floor.margin, smallest, @places)
-    :barrier => floor.barrier = max(3.0 * floor.barrier, min_useful_barrier)
+    :margin => floor.margin = margin
+    :barrier => floor.barrier = max(barrier_growth * floor.barrier, min_useful_barrier)
   }
 
-  if progress is :stuck or floor.margin > 1.0 or floor.barrier > max_barrier { return :failed }
+  if estimate.progress is :stuck or floor.margin > 1.0 or floor.barrier > max_barrier {
+    return :failed
+  }
+
   @solver.set_floor(floor)
   @crawled = 0
   :working
-}
-
-// With fewer places, the user would notice too much margin, so it rises in smaller steps. They slow
-// down near 1, which is all the margin that even uncorrelated assets have.
-fn gently_raised(margin: F64, smallest: F64, places: Places) -> F64 {
-  share = min(0.1 * margin - 0.5 * smallest, 0.5)
-  margin + share * (1.0 - margin) + 0.05 / F64(10.pow(places))
-}
-
-// Whether the rounded estimate's weakest portfolio has lost more to rounding than to the solver's
-// error. If it has, more steps won't help, and a higher floor will.
-fn Attempt.is_spoiled_by_rounding(self, estimate: Square, weakest: Eigenpair) -> Bool {
-  unrounded = dot(weakest.vector, estimate.map(row => dot(row, weakest.vector)))
-  unrounded - weakest.value >= @solver.floor.margin - unrounded
 }

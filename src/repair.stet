@@ -1,9 +1,14 @@
-// Looks for a valid matrix near an invalid one, without changing a locked cell. It works a step at
-// a time, so that the user can stop it.
+// Looks for a valid matrix near the user's, without changing a locked cell. Theirs is either
+// invalid on the screen (`plain_repair`), or only once it's rounded for an export
+// (`rounding_repair`). It works a step at a time, so that the user can stop it, and checks whatever
+// is proposed.
 import ./assessment { Assessment }
 import ./attempt { Attempt, Room }
 import ./correlation { Places }
 import ./matrix { Cell, Matrix }
+import ./plain_repair
+import ./rounding_repair
+import ./twins
 import ./validity
 import ./variance { is_possible, value_at }
 
@@ -66,7 +71,8 @@ pub spec fn Search.is_for(self, matrix: Matrix, locks: Set<Cell>) -> Bool {
   @original.matrix == matrix and identical(@locks.value, locks)
 }
 
-// It starts with `scope`, and goes on to the wider ones if it has to.
+// It starts with `scope`, and goes on to the wider ones if it has to. With fewer places than the
+// screen's, it's a repair for rounding.
 pub fn Search.new(
   take original: Frozen<Assessment>,
   take locks: Frozen<Set<Cell>>,
@@ -84,13 +90,20 @@ fn start(
   places: Places,
   room: Room,
 ) -> Attempt {
+  // Some assets are only twins once they're rounded.
+  families =
+    twins.find(original.matrix.rounded(places), cell => is_fixed(original, locks, scope, cell))
   Attempt(
     original.matrix,
-    places,
-    cell => locks.has(cell) or not scope.covers(original, cell),
+    cell => is_fixed(original, locks, scope, cell),
+    families,
     room,
     scope.patience,
   )
+}
+
+fn is_fixed(original: Assessment, locks: Set<Cell>, scope: Scope, cell: Cell) -> Bool {
+  locks.has(cell) or not scope.covers(original, cell)
 }
 
 pub fn Search.step(edit self) -> Outcome {
@@ -100,7 +113,12 @@ pub fn Search.step(edit self) -> Outcome {
   claim if result is :found(repair) { keeps_to_scope(repair.matrix, @original.value, repair.scope) }
 
   @steps += 1
-  outcome = @attempt.step()
+  outcome = if @places == correlation.places {
+    plain_repair.step(edit @attempt)
+  } else {
+    rounding_repair.step(edit @attempt, @original.matrix, @locks.value, @places)
+  }
+
   if outcome is :working { return :working }
   if outcome is :proposed(matrix)
       and passes(matrix, @original.value, @locks.value, @scope)
