@@ -35,8 +35,9 @@ type Point { guess: Square, pairs: List<Eigenpair>, lifted: Square, error: Squar
 // enough.
 pub type Progress = moving | crawling | settled | stuck
 
-// It usually settles in under ten steps.
-const max_steps = 60
+// It usually settles in under ten steps. After this many at one floor, it counts as crawling.
+const steps_before_crawling = 60
+
 const max_halvings = 30
 const max_conjugate_steps = 200
 const crawling_conjugate_steps = 20
@@ -192,7 +193,7 @@ fn Solver.newton_direction(edit self, damping: F64) -> Square {
 // about twenty decompositions, or a tenth of a second if that's longer.
 fn Solver.is_crawling(self) -> Bool {
   size = @point.pairs.size
-  @steps > max_steps or @work > max(60 * size, 50_000_000 / (size * size))
+  @steps > steps_before_crawling or @work > max(60 * size, 50_000_000 / (size * size))
 }
 
 fn Solver.low_count(self) -> Size {

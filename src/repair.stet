@@ -64,7 +64,6 @@ pub type Search {
   pub readonly places: Places,
   pub readonly steps: Size = 0,
   attempt: Attempt,
-  is_last_resort: Bool = false,
 }
 
 pub spec fn Search.is_for(self, matrix: Matrix, locks: Set<Cell>) -> Bool {
@@ -126,11 +125,11 @@ pub fn Search.step(edit self) -> Outcome {
     return :found(Repair { matrix, scope: @scope, places: @places })
   }
 
-  if @is_last_resort { return :not_found }
-
   // The locked cells may leave no room for a margin, so the last try uses a barrier.
-  if @scope.wider() is some(wider) { @scope = wider } else { @is_last_resort = true }
-  room: Room = if @is_last_resort { :barrier } else { :margin }
+  if @attempt.room is :barrier { return :not_found }
+  wider = @scope.wider()
+  room: Room = if wider is none { :barrier } else { :margin }
+  @scope = wider else @scope
   @attempt = start(@original.value, @locks.value, @scope, @places, room)
   :working
 }
