@@ -5,61 +5,16 @@ import unicode
 import ./range { Range }
 import ./correlation { Correlation, Places }
 import ./matrix { Cell, Matrix }
-import ./matrix_file
 import ./model
-import ./portfolio
 import ./cell_range
 import ./samples
 import ./scenario { Scenario }
-import ./sectors
+import ./screen_tests/editor {
+  Editor, end, equities, escape, exported_lines, exported_scenario, home, numbered, page_down,
+  page_up, pasted, screen_after, to_cell, uncorrelated,
+}
 
 with Fs, Disk, FileInfo, FileControl = FakeDisk.new()
-
-const escape = "\x1b"
-
-type Editor { app: App, session: ui.Session }
-
-fn Editor.new(
-  start: Scenario = scenario.sample(),
-  size: (Int, Int) = (80, 24),
-  places: Places = 4,
-) -> Editor {
-  count = start.names.size
-  Editor {
-    app: App.new(
-      start,
-      portfolio.equal_weights(count),
-      sectors.all_in_one(count),
-      "out.csv",
-      places,
-    ),
-    session: ui.Session.new(size),
-  }
-}
-
-// Returns the text on the screen after these keys.
-fn Editor.press(edit self, typed: Str) -> Text {
-  @session.send_keys(typed, uses_alt: false)
-  @session.render((edit provider) => with ui.View = edit provider { show(edit @app) }).text()
-}
-
-// The same, but it lets a search for a repair run to its end.
-fn Editor.press_and_wait(edit self, typed: Str) -> Text {
-  var screen = @press(typed)
-  while @app.mode is :repairing(_) {
-    @session.advance(1ms)
-    screen = @press("")
-  }
-
-  screen
-}
-
-fn screen_after(typed: Str) -> Text {
-  var editor = Editor()
-  editor.press(typed)
-}
-
-fn uncorrelated(size: Size) -> Scenario { scenario.uncorrelated(List.filled_by(size, i => "A{i}")) }
 
 test "a value that's typed is mirrored" {
   screen = screen_after("-.25\r")
@@ -206,7 +161,7 @@ fn two_conflicts() -> Scenario {
     if row < 3 { -6000 } else if column >= 3 and row < 7 { -4000 } else { 0 }
   })
 
-  Scenario { ..uncorrelated(8), matrix }
+  numbered(matrix)
 }
 
 test "conflicts are mended one at a time" {
@@ -291,7 +246,7 @@ test "it says so when there's no repair, and changes nothing" {
 
 expect screen_after("r").contains("valid already")
 
-expect screen_after("\x1b[200~0.75\r\n\x1b[201~\r").contains("EU eq × US eq = 0.7500")
+expect screen_after(pasted("0.75\r\n") + "\r").contains("EU eq × US eq = 0.7500")
 
 test "the selected group wraps, so that long names don't hide its values" {
   names: List<Text> = ["US investment grade", "European high yield", "Emerging sovereign"]
@@ -306,8 +261,7 @@ test "the rules hold whatever keys are pressed, on a screen of any size" {
   seed = u64(each(0..30))
   var rng = random.new(seed)
   matrix = samples.small(seed)
-  start = Scenario { ..uncorrelated(matrix.size()), matrix }
-  var editor = Editor(start, (1 + rng.below(90), 1 + rng.below(30)))
+  var editor = Editor(numbered(matrix), (1 + rng.below(90), 1 + rng.below(30)))
   for _ in 0..60 {
     typed = if rng.below(3) > 0 {
       moves[rng.below(moves.size)]
@@ -325,9 +279,7 @@ test "the rules hold whatever keys are pressed, on a screen of any size" {
       expect editor.app.range == cell_range.permitted(now, cell)
     }
 
-    if Fs.files.get("out.csv") is some(saved) {
-      expect model.is_possible(matrix_file.decode(saved.utf8_lossy()).scenario.matrix)
-    }
+    if Fs.files.has("out.csv") { expect model.is_possible(exported_scenario().matrix) }
   }
 }
 
@@ -356,11 +308,9 @@ test "the matrix on the screen after Enter is the previewed one, and has the loc
     if model.is_possible(matrix) { continue }
 
     size = matrix.size()
-    var editor = Editor(Scenario { ..uncorrelated(size), matrix }, (100, 40))
+    var editor = Editor(numbered(matrix), (100, 40))
     locked = matrix.cells().filter(_ => rng.below(4) <= seed % 4)
-    for cell in locked {
-      _ = editor.press("kkkkkhhhhh{"j".repeat(cell.row)}{"l".repeat(cell.column)} ")
-    }
+    for cell in locked { _ = editor.press("{to_cell(cell.row, cell.column)} ") }
 
     before = drawn_values(editor.press(""), size)
     preview = editor.press_and_wait("r")
@@ -397,12 +347,6 @@ test "the file has the names and the values that are on the screen" {
   expect Fs.files["out.csv"] == "asset,{screen_lines.join("\n")}\n"
 }
 
-// Moves the cursor to the first column of this row of the sample.
-fn at_row(row: Size) -> Text { "kkkkkkhhhhhh{"j".repeat(row)}" }
-
-// Puts the sample's three equities in the first set.
-const equities = "{at_row(0)}ajaja"
-
 test "the block is every pair within the first set, and both are marked" {
   screen = screen_after(equities)
   expect screen.contains("a:US eq   a:EU eq   a:EM eq    Credit")
@@ -419,7 +363,7 @@ test "with a second set, it's every pair with one asset from each" {
 }
 
 test "the sets may overlap, and every mark fits on 80 by 24" {
-  screen = screen_after("jjj-.9\r ab{equities}b")
+  screen = screen_after("{to_cell(4, 0)}-.9\r ab{equities}b")
   expect screen.contains(
     "ab:Bonds  #*-0.9000! #-0.2800  #-0.2200   -0.0500!   1.0000    0.3000   -0.2000\n"
   )
@@ -443,44 +387,34 @@ test "choosing isn't an edit, for undo or quitting" {
   expect editor.session.has_quit()
 }
 
-// The sample, in which Credit and Oil have no sector.
-fn editor_with_sectors() -> Editor {
-  start = scenario.sample()
-  text = "asset,sector\nUS eq,Equity\nEU eq,Equity\nEM eq,Equity\nBonds,Haven\nGold,Haven\n"
-  listed = sectors.decode(text, start.names) catch _ { panic("it's a good file") }
-  Editor { ..Editor(), app: App.new(start, portfolio.equal_weights(7), listed, "out.csv") }
-}
+// In this file, the sample's Credit and Oil have no sector.
+const sectors_file =
+  "asset,sector\nUS eq,Equity\nEU eq,Equity\nEM eq,Equity\nBonds,Haven\nGold,Haven\n"
 
 test "A and B add a whole sector, and take nothing out" {
-  var editor = editor_with_sectors()
+  var editor = Editor(sectors_file: sectors_file)
   _ = editor.press("AAjjAjjB")
   expect editor.app.block.first == Set.of([0, 1, 2, 3])
     and editor.app.block.second == Set.of([4, 5])
   expect screen_after("A").count("#") == 42
 }
 
-// US eq × EU eq, US eq × EM eq and EU eq × EM eq.
-fn Editor.equity_cells(self) -> [Int; 3] {
-  matrix = @app.current.matrix
-  [matrix.get(0, 1), matrix.get(0, 2), matrix.get(1, 2)]
-}
-
 test "a value goes into the whole block, wherever the cursor is, as one step of undo" {
   var editor = Editor()
   _ = editor.press(equities + each("", "ll", "jjjj"))
-  expect editor.press(each("0.9\r", "\x1b[200~0.9\x1b[201~\r")).starts_with(" VALID")
-  expect editor.equity_cells() == [9000, 9000, 9000]
+  expect editor.press(each("0.9\r", pasted("0.9") + "\r")).starts_with(" VALID")
+  expect editor.first_three_cells() == [9000, 9000, 9000]
   expect editor.app.current.matrix.differences(scenario.sample().matrix).size == 3
-  expect editor.press(".9\ru").count("#") == 6 and editor.equity_cells() == [8000, 7000, 7200]
+  expect editor.press(".9\ru").count("#") == 6 and editor.first_three_cells() == [8000, 7000, 7200]
 }
 
 test "an edit leaves locked cells alone, and Space locks the whole block" {
   var editor = Editor()
   expect editor.press(" {equities}0.9\r").contains("Left 1 locked cell alone.")
-  expect editor.equity_cells() == [8000, 9000, 9000]
+  expect editor.first_three_cells() == [8000, 9000, 9000]
   expect editor.press(" ").count("#*") == 6
   expect editor.press(each("]", "0", "s", "<")).contains("Every cell of the block is locked")
-  expect editor.equity_cells() == [8000, 9000, 9000] and editor.app.mode is :browsing
+  expect editor.first_three_cells() == [8000, 9000, 9000] and editor.app.mode is :browsing
   _ = editor.press("u")
   expect editor.app.locks.keys() == [Cell { row: 1, column: 0 }]
   expect editor.press("s-.10004\r").contains("Rounded to -0.1000. Left 1 locked cell alone.")
@@ -488,7 +422,7 @@ test "an edit leaves locked cells alone, and Space locks the whole block" {
 
 test "Space unlocks a block that's all locked, and no other cell" {
   var editor = Editor()
-  _ = editor.press("jjj {equities}  ")
+  _ = editor.press("{to_cell(4, 0)} {equities}  ")
   expect editor.app.locks.keys() == [Cell { row: 4, column: 0 }]
 }
 
@@ -499,16 +433,16 @@ test "a shift past 1 or -1 changes nothing, and names the cell" {
   expect editor.press("u").contains("nothing to undo")
   expect editor.press("s0.2\r").starts_with(" INVALID")
   expect editor.press(each("]", "}")).contains("US eq × EU eq would go past 1.")
-  expect editor.equity_cells() == [10_000, 9000, 9200]
+  expect editor.first_three_cells() == [10_000, 9000, 9200]
 
   // A locked cell doesn't go anywhere.
-  _ = editor.press("{escape}{at_row(1)} {equities}]")
-  expect editor.equity_cells() == [10_000, 9100, 9300]
+  _ = editor.press("{escape}{to_cell(1, 0)} {equities}]")
+  expect editor.first_three_cells() == [10_000, 9100, 9300]
 }
 
 test "with no block, s shifts the cursor's cell" {
   expect screen_after("s-1.5\r").contains("EU eq × US eq = -0.7000")
-  expect screen_after("s\x1b[200~.1\x1b[201~\r").contains("EU eq × US eq = 0.9000")
+  expect screen_after("s{pasted(".1")}\r").contains("EU eq × US eq = 0.9000")
   expect screen_after("s.3\r").contains("US eq × EU eq would go past 1.")
   expect screen_after("s2.5\r").contains(`"2.5" isn't between -2 and 2`)
   expect screen_after(" s").contains("This cell is locked")
@@ -518,8 +452,8 @@ test "with no block, s shifts the cursor's cell" {
 test "a pair that's in the block both ways is shifted once, and one asset makes no block" {
   var editor = Editor()
   _ = editor.press("kabjabjb]")
-  expect editor.equity_cells() == [8100, 7100, 7300]
-  expect editor.press("{escape}{at_row(5)}aj]").contains("Oil × US eq = 0.3100")
+  expect editor.first_three_cells() == [8100, 7100, 7300]
+  expect editor.press("{escape}{to_cell(5, 0)}aj]").contains("Oil × US eq = 0.3100")
   expect editor.app.current.matrix.differences(scenario.sample().matrix).size == 4
 }
 
@@ -555,12 +489,12 @@ test "the ranges take locked cells as they stand, and a block that's all locked 
 }
 
 test "> takes one sector against another as far as it can go" {
-  var editor = editor_with_sectors()
-  screen = editor.press("AjjjjB")
+  var editor = Editor(sectors_file: sectors_file)
+  screen = editor.press("A{to_cell(5, 0)}B")
   expect screen.contains("Block: 6 cells")
   expect shows_ranges(screen, "-0.5140 to 0.5346", "-0.4040 to 0.5795")
   expect editor.press(">e").contains("Exported")
-  saved = matrix_file.decode(Fs.files["out.csv"].utf8_lossy()).scenario.matrix
+  saved = exported_scenario().matrix
   expect [saved.get(0, 4), saved.get(2, 5), saved.get(4, 5)] == [2795, 7795, 3000]
   expect editor.press("}").starts_with(" INVALID")
 }
@@ -568,19 +502,20 @@ test "> takes one sector against another as far as it can go" {
 test "an invalid matrix has ranges too, and > can mend it" {
   var editor = Editor()
   expect editor.press("{equities}s0.2\r").contains("Permitted shifts: -0.7689 to -0.0040.")
-  expect editor.press(">").starts_with(" VALID") and editor.equity_cells() == [9960, 8960, 9160]
+  expect editor.press(">").starts_with(" VALID")
+    and editor.first_three_cells() == [9960, 8960, 9160]
 }
 
 test "either range may be empty, and says so" {
   var editor = Editor()
-  screen = editor.press("jjj0.7\rb{equities}")
+  screen = editor.press("{to_cell(4, 0)}0.7\rb{equities}")
   expect screen.contains("Permitted values: -0.6488 to 0.5665.")
   expect screen.contains("No shift of this block") and not screen.contains("Across")
   before = editor.app.current.matrix
   expect editor.press(each("<", ">")).contains("No shift is permitted")
   expect editor.app.current.matrix == before
 
-  neither = editor.press("{escape}{at_row(3)}bjjaja")
+  neither = editor.press("{escape}{to_cell(3, 0)}bjjaja")
   expect neither.contains("No value of this block") and neither.contains("No shift of this block")
 }
 
@@ -607,7 +542,7 @@ test "with no sectors file, A chooses the whole matrix" {
 }
 
 test "the matrix, its conflicts and the block's panel all fit on 80 by 24" {
-  screen = screen_after("A-.9\r{escape}c {at_row(0)}A-.9\rc")
+  screen = screen_after("A-.9\r{escape}c {to_cell(0, 0)}A-.9\rc")
   for part in ["a:Oil   ", "3. ", "Permitted values", "Across the shifts", "Esc clear"] {
     expect screen.contains(part)
   }
@@ -660,8 +595,7 @@ test "a block's edits and ranges agree with a plain model, whatever keys are pre
   for seed in u64(0)..40 {
     var rng = random.new(seed)
     matrix = samples.small(seed)
-    start = Scenario { ..uncorrelated(matrix.size()), matrix }
-    var editor = Editor(start, (1 + rng.below(90), 1 + rng.below(30)))
+    var editor = Editor(numbered(matrix), (1 + rng.below(90), 1 + rng.below(30)))
     for _ in 0..60 {
       app = copy editor.app
       before = app.current.matrix
@@ -701,10 +635,6 @@ test "a block's edits and ranges agree with a plain model, whatever keys are pre
   expect edit_count > 200
 }
 
-fn exported_lines() -> List<Text> {
-  Fs.files["out.csv"].utf8_lossy().lines().map(line => copy line)
-}
-
 test "an export with fewer places says how many" {
   var two = Editor(places: 2), one = Editor(places: 1)
   expect two.press("e").contains("Exported to out.csv, with 2 places saved.")
@@ -715,7 +645,8 @@ test "an export with fewer places says how many" {
 }
 
 // Types values for US eq with EU eq, Bonds and Gold, and for Credit with Bonds.
-const awkward_values = "0.8149\rjjj-0.305\rj0.125\rklll-0.004\r"
+const awkward_values =
+  "0.8149\r{to_cell(4, 0)}-0.305\r{to_cell(5, 0)}0.125\r{to_cell(4, 3)}-0.004\r"
 
 test "the file is rounded, and the screen isn't" {
   var editor = Editor(places: 2)
@@ -739,11 +670,11 @@ test "a rounded export is replaced without asking, and isn't a step of undo" {
   var editor = Editor(places: 2)
   expect editor.press("e{equities}s0.0555\re").contains("Exported")
   expect exported_lines()[2] == "EU eq,0.86,1.00,0.78,0.60,-0.28,0.08,0.28"
-  expect editor.press("e").contains("Exported") and editor.equity_cells() == [8555, 7555, 7755]
+  expect editor.press("e").contains("Exported") and editor.first_three_cells() == [8555, 7555, 7755]
   _ = editor.press("u")
-  expect editor.equity_cells() == [8000, 7000, 7200]
+  expect editor.first_three_cells() == [8000, 7000, 7200]
 
-  var reopened = Editor(matrix_file.decode(Fs.files["out.csv"].utf8_lossy()).scenario)
+  var reopened = Editor(exported_scenario())
   expect reopened.press("").contains("EU eq × US eq = 0.8600")
 }
 
@@ -803,11 +734,11 @@ test "e saves just when the matrix and its rounding are both possible, and chang
     })
 
     Fs.files.clear()
-    var editor = Editor(Scenario { ..uncorrelated(matrix.size()), matrix }, places: places)
+    var editor = Editor(numbered(matrix), places: places)
     screen = editor.press(" e")
     expect editor.app.current.matrix == matrix and editor.app.locks.size == 1
     if model.is_possible(matrix) and model.is_possible(rounded) {
-      expect matrix_file.decode(Fs.files["out.csv"].utf8_lossy()).scenario.matrix == rounded
+      expect exported_scenario().matrix == rounded
       expect screen.contains("The file is singular") == model.is_singular(rounded)
       saved += 1
     } else {
@@ -838,7 +769,7 @@ test "after keys are lost, nothing changes until Esc, which does nothing else" {
 test "Esc and [ are two keys if there's a pause between them" {
   var editor = Editor()
   for key in "A{escape}[j0.5\r".chars { _ = editor.press("{key}") }
-  expect editor.equity_cells() == [7900, 5000, 7200]
+  expect editor.first_three_cells() == [7900, 5000, 7200]
   expect editor.app.current.matrix.differences(scenario.sample().matrix).size == 2
 }
 
@@ -864,7 +795,7 @@ test "keys that arrive with an Esc spell a key, or work as if they'd come apart,
     if spells_key(second, code) { continue }
     if code < 32 and third is not '\t' | '\r' { continue }
 
-    typed = "{escape}{second}{third}0.5\r]y\x1b[200~1\x1b[201~"
+    typed = "{escape}{second}{third}0.5\r]y{pasted("1")}"
     var together = copy start
     screen = together.press(typed)
     if says_keys_were_lost(screen) {
@@ -902,14 +833,14 @@ test "a value with any dash does the same as plain keys as it does in a marked p
   expect dashes().size > 30
   for dash in dashes() {
     screen = screen_after("{opening}{dash}0.5\r")
-    expect screen == screen_after("{opening}\x1b[200~{dash}0.5\x1b[201~\r")
+    expect screen == screen_after("{opening}{pasted("{dash}0.5")}\r")
     expect screen.contains("isn't a number") == (dash != '-')
   }
 }
 
 test "r eases a matrix that's only refused for rounding, and e then exports it" {
   var editor = Editor(places: 2)
-  _ = editor.press_and_wait("jjj0.7\r r")
+  _ = editor.press_and_wait("{to_cell(4, 0)}0.7\r r")
   refusal = editor.press("\re")
   expect refusal.contains("Not exported") and refusal.contains("Press r")
   refused = editor.app.current.matrix
@@ -932,11 +863,12 @@ test "a repair for rounding keeps the locks, or says that it found none" {
   var editor = Editor(uncorrelated(3), places: 1), all_locked = Editor(uncorrelated(3), places: 1)
   expect all_locked.press_and_wait(".9\r j.9\r l.64\r r").contains("No valid repair was found")
   expect all_locked.press("e").contains("Not exported") and not Fs.files.has("out.csv")
-  expect all_locked.equity_cells() == [9000, 9000, 6400]
+  expect all_locked.first_three_cells() == [9000, 9000, 6400]
 
   expect editor.press_and_wait(".9\r j.9\r l.64\rr").contains("Repair: 1 cell")
   expect editor.press("\re").contains("Exported") and exported_lines()[3] == "A2,0.9,0.7,1.0"
-  expect editor.equity_cells()[..2] == [9000, 9000] and 6500 <= editor.equity_cells()[2] <= 7499
+  expect editor.first_three_cells()[..2] == [9000, 9000]
+    and 6500 <= editor.first_three_cells()[2] <= 7499
 }
 
 test "whichever cell of the sample is stressed and locked, two repairs at most lead to an export" {
@@ -945,12 +877,12 @@ test "whichever cell of the sample is stressed and locked, two repairs at most l
   for cell in scenario.sample().matrix.cells() {
     Fs.files.clear()
     var editor = Editor(places: places)
-    _ = editor.press("{at_row(cell.row)}{"l".repeat(cell.column)}{value}\r ")
+    _ = editor.press("{to_cell(cell.row, cell.column)}{value}\r ")
     stress = editor.app.current.matrix.at(cell)
     if not editor.app.current.is_valid() {
       // While it's invalid on the screen, the places make no difference.
       var four = Editor(Scenario { ..scenario.sample(), matrix: editor.app.current.matrix })
-      _ = four.press("{at_row(cell.row)}{"l".repeat(cell.column)} ")
+      _ = four.press("{to_cell(cell.row, cell.column)} ")
       expect editor.press_and_wait("r").lines()[..9] == four.press_and_wait("r").lines()[..9]
       _ = editor.press("\r")
     }
@@ -968,11 +900,6 @@ test "whichever cell of the sample is stressed and locked, two repairs at most l
     expect eased.cells().all(pair => (eased.at(pair) - refused.at(pair)).abs() <= limit)
   }
 }
-
-const home = "\x1b[H"
-const end = "\x1b[F"
-const page_up = "\x1b[5~"
-const page_down = "\x1b[6~"
 
 test "Home and End go along the row, and a page is ten rows" {
   var editor = Editor(uncorrelated(25))
@@ -1026,7 +953,7 @@ test "the list of groups turns a page after three" {
     "3. A6 × A7 -0.7000, A6 × A8 -0.7000, A7 × A8 -0.7000",
   ]
 
-  var editor = Editor(Scenario { ..uncorrelated(12), matrix }, (80, 30))
+  var editor = Editor(numbered(matrix), (80, 30))
   screen = editor.press("")
   expect screen.contains("Can't all be true: 4 groups") and listed_groups(screen) == first_page
   expect listed_groups(editor.press("ccc"))
