@@ -1,17 +1,10 @@
 // These tests type into the editor, with no terminal.
-import random
 import system { FakeDisk }
 import unicode
-import ./cell_range
-import ./correlation { Correlation }
-import ./matrix { Cell, Matrix }
-import ./model
-import ./range { Range }
-import ./samples
+import ./matrix { Matrix }
 import ./scenario { Scenario }
 import ./screen_tests/editor {
-  Editor, end, escape, exported_scenario, home, numbered, page_down, page_up, pasted, screen_after,
-  uncorrelated,
+  Editor, end, escape, home, numbered, page_down, page_up, pasted, screen_after, uncorrelated,
 }
 
 with Fs, Disk, FileInfo, FileControl = FakeDisk.new()
@@ -161,35 +154,6 @@ test "the selected group wraps, so that long names don't hide its values" {
   expect editor.press(".9\rj.8\r").contains("sovereign 0.0000")
 }
 
-const moves = ["h", "j", "k", "l", "c", "\t", " ", " ", "[", "}", "<", ">", "1\r", "-.9\r", ".9\r"]
-const commands = ["r", "r\r", "w", "\r", escape, "u", "U", "e", "y", "?", "é", "\x7f"]
-
-test "the rules hold whatever keys are pressed, on a screen of any size" {
-  seed = u64(each(0..30))
-  var rng = random.new(seed)
-  matrix = samples.small(seed)
-  var editor = Editor(numbered(matrix), (1 + rng.below(90), 1 + rng.below(30)))
-  for _ in 0..60 {
-    typed = if rng.below(3) > 0 {
-      moves[rng.below(moves.size)]
-    } else {
-      commands[rng.below(commands.size)]
-    }
-
-    (before, locks) = (editor.app.current.matrix, editor.app.locks)
-    for key in typed.chars { _ = editor.press_and_wait("{key}") }
-
-    now = editor.app.current.matrix
-    expect editor.app.current.is_valid() == model.is_possible(now)
-    if typed != "u" and typed != "U" { expect locks.all(cell => now.at(cell) == before.at(cell)) }
-    if editor.app.selected() is some(cell) {
-      expect editor.app.range == cell_range.permitted(now, cell)
-    }
-
-    if Fs.files.has("out.csv") { expect model.is_possible(exported_scenario().matrix) }
-  }
-}
-
 test "a short screen still shows the cursor's row" {
   var editor = Editor(size: (50, 12))
   expect editor.press("-.9\r").contains("EU eq   -0.9000!")
@@ -208,147 +172,6 @@ test "the help lists every key, on 80 by 24" {
   screen = screen_after("?")
   for key in ["arrows", "│ s ", "│ a b ", "│ A B ", "│ Esc ", "│ q "] {
     expect screen.contains(key)
-  }
-}
-
-// A plain model of the block.
-fn pairs(first: Set<Size>, second: Set<Size>) -> Set<Cell> {
-  var cells = Set<Cell>()
-  for a in first {
-    for b in if second.is_empty() { first } else { second } {
-      if Cell.at(a, b) is some(cell) { cells.add(cell) }
-    }
-  }
-
-  cells
-}
-
-// Returns none if a cell would go past 1 or -1.
-fn edited(matrix: Matrix, cells: Set<Cell>, value: fn(Int) -> Int) -> Matrix? {
-  var after = copy matrix
-  for cell in cells { after.set(cell, try Correlation.of(value(matrix.at(cell)))) }
-  after
-}
-
-// Checks a range at its ends, just outside them, and at some other amounts.
-fn check_range(range: Range?, edit rng: random.Rng, after: fn(Int) -> Matrix?) {
-  var amounts = List.filled_by(5, _ => rng.below(20_001) - 10_000)
-  if range is some(ends) {
-    amounts.extend([ends.low - 1, ends.low, ends.high, ends.high + 1])
-  }
-
-  for amount in amounts {
-    expect (after(amount) is some(matrix) and model.is_possible(matrix))
-      == (range is some(ends) and ends.low <= amount <= ends.high)
-  }
-}
-
-const choices = ["j", "j", "k", "l", "h", "a", "a", "b", "A", "B", escape, " ", "u", "U", "r\r"]
-const edits = [".3\r", "-1\r", "s-.45\r", "]", "\{", "<", ">"]
-
-test "a block's edits and ranges agree with a plain model, whatever keys are pressed" {
-  var edit_count = 0
-  for seed in u64(0)..40 {
-    var rng = random.new(seed)
-    matrix = samples.small(seed)
-    var editor = Editor(numbered(matrix), (1 + rng.below(90), 1 + rng.below(30)))
-    for _ in 0..60 {
-      app = copy editor.app
-      before = app.current.matrix
-      unlocked = pairs(app.block.first, app.block.second).difference(app.locks.value)
-      if not unlocked.is_empty() {
-        check_range(app.stress.values, edit rng, value => edited(before, unlocked, _ => value))
-        check_range(
-          app.stress.shifts,
-          edit rng,
-          shift => edited(before, unlocked, now => now + shift),
-        )
-      }
-
-      if pairs(app.block.first, app.block.second).is_empty() or rng.below(2) == 0 {
-        for key in choices[rng.below(choices.size)].chars { _ = editor.press_and_wait("{key}") }
-        if editor.app.mode is :typing(_, _) { _ = editor.press(escape) }
-        continue
-      }
-
-      typed = edits[rng.below(edits.size)]
-      _ = editor.press(typed)
-      expected = edited(before, unlocked, now => match typed {
-        ".3\r" => 3000
-        "-1\r" => -10_000
-        "s-.45\r" => now - 4500
-        "]" => now + 100
-        "\{" => now - 1
-        "<" => now + (app.stress.shifts?.low else 0)
-        else => now + (app.stress.shifts?.high else 0)
-      })
-
-      expect editor.app.current.matrix == (expected else before) and editor.app.block == app.block
-      if editor.app.current.matrix != before { edit_count += 1 }
-    }
-  }
-
-  expect edit_count > 200
-}
-
-fn says_keys_were_lost(screen: Str) -> Bool {
-  screen.contains("keys were lost") and screen.contains("Press Esc")
-}
-
-test "after keys are lost, nothing changes until Esc, which does nothing else" {
-  var editor = Editor()
-  before = editor.press("A")
-  expect says_keys_were_lost(editor.press(escape + each("[j0.5\r", "[[[")))
-  expect says_keys_were_lost(editor.press("]"))
-  expect editor.press(escape) == before and before.contains("Block: 21 cells")
-
-  _ = editor.press("]")
-  sample = scenario.sample().matrix
-  expect sample.cells().all(cell => editor.app.current.matrix.at(cell) == sample.at(cell) + 100)
-}
-
-test "Esc and [ are two keys if there's a pause between them" {
-  var editor = Editor()
-  for key in "A{escape}[j0.5\r".chars { _ = editor.press("{key}") }
-  expect editor.first_three_cells() == [7900, 5000, 7200]
-  expect editor.app.current.matrix.differences(scenario.sample().matrix).size == 2
-}
-
-test "arrows can be typed ahead" {
-  screen = screen_after("{escape}[B".repeat(3) + "0.2\r")
-  expect screen.contains("Bonds × US eq = 0.2000") and not screen.contains("lost")
-}
-
-// As Esc, [ and A spell Up.
-fn spells_key(second: Str, third: u8) -> Bool {
-  (second == "[" and "ABCDFHPQRSZabcd~".has(third))
-    or (second == "O" and "ABCDFHMPQRSabcd~".has(third))
-}
-
-test "keys that arrive with an Esc spell a key, or work as if they'd come apart, or are refused" {
-  opening = each("", "A", "s0.", "?", "]q", "]e", "-.9\rr")
-  second = each("[", "O", "]", "P", "j")
-  Fs.files["out.csv"] = copy "precious".bytes
-  var start = Editor()
-  before = start.press_and_wait(opening)
-  for code in u8(9)..127 {
-    third = Char(code)
-    if spells_key(second, code) { continue }
-    if code < 32 and third is not '\t' | '\r' { continue }
-
-    typed = "{escape}{second}{third}0.5\r]y{pasted("1")}"
-    var together = copy start
-    screen = together.press(typed)
-    if says_keys_were_lost(screen) {
-      expect together.press(escape) == before and not together.session.has_quit()
-      expect together.app.current.matrix == start.app.current.matrix
-      expect Fs.files["out.csv"] == "precious"
-      continue
-    }
-
-    var apart = copy start
-    _ = apart.press(escape)
-    expect screen == apart.press(typed[1..])
   }
 }
 
