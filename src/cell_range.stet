@@ -86,7 +86,7 @@ fn is_valid_with(matrix: Matrix, cell: Cell, value: Correlation) -> Bool {
 
 // The range that the cell would have if these were the only assets.
 pub fn permitted_among(matrix: Matrix, cell: Cell, assets: [Size]) -> Values? {
-  permitted(matrix.block(cell_first(cell, assets)), Cell { row: 1, column: 0 })
+  permitted(matrix.submatrix(cell_first(cell, assets)), Cell { row: 1, column: 0 })
 }
 
 fn cell_first(cell: Cell, assets: [Size]) -> List<Size> {
@@ -154,7 +154,7 @@ fn exact(matrix: Matrix, cell: Cell) -> Range? {
   claim is_exact(result, matrix, cell)
 
   order = cell_first(cell, matrix.assets())
-  reordered = matrix.block(order)
+  reordered = matrix.submatrix(order)
   spec places = order.map(asset => Int(asset))
   prove every asset in 0..matrix.size() { places.has(asset) } by { prove order.has(asset) }
   prove every value: Correlation {

@@ -2,12 +2,12 @@
 import ./floats { dot }
 import ./matrix { Matrix }
 
-// The factor of the block of `assets`, with `shift` added to its diagonal.
+// The factor of the submatrix of `assets`, with `shift` added to its diagonal.
 pub type Factor { assets: List<Size> = [], pub readonly rows: List<List<F64>> = [], shift: F64 }
 
 // A shift that's several times larger than anything that rounding can do to an eigenvalue. So if
-// there's no factor after adding it, the block is impossible, and if there's still one after
-// subtracting it, the block is valid.
+// there's no factor after adding it, the submatrix is impossible, and if there's still one after
+// subtracting it, the submatrix is valid.
 pub fn slack(size: Size) -> F64 { 4.0 * F64(size + 2).powi(2) * F64.epsilon() }
 
 // A smaller shift, which is enough for `certificate` in practice. An answer that rests on it has to
@@ -16,8 +16,8 @@ pub fn margin(size: Size) -> F64 { 32.0 * F64(size + 2) * F64.epsilon() }
 
 const inverse_iterations = 5
 
-// Returns none unless every eigenvalue of the shifted block is above 0. Each asset in `raised` has
-// 1 more on the diagonal.
+// Returns none unless every eigenvalue of the shifted submatrix is above 0. Each asset in `raised`
+// has 1 more on the diagonal.
 pub fn factor(matrix: Matrix, assets: [Size], shift: F64, raised: [Size] = []) -> Factor? {
   lower = leading(matrix, assets, shift, raised)
   if lower.size() == assets.size { lower } else { none }

@@ -5,7 +5,7 @@ import ./matrix { Cell, Matrix }
 import ./validity
 import ./variance { is_possible, is_possible_among, triangle }
 
-// The block of these assets is impossible, and it wouldn't be if any one of them were left out.
+// The correlations among these assets are impossible, and wouldn't be if any one were left out.
 pub data Conflict { assets: List<Size> }
 
 pub fn Conflict.cells(self) -> List<Cell> {
@@ -58,21 +58,26 @@ fn is_valid_among(matrix: Matrix, assets: [Size]) -> Bool {
   claim if is_possible(matrix) { result }
   claim if result and every asset in 0..matrix.size() { assets.has(asset) } { is_possible(matrix) }
 
-  block = matrix.block(assets)
+  submatrix = matrix.submatrix(assets)
   spec places = assets.map(asset => Int(asset))
   proof variance.equals_are_semidefinite(
-    triangle(block),
+    triangle(submatrix),
     variance.picked(triangle(matrix), assets),
     assets.size,
   )
-  proof variance.block_is_semidefinite(triangle(block), triangle(matrix), matrix.size(), places)
+  proof variance.submatrix_is_semidefinite(
+    triangle(submatrix),
+    triangle(matrix),
+    matrix.size(),
+    places,
+  )
   prove if every asset in 0..matrix.size() { assets.has(asset) } {
-    is_possible(block) == is_possible(matrix)
+    is_possible(submatrix) == is_possible(matrix)
   } by {
-    variance.order_is_ignored(triangle(block), triangle(matrix), matrix.size(), places)
+    variance.order_is_ignored(triangle(submatrix), triangle(matrix), matrix.size(), places)
   }
 
-  validity.is_valid(block)
+  validity.is_valid(submatrix)
 }
 
 type Triple { conflict: Conflict, determinant: Int }
@@ -116,7 +121,7 @@ fn worst_triple(rows: [List<correlation.Correlation>], a: Size, b: Size) -> Trip
 // Cuts an impossible set of assets down until it has none to spare. It favors those that weigh most
 // in the portfolio with the most negative variance.
 fn shrink(matrix: Matrix, assets: [Size]) -> Conflict {
-  weights = validity.check(matrix.block(assets)).smallest.vector
+  weights = validity.check(matrix.submatrix(assets)).smallest.vector
   ranked =
     List.filled_by(assets.size, at => at).sorted_by(at => -weights[at].abs()).map(at => assets[at])
 

@@ -57,7 +57,7 @@ test "a large matrix that's one last place outside the edge has a group, with no
     expect found.is_empty() == (elimination.eliminate(matrix, 0) is not none)
     group = found.first() else continue
     for spare in group.assets {
-      expect validity.is_valid(matrix.block(group.assets.filter(asset => asset != spare)))
+      expect validity.is_valid(matrix.submatrix(group.assets.filter(asset => asset != spare)))
     }
   }
 }

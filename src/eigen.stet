@@ -94,7 +94,7 @@ fn Tridiagonal.diagonalize(edit self) {
 
 // Shrinks `beside[first]`, by rotating each pair of neighbors from `last` up to `first`.
 fn Tridiagonal.sweep(edit self, first: Size, last: Size) {
-  // Wilkinson's shift is the eigenvalue of the first 2 by 2 block that's nearer to its corner.
+  // Wilkinson's shift is the eigenvalue of the first 2 by 2 submatrix that's nearer to its corner.
   gap = (@diagonal[first + 1] - @diagonal[first]) / (2.0 * @beside[first])
   root = if gap < 0.0 { -gap.hypot(1.0) } else { gap.hypot(1.0) }
   shift = @diagonal[first] - @beside[first] / (gap + root)

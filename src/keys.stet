@@ -141,7 +141,7 @@ fn browse(edit app: App, key: Key) {
     :char('u') => app.undo()
     :char('U') => app.redo()
     :char('?') => app.show_help()
-    :char('r') => app.start_repair(:block)
+    :char('r') => app.start_repair(:conflicts)
     :char('e') => app.export()
     :char('q') => if app.has_unexported_changes() { app.ask_before_quitting() } else { ui.quit() }
     else => move_cursor(edit app, key)

@@ -68,7 +68,7 @@ pub fn Matrix.differences(self, other: Matrix) -> List<Cell> {
 }
 
 // The correlations among these assets, in this order.
-pub fn Matrix.block(self, assets: [Size]) -> Matrix {
+pub fn Matrix.submatrix(self, assets: [Size]) -> Matrix {
   require assets.all(asset => asset < @size())
   claim result.size() == assets.size
   claim every a in 0..assets.size, b in 0..assets.size {

@@ -30,7 +30,7 @@ pub data Problem { target: Square, is_fixed: List<List<Bool>> }
 type Point { guess: Square, pairs: List<Eigenpair>, lifted: Square, error: Square }
 
 // It's stuck if the fixed entries don't allow the floor, or no step helps. If many eigenvalues of
-// the answer are on the floor, as with a large fixed block, it comes near quickly but may never
+// the answer are on the floor, as with a large locked block, it comes near quickly but may never
 // settle. It's then crawling, with cheaper steps, and the caller has to say when that's near
 // enough.
 pub type Progress = moving | crawling | settled | stuck
@@ -129,18 +129,19 @@ fn Problem.fixed_part(self, matrix: Square) -> Square {
   })
 }
 
-// No answer has more margin than a block whose entries are all fixed. If that's only just short,
-// `is_hopeless` would take very many steps to tell. This looks at one such block, a large one.
+// No answer has more margin than a submatrix whose entries are all fixed. If that's only just
+// short, `is_hopeless` would take very many steps to tell. This looks at one such submatrix, a
+// large one.
 fn Problem.has_room(self, margin: F64) -> Bool {
   rows = List.filled_by(@target.size, row => row)
-  var block = List<Size>(), lower = Factor.new(0.0)
+  var chosen = List<Size>(), lower = Factor.new(0.0)
   for row in rows.sorted_by(at => @is_fixed[at].count(is_fixed => not is_fixed)) {
-    if not block.all(column => @is_fixed[row][column]) { continue }
-    loadings = lower.solve(block.map(column => @target[row][column]))
+    if not chosen.all(column => @is_fixed[row][column]) { continue }
+    loadings = lower.solve(chosen.map(column => @target[row][column]))
     variance = @target[row][row] - margin + min_tolerance - dot(loadings, loadings)
     if not variance > 0.0 { return false }
     lower.add(row, loadings, variance)
-    block.push(row)
+    chosen.push(row)
   }
 
   true

@@ -33,7 +33,7 @@ test "it settles when a fixed entry leaves very little room" {
   expect solve(samples.triple(9999, 8000, -2000), [(0, 1)]) == (:settled, "1.000 0.306 0.292")
 }
 
-test "it gives up at once if a fixed block is just short of the margin, and not if it just has it" {
+test "it gives up at once if a fixed submatrix is just short of the margin, and not if it just has it" {
   // The first two of many assets are fixed at 0.99, so they have an eigenvalue of 0.01.
   target = floats.of_matrix(Matrix.filled_by(60, (row, _) => if row == 1 { 9900 } else { -500 }))
   is_fixed = List.filled_by(60, a => List.filled_by(60, b => a == b or a + b == 1))

@@ -15,7 +15,7 @@ import ./variance { is_possible, value_at }
 // Which of the unlocked cells a repair may change. A slow attempt is given less patience if there's
 // a wider scope to try.
 pub table Scope | description: Str                  | patience: Size {
-  block         | "within the conflicts"            | 12
+  conflicts     | "within the conflicts"            | 12
   rows          | "in the conflicting assets' rows" | 12
   whole         | "anywhere in the matrix"          | 60
 }
@@ -25,7 +25,7 @@ pub fn Scope.wider(self) -> Scope? { Scope.all.get(Int(self) + 1) }
 pub fn Scope.covers(self, original: Assessment, cell: Cell) -> Bool {
   assets = original.conflicting_assets
   match self {
-    :block => original.conflict_at(cell) is not none
+    :conflicts => original.conflict_at(cell) is not none
     :rows => assets.has(cell.row) or assets.has(cell.column)
     :whole => true
   }

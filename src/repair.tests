@@ -4,7 +4,7 @@ import ./model
 import ./samples
 import ./twins
 
-fn search(matrix: Matrix, locks: [Cell], scope: Scope = :block, places: Places = 4) -> Repair? {
+fn search(matrix: Matrix, locks: [Cell], scope: Scope = :conflicts, places: Places = 4) -> Repair? {
   var running = Search(Frozen.of(Assessment(matrix)), Frozen.of(Set.of(locks)), scope, places)
   loop {
     match running.step() {
@@ -15,7 +15,7 @@ fn search(matrix: Matrix, locks: [Cell], scope: Scope = :block, places: Places =
   }
 }
 
-fn repaired(matrix: Matrix, locks: [Cell], scope: Scope = :block) -> Repair {
+fn repaired(matrix: Matrix, locks: [Cell], scope: Scope = :conflicts) -> Repair {
   search(matrix, locks, scope) else panic("no repair was found")
 }
 
@@ -50,21 +50,21 @@ test "a repair is found if the locked cells come from a valid matrix with room t
   }
 }
 
-test "it changes only the block if that's enough, and no more than it has to" {
+test "it changes only the conflict's cells if that's enough, and no more than it has to" {
   matrix = Matrix.from_rows([[], [9000], [9000, 0], [1000, 1000, 1000]])
   repair = repaired(matrix, [cell(1, 0), cell(2, 0)])
-  expect repair.scope == :block and matrix.differences(repair.matrix) == [cell(2, 1)]
+  expect repair.scope == :conflicts and matrix.differences(repair.matrix) == [cell(2, 1)]
   expect 6200 < repair.matrix.get(2, 1) <= 6205
 }
 
-test "it goes on to the rows if the block isn't enough" {
+test "it goes on to the rows if the conflict's cells aren't enough" {
   matrix = samples.uniform(6, 8000).with_value(cell(1, 0), -5000)
   repair = repaired(matrix, [cell(1, 0)])
   expect repair.scope == :rows
   expect matrix.differences(repair.matrix).all(changed => changed.column <= 2)
 }
 
-test "it goes on to the rows if twins disagree about an asset outside the block" {
+test "it goes on to the rows if twins disagree about an asset outside the conflict" {
   matrix = Matrix.from_rows([[], [10_000], [1000, 6000], [0, 4000, 1000]])
   repair = repaired(matrix, [cell(1, 0)])
   expect repair.scope == :rows
@@ -79,7 +79,7 @@ test "a correlation can be locked at 1 or -1, or very near" {
 
 test "each twin's cells count toward the change" {
   // By hand, 6 (0.9 - x)² + (y + 0.5)² is least along the edge y = 2x² - 1 at 0.6908 and -0.0456.
-  matrix = samples.triple(9000, 9000, -5000).block([0, 0, 0, 1, 2])
+  matrix = samples.triple(9000, 9000, -5000).submatrix([0, 0, 0, 1, 2])
   found = repaired(matrix, [cell(1, 0), cell(2, 0)], :whole).matrix
   expect (found.get(3, 0) - 6908).abs() <= 2 and (found.get(4, 3) + 456).abs() <= 2
 }
@@ -94,7 +94,7 @@ test "none is found if the locked cells are impossible" {
   expect search(samples.uniform(3, -6000), [cell(1, 0), cell(2, 0), cell(2, 1)]) is none
   expect search(samples.triple(10_000, 100, 101), [cell(1, 0), cell(2, 0), cell(2, 1)]) is none
 
-  // No three of these are a block, but they go round in a ring that can't close.
+  // No three of these are all locked together, but they go round in a ring that can't close.
   ring = Matrix.from_rows([[], [9000], [0, 9000], [-9000, 0, 9000]])
   expect search(ring, [cell(1, 0), cell(2, 1), cell(3, 2), cell(3, 0)]) is none
 }
@@ -105,7 +105,7 @@ test "a matrix that rounding has made invalid is barely changed" {
   expect matrix.cells().all(pair => (repair.matrix.at(pair) - matrix.at(pair)).abs() <= 10)
 }
 
-test "a locked block can be one last place inside the edge" {
+test "three locked cells can be one last place inside the edge" {
   // With 0.9 and 0.9, the edge is at 0.62.
   matrix = samples.from_factors(12, 20, u64(each(0..6)))
     .with_value(cell(1, 0), 9000)

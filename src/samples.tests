@@ -84,7 +84,7 @@ pub fn large_singular(kind: Singular, size: Size, seed: u64) -> Matrix {
         market.get(row, column)
       }
     })
-    :twins_in_market => market.block(List.filled_by(size, at => at % (size * 2 / 3)))
+    :twins_in_market => market.submatrix(List.filled_by(size, at => at % (size * 2 / 3)))
     :all_equal => uniform(size, -one / (size - 1))
     :two_factors => {
       loads = List.filled_by(size, _ => unit_vectors[rng.below(unit_vectors.size)])
@@ -94,7 +94,7 @@ pub fn large_singular(kind: Singular, size: Size, seed: u64) -> Matrix {
 
   var order = matrix.assets()
   rng.shuffle(edit order)
-  matrix.block(order)
+  matrix.submatrix(order)
 }
 
 // A market whose smallest eigenvalue is very near 0, and isn't 0. Its first `links` assets are a
@@ -125,7 +125,7 @@ pub fn near_edge(size: Size, links: Size, is_valid: Bool, seed: u64) -> Matrix {
 pub fn shuffled(matrix: Matrix, seed: u64) -> Matrix {
   var rng = random.new(seed), order = matrix.assets()
   rng.shuffle(edit order)
-  matrix.block(order)
+  matrix.submatrix(order)
 }
 
 // Assets in a line, such as futures by expiry, whose correlation depends on how far apart they are.

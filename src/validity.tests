@@ -38,7 +38,7 @@ test "wrong eigenvalues can't change the verdict" (seed: u64, other_seed: u64) {
 test "a large matrix is settled without elimination, even if it has twins" {
   matrix = samples.from_factors(80, 100, 1)
   expect certificate.shows_definite(matrix, eigen.decompose(floats.of_matrix(matrix)))
-  expect judge_by_factors(matrix.block(List.filled_by(90, at => at % 80))) == :singular
+  expect judge_by_factors(matrix.submatrix(List.filled_by(90, at => at % 80))) == :singular
 
   rounded = samples.from_factors(80, 70, 1)
   expect certificate.shows_impossible(rounded, check(rounded).smallest.vector)
@@ -59,7 +59,7 @@ test "a matrix that's a hair inside or outside the edge is settled without elimi
   for seed in u64(0)..3 {
     var matrix = samples.shuffled(samples.near_edge(30, links, is_possible, seed), seed)
     if has_twins {
-      matrix = matrix.block(List.filled_by(32, at => max(at - 2, 0)))
+      matrix = matrix.submatrix(List.filled_by(32, at => max(at - 2, 0)))
     }
 
     valid: Verdict = if has_twins { :singular } else { :definite }
@@ -68,7 +68,7 @@ test "a matrix that's a hair inside or outside the edge is settled without elimi
   }
 }
 
-test "a portfolio that's only riskless within its own block doesn't make a matrix pass" {
+test "a portfolio that's only riskless among its own assets doesn't make a matrix pass" {
   matrix = samples.uniform(3, -5000)
   spoiled = Matrix.from_rows([[], [-5000], [-5000, -5000], [1, 0, 0]])
   expect has_factor(matrix, [riskless.Riskless { asset: 2, weights: [1, 1, 1] }])

@@ -89,14 +89,14 @@ pub proof fn is_within_root(x: Int, root: Int, square: Int) {
 }
 
 // Whether asset i of `a` is asset `assets[i]` of `b`, which has `size` assets.
-pub spec fn is_block(a: [List<Int>], b: [List<Int>], size: Int, assets: [Int]) -> Bool {
+pub spec fn is_submatrix(a: [List<Int>], b: [List<Int>], size: Int, assets: [Int]) -> Bool {
   every i in 0..assets.size { 0 <= assets[i] < size } and every i in 0..assets.size, j in 0..=i {
     entry(a, i, j) == mirrored(b, assets[i], assets[j])
   }
 }
 
-pub proof fn block_is_semidefinite(a: [List<Int>], b: [List<Int>], size: Int, assets: [Int]) {
-  require is_block(a, b, size, assets)
+pub proof fn submatrix_is_semidefinite(a: [List<Int>], b: [List<Int>], size: Int, assets: [Int]) {
+  require is_submatrix(a, b, size, assets)
   claim if is_semidefinite(b, size) { is_semidefinite(a, assets.size) }
 
   signs = assets.map(_ => 1)
@@ -104,12 +104,12 @@ pub proof fn block_is_semidefinite(a: [List<Int>], b: [List<Int>], size: Int, as
 }
 
 pub proof fn order_is_ignored(a: [List<Int>], b: [List<Int>], size: Int, order: [Int]) {
-  require size >= 0, is_block(a, b, size, order), every asset in 0..size { order.has(asset) }
+  require size >= 0, is_submatrix(a, b, size, order), every asset in 0..size { order.has(asset) }
   claim is_semidefinite(a, order.size) == is_semidefinite(b, size)
 
   places = range_list(0, size).map(asset => order.find(asset) else 0)
 
-  block_is_semidefinite(b, a, order.size, places)
+  submatrix_is_semidefinite(b, a, order.size, places)
 }
 
 // Moving an entry's two assets to the front doesn't change what can be added to it.
@@ -120,7 +120,9 @@ pub proof fn moving_keeps_bumps(
   order: [Int],
   extra: Int,
 ) {
-  require order.size >= 2, is_block(a, b, size, order), every asset in 0..size { order.has(asset) }
+  require order.size >= 2,
+    is_submatrix(a, b, size, order),
+    every asset in 0..size { order.has(asset) }
   require order[1] < order[0],
     every i in 2..order.size { order[i] != order[0] and order[i] != order[1] }
   claim is_semidefinite(bumped(a, 1, 0, extra, order.size), order.size)

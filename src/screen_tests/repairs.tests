@@ -57,8 +57,8 @@ test "q cancels a preview, and doesn't quit" {
 }
 
 test "it says so when there's no repair, and changes nothing" {
-  var block = Editor(uncorrelated(3))
-  expect block.press_and_wait(".9\r j.9\r l r").contains("every cell of group 1 is locked")
+  var trio = Editor(uncorrelated(3))
+  expect trio.press_and_wait(".9\r j.9\r l r").contains("every cell of group 1 is locked")
 
   var ring = Editor(uncorrelated(4))
   _ = ring.press(".9\r jl.9\r jl.9\r hh-.9\r ")
