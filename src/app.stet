@@ -111,7 +111,7 @@ pub fn App.new(
   take portfolio: Portfolio,
   take sectors: Sectors,
   take out: Path,
-  places: Places = correlation.places,
+  places: Places = correlation.shown_places,
 ) -> App {
   opened = Frozen.of(Assessment(scenario.matrix))
   cursor = Position { row: min(1, scenario.names.size - 1), column: 0 }
@@ -512,23 +512,25 @@ pub fn App.export(edit self, is_confirmed: Bool = false) {
     return
   }
 
-  places = @places.with_noun("place", "places")
+  precision = @places.with_noun("place", "places")
   match outcome {
     :saved(verdict) => {
       @exported = @current
       done = "Exported to {@out.display()}"
 
       // With fewer places, the verdict on the screen isn't the file's.
-      @notice = if @places == correlation.places {
+      @notice = if @places == correlation.shown_places {
         :info("{done}.")
       } else if verdict is :singular {
-        :warning("{done}, with {places} saved. The file is singular, so it has no Cholesky factor.")
+        :warning(
+          "{done}, with {precision} saved. The file is singular, so it has no Cholesky factor."
+        )
       } else {
-        :info("{done}, with {places} saved.")
+        :info("{done}, with {precision} saved.")
       }
     }
     :invalid => @notice = :warning(
-      "Not exported: your matrix is valid, but wouldn't be once rounded to {places}. "
+      "Not exported: your matrix is valid, but wouldn't be once rounded to {precision}. "
         + "Press r to look for a nearby one that would."
     )
     :already_exists => @mode = :confirming_replace

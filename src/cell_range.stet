@@ -155,8 +155,8 @@ fn exact(matrix: Matrix, cell: Cell) -> Range? {
 
   order = cell_first(cell, matrix.assets())
   reordered = matrix.submatrix(order)
-  spec places = order.map(asset => Int(asset))
-  prove every asset in 0..matrix.size() { places.has(asset) } by { prove order.has(asset) }
+  spec positions = order.map(asset => Int(asset))
+  prove every asset in 0..matrix.size() { positions.has(asset) } by { prove order.has(asset) }
   prove every value: Correlation {
     is_possible_with(matrix, cell, value) == elimination.allows(reordered, value - matrix.at(cell))
   } by {
@@ -164,7 +164,7 @@ fn exact(matrix: Matrix, cell: Cell) -> Range? {
       triangle(reordered),
       triangle(matrix),
       matrix.size(),
-      places,
+      positions,
       value - matrix.at(cell),
     )
   }

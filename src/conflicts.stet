@@ -59,7 +59,7 @@ fn is_valid_among(matrix: Matrix, assets: [Size]) -> Bool {
   claim if result and every asset in 0..matrix.size() { assets.has(asset) } { is_possible(matrix) }
 
   submatrix = matrix.submatrix(assets)
-  spec places = assets.map(asset => Int(asset))
+  spec positions = assets.map(asset => Int(asset))
   proof variance.equals_are_semidefinite(
     triangle(submatrix),
     variance.picked(triangle(matrix), assets),
@@ -69,12 +69,12 @@ fn is_valid_among(matrix: Matrix, assets: [Size]) -> Bool {
     triangle(submatrix),
     triangle(matrix),
     matrix.size(),
-    places,
+    positions,
   )
   prove if every asset in 0..matrix.size() { assets.has(asset) } {
     is_possible(submatrix) == is_possible(matrix)
   } by {
-    variance.order_is_ignored(triangle(submatrix), triangle(matrix), matrix.size(), places)
+    variance.order_is_ignored(triangle(submatrix), triangle(matrix), matrix.size(), positions)
   }
 
   validity.is_valid(submatrix)

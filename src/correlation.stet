@@ -2,10 +2,11 @@
 import decimal
 import ./file_format { digits }
 
-pub const places = 4
+// How many decimal places the editor keeps and shows.
+pub const shown_places = 4
 
-// How many places an export has.
-pub type Places = Int where 1 <= it <= places, "must be 1, 2, 3 or 4"
+// How many an export has.
+pub type Places = Int where 1 <= it <= shown_places, "must be 1, 2, 3 or 4"
 
 // A correlation of 1, in units of the last place.
 pub const one = 10_000
@@ -41,8 +42,8 @@ fn read_amount(text: Str) -> Reading? {
   (digits, exponent) = written.significant()
   if digits.is_empty() { return Reading { value: 0, is_rounded: false } }
 
-  kept_digits = digits.size + exponent + places
-  if kept_digits > places + 1 { return none }
+  kept_digits = digits.size + exponent + shown_places
+  if kept_digits > shown_places + 1 { return none }
 
   var units = 0
   for at in 0..kept_digits { units = units * 10 + digit_at(digits, at) }
@@ -61,7 +62,7 @@ fn digit_at(digits: Str, at: Int) -> Int {
 pub fn text(value: Int) -> Text {
   claim result == fixed_point_text(value, 4)
 
-  decimal.text(value, places)
+  decimal.text(value, shown_places)
 }
 
 // Returns the nearest correlation that has only `kept` places. A tie goes away from zero.
@@ -87,4 +88,4 @@ fn rounded_units(value: Correlation, kept: Places) -> Int {
   value.mul_div(1, last_place(kept), :half_up) else panic("a quotient is no larger than the value")
 }
 
-pub fn last_place(kept: Places) -> Int { 10.pow(places - kept) }
+pub fn last_place(kept: Places) -> Int { 10.pow(shown_places - kept) }

@@ -39,12 +39,12 @@ claim never uses files except [io.read_text, keys.handle]
 
 // Edits a correlation matrix. With no MATRIX and no --assets, it opens a sample.
 data Options {
-  matrix: cli.File?,                    // a CSV file, with names along the top and down the side
-  assets: Text?,                        // start with these assets uncorrelated, as in A,B,C
-  portfolio: cli.File?,                 // a CSV file of asset,weight,volatility
-  sectors: cli.File?,                   // a CSV file of asset,sector
-  out: cli.File?,                       // where to export, which is scenario.csv by default
-  places: Places = correlation.places,  // export N decimal places, from 1 to 4
+  matrix: cli.File?,  // a CSV file, with names along the top and down the side
+  assets: Text?,  // start with these assets uncorrelated, as in A,B,C
+  portfolio: cli.File?,  // a CSV file of asset,weight,volatility
+  sectors: cli.File?,  // a CSV file of asset,sector
+  out: cli.File?,  // where to export, which is scenario.csv by default
+  places: Places = correlation.shown_places,  // export N decimal places, from 1 to 4
 } where matrix is none or assets is none, "give MATRIX or --assets, but not both"
 
 Options is cli.Cli {
@@ -100,8 +100,8 @@ fn start(options: Options) -> App {
   )
   if loaded.rounded_pairs > 0 {
     count = loaded.rounded_pairs.with_noun("correlation", "correlations")
-    use = if options.places < correlation.places { "shown" } else { "saved" }
-    app.notice = :info("Rounded {count} to the {correlation.places} places that are {use}.")
+    use = if options.places < correlation.shown_places { "shown" } else { "saved" }
+    app.notice = :info("Rounded {count} to the {correlation.shown_places} places that are {use}.")
   }
 
   app

@@ -3,7 +3,7 @@
 import ./correlation { Correlation, Places, one }
 import ./file_format
 
-// A pair of different assets, which stands for both of its places in the matrix.
+// A pair of different assets, which stands for both of its entries in the matrix.
 pub data Cell { row: Size, column: Size } where column < row
 
 // Returns none on the diagonal.

@@ -101,7 +101,7 @@ fn read_pair(names: [Text], body: [List<Text>], row: Size, column: Size) -> Read
   (lower else upper) else fail BadFile { message: "{names[row]} and {names[column]} have no value" }
 }
 
-pub fn encode(saved: Scenario, places: Places = correlation.places) -> Text {
+pub fn encode(saved: Scenario, places: Places = correlation.shown_places) -> Text {
   claim result == file_bytes(saved.names, saved.matrix, places)
 
   var out = ""

@@ -2,7 +2,7 @@
 // fixed entries and have no eigenvalue below a floor.
 //
 // Lifting the low eigenvalues of the target would give the nearest such matrix, but would move the
-// fixed entries. So this looks for other values to put in their places, from which lifting moves
+// fixed entries. So this looks for other values to stand in for them, from which lifting moves
 // them to just where they should be. It's Newton's method on the dual problem (Qi and Sun, 2006).
 import ./cholesky { Factor }
 import ./eigen { Eigenpair }

@@ -76,7 +76,7 @@ pub fn Search.new(
   take original: Frozen<Assessment>,
   take locks: Frozen<Set<Cell>>,
   scope: Scope,
-  places: Places = correlation.places,
+  places: Places = correlation.shown_places,
 ) -> Search {
   attempt = start(original.value, locks.value, scope, places, :margin)
   Search { original, locks, scope, places, attempt }
@@ -112,7 +112,7 @@ pub fn Search.step(edit self) -> Outcome {
   claim if result is :found(repair) { keeps_to_scope(repair.matrix, @original.value, repair.scope) }
 
   @steps += 1
-  outcome = if @places == correlation.places {
+  outcome = if @places == correlation.shown_places {
     plain_repair.step(edit @attempt)
   } else {
     rounding_repair.step(edit @attempt, @original.matrix, @locks.value, @places)
@@ -145,5 +145,5 @@ fn passes(proposed: Matrix, original: Assessment, locks: Set<Cell>, scope: Scope
 pub fn survives_rounding(valid: Matrix, places: Places) -> Bool {
   claim if is_possible(valid) { result == is_possible(valid.rounded(places)) }
 
-  places == correlation.places or validity.is_valid(valid.rounded(places))
+  places == correlation.shown_places or validity.is_valid(valid.rounded(places))
 }

@@ -107,9 +107,9 @@ pub proof fn order_is_ignored(a: [List<Int>], b: [List<Int>], size: Int, order: 
   require size >= 0, is_submatrix(a, b, size, order), every asset in 0..size { order.has(asset) }
   claim is_semidefinite(a, order.size) == is_semidefinite(b, size)
 
-  places = range_list(0, size).map(asset => order.find(asset) else 0)
+  positions = range_list(0, size).map(asset => order.find(asset) else 0)
 
-  submatrix_is_semidefinite(b, a, order.size, places)
+  submatrix_is_semidefinite(b, a, order.size, positions)
 }
 
 // Moving an entry's two assets to the front doesn't change what can be added to it.
