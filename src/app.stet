@@ -235,12 +235,7 @@ fn App.version(self) -> Version {
 }
 
 // A search or a preview would be for the old matrix, so this ends it.
-fn App.show_matrix(
-  edit self,
-  take matrix: Matrix,
-  take locks: Frozen<Set<Cell>>,
-  cursor: Position,
-) {
+fn App.switch_to(edit self, take matrix: Matrix, take locks: Frozen<Set<Cell>>, cursor: Position) {
   claim @current.matrix == old matrix and @mode is :browsing and identical(@locks, old locks)
 
   (@locks, @cursor, @mode) = (locks, cursor, :browsing)
@@ -257,7 +252,7 @@ fn App.set(edit self, cell: Cell, value: Correlation) {
 fn App.replace_matrix(edit self, take matrix: Matrix) {
   if matrix == @current.matrix { return }
   @history.record(@version())
-  @show_matrix(matrix, @locks, @cursor)
+  @switch_to(matrix, @locks, @cursor)
 }
 
 // Makes the change in all of its cells, or in none if one would go past 1 or -1.
@@ -326,17 +321,17 @@ fn App.restore(edit self, version: Frozen<Version>?, action: Str) {
     return
   }
 
-  @show_matrix(restored.matrix, restored.locks, restored.cursor)
+  @switch_to(restored.matrix, restored.locks, restored.cursor)
 }
 
 // Leaves a question, a search, a preview or a value that's being typed.
 pub fn App.cancel(edit self) { @mode = :browsing }
 
-pub fn App.show_help(edit self) { @mode = :showing_help }
+pub fn App.open_help(edit self) { @mode = :showing_help }
 pub fn App.ask_before_quitting(edit self) { @mode = :confirming_quit }
 
 // `text` is all that has been typed so far.
-pub fn App.show_typed(edit self, kind: Kind, text: Str) {
+pub fn App.set_typed(edit self, kind: Kind, text: Str) {
   if @editable_cells() is not none { @mode = :typing(kind, text) }
 }
 
@@ -472,7 +467,7 @@ pub fn App.accept_repair(edit self) {
 
   :previewing(preview) = copy @mode else return
   @history.record(@version())
-  @show_matrix(preview.repair.matrix, @locks, @cursor)
+  @switch_to(preview.repair.matrix, @locks, @cursor)
   @notice = :info("Changed {preview.changes.size.with_noun("cell", "cells")}. u undoes it.")
 }
 

@@ -75,8 +75,8 @@ pub fn handle(edit app: App, event: Event) -> Bool {
   }
 
   if event is :paste(pasted) {
-    if app.mode is :browsing { app.show_typed(:value, "") }
-    if app.mode is :typing(kind, text) { app.show_typed(kind, text + pasted.trim()) }
+    if app.mode is :browsing { app.set_typed(:value, "") }
+    if app.mode is :typing(kind, text) { app.set_typed(kind, text + pasted.trim()) }
     return true
   }
 
@@ -121,9 +121,9 @@ spec fn is_export_of(app: App, path: Path, bytes: [u8]) -> Bool {
 
 fn browse(edit app: App, key: Key) {
   match key {
-    :char(first) if begins_value(first) => app.show_typed(:value, "{first}")
-    :enter => app.show_typed(:value, "")
-    :char('s') => app.show_typed(:shift, "")
+    :char(first) if begins_value(first) => app.set_typed(:value, "{first}")
+    :enter => app.set_typed(:value, "")
+    :char('s') => app.set_typed(:shift, "")
     :char('[') => app.nudge(-coarse_step)
     :char(']') => app.nudge(coarse_step)
     :char('{') => app.nudge(-fine_step)
@@ -140,7 +140,7 @@ fn browse(edit app: App, key: Key) {
     :char(' ') => app.toggle_lock()
     :char('u') => app.undo()
     :char('U') => app.redo()
-    :char('?') => app.show_help()
+    :char('?') => app.open_help()
     :char('r') => app.start_repair(:conflicts)
     :char('e') => app.export()
     :char('q') => if app.has_unexported_changes() { app.ask_before_quitting() } else { ui.quit() }
@@ -181,8 +181,8 @@ fn move_cursor(edit app: App, key: Key) {
 
 fn type_amount(edit app: App, kind: Kind, text: Str, key: Key) {
   match key {
-    :char(next) => app.show_typed(kind, "{text}{next}")
-    :backspace => app.show_typed(kind, text.first_bytes(max(text.size - 1, 0)))
+    :char(next) => app.set_typed(kind, "{text}{next}")
+    :backspace => app.set_typed(kind, text.first_bytes(max(text.size - 1, 0)))
     :enter => app.enter(kind, text)
     :escape => app.cancel()
     else => {}
