@@ -19,7 +19,7 @@ pub type Assessment {
 pub fn Assessment.new(take matrix: Matrix) -> Assessment {
   claim result.matrix == old matrix
 
-  check = validity.check(matrix)
+  check = validity.verdict_with_eigenvalue(matrix)
   found: List<Conflict> = if check.verdict.is_valid { [] } else { conflicts.find(matrix) }
   var conflict_by_cell = Map<Cell, Size>()
   for at, conflict in found {

@@ -102,7 +102,7 @@ test "floats find the ends for a large matrix at the edge, so that fractions are
     expect range == permitted(matrix, change)
     ends = range else continue
     for amount in [ends.low, ends.high] {
-      expect validity.judge_by_factors(change.applied(matrix, amount))?.is_valid == true
+      expect validity.verdict_if_quick(change.applied(matrix, amount))?.is_valid == true
     }
   }
 }

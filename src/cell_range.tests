@@ -65,8 +65,8 @@ test "the probes find the exact range of a large matrix, so that fractions aren'
     for at, cell in matrix.cells() {
       if at % 7 != 0 { continue }
       if outer_bounds(matrix, cell) is some(bounds) {
-        expect validity.judge_by_factors(matrix.with_value(cell, bounds.low))?.is_valid == true
-        expect validity.judge_by_factors(matrix.with_value(cell, bounds.high))?.is_valid == true
+        expect validity.verdict_if_quick(matrix.with_value(cell, bounds.low))?.is_valid == true
+        expect validity.verdict_if_quick(matrix.with_value(cell, bounds.high))?.is_valid == true
       }
     }
   }
@@ -90,7 +90,7 @@ test "the probes find the exact range of a matrix that's a hair from the edge" {
     expect tightest(matrix, cell) == range and permitted(matrix, cell) == range
     ends = range else continue
     for end in [ends.low, ends.high] {
-      expect validity.judge_by_factors(matrix.with_value(cell, end))?.is_valid == true
+      expect validity.verdict_if_quick(matrix.with_value(cell, end))?.is_valid == true
     }
   }
 }

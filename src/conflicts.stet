@@ -121,7 +121,7 @@ fn worst_triple(rows: [List<correlation.Correlation>], a: Size, b: Size) -> Trip
 // Cuts an impossible set of assets down until it has none to spare. It favors those that weigh most
 // in the portfolio with the most negative variance.
 fn shrink(matrix: Matrix, assets: [Size]) -> Conflict {
-  weights = validity.check(matrix.submatrix(assets)).smallest.vector
+  weights = validity.verdict_with_eigenvalue(matrix.submatrix(assets)).smallest.vector
   ranked =
     List.filled_by(assets.size, at => at).sorted_by(at => -weights[at].abs()).map(at => assets[at])
 

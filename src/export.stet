@@ -22,7 +22,7 @@ pub fn save(path: Path, exported: Scenario, places: Places, may_replace: Bool) -
   loaded = matrix_file.decode(text) catch _ { panic("an export can be read back") }
   rounded = Scenario { names: exported.names, matrix: exported.matrix.rounded(places) }
   if loaded.scenario != rounded { panic("an export reads back as it was rounded") }
-  verdict = validity.settle(loaded.scenario.matrix)
+  verdict = validity.verdict_of(loaded.scenario.matrix)
   if not verdict.is_valid { return :invalid }
 
   if may_replace {

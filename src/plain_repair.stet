@@ -12,7 +12,7 @@ const min_rise = 0.000_05
 
 pub fn step(edit attempt: Attempt) -> Outcome {
   estimate = attempt.advance() else return :working
-  check = validity.check(estimate.matrix)
+  check = validity.verdict_with_eigenvalue(estimate.matrix)
   if attempt.accepts(check.verdict) { return :proposed(attempt.with_twins(estimate)) }
   if attempt.needs_more_steps(estimate, check.smallest) { return attempt.crawl_on() }
 

@@ -46,7 +46,7 @@ test "a repair is found if the locked cells come from a valid matrix with room t
       if locks.has(cell(row, column)) { valid.get(row, column) } else { rng.below(20_001) - 10_000 }
     })
 
-    expect validity.check(repaired(spoiled, locks).matrix).verdict == :definite
+    expect validity.verdict_with_eigenvalue(repaired(spoiled, locks).matrix).verdict == :definite
   }
 }
 
@@ -112,7 +112,7 @@ test "three locked cells can be one last place inside the edge" {
     .with_value(cell(2, 0), 9000)
     .with_value(cell(2, 1), 6201)
   repair = repaired(matrix, [cell(1, 0), cell(2, 0), cell(2, 1)])
-  expect validity.check(repair.matrix).verdict == :definite
+  expect validity.verdict_with_eigenvalue(repair.matrix).verdict == :definite
 }
 
 fn distance(a: Matrix, b: Matrix) -> F64 {

@@ -23,14 +23,14 @@ const min_rise_share = 0.05
 
 pub fn step(edit attempt: Attempt, original: Matrix, locks: Set<Cell>, places: Places) -> Outcome {
   estimate = attempt.advance() else return :working
-  saved = validity.check(estimate.matrix.rounded(places))
+  saved = validity.verdict_with_eigenvalue(estimate.matrix.rounded(places))
   if not attempt.accepts(saved.verdict) {
     if attempt.needs_more_steps(estimate, saved.smallest) { return attempt.crawl_on() }
     return attempt.raise_floor(estimate, raised(attempt.margin(), saved.smallest.value, places))
   }
 
   eased = with_least_change(attempt.with_twins(estimate), original, locks, places)
-  shown = validity.check(eased)
+  shown = validity.verdict_with_eigenvalue(eased)
   if shown.verdict.is_valid { return :proposed(eased) }
   attempt.raise_floor(estimate, raised(attempt.margin(), shown.smallest.value, places))
 }

@@ -18,42 +18,45 @@ pub table Verdict | is_valid: Bool {
 // The verdict is exact. The eigenvalue is an estimate.
 pub data Check { verdict: Verdict, smallest: Eigenpair }
 
-pub fn check(matrix: Matrix) -> Check {
-  require matrix.size() > 0
-  claim result.verdict.is_valid == is_possible(matrix)
-
-  pairs = eigen.decompose(floats.of_matrix(matrix))
-  Check { verdict: judge(matrix, pairs), smallest: pairs[0] }
-}
-
-// The verdict alone, which is quicker without the eigenvalues.
 pub fn is_valid(matrix: Matrix) -> Bool {
   claim result == is_possible(matrix)
 
-  settle(matrix).is_valid
+  verdict_of(matrix).is_valid
 }
 
-fn judge(matrix: Matrix, pairs: [Eigenpair]) -> Verdict {
+// It tells a singular matrix from a definite one too, in the same time.
+pub fn verdict_of(matrix: Matrix) -> Verdict {
   claim result.is_valid == is_possible(matrix)
 
-  if certificate.shows_definite(matrix, pairs) { return :definite }
-  if certificate.shows_impossible(matrix, pairs[0].vector) { return :impossible }
-  settle(matrix)
-}
-
-// It tells a singular matrix from a definite one too.
-pub fn settle(matrix: Matrix) -> Verdict {
-  claim result.is_valid == is_possible(matrix)
-
-  if judge_by_factors(matrix) is some(verdict) { return verdict }
+  if verdict_if_quick(matrix) is some(verdict) { return verdict }
 
   remainder = elimination.eliminate(matrix, 0) else return :impossible
   if remainder.is_singular { :singular } else { :definite }
 }
 
+// This is slower, so it's only for a caller that needs the smallest eigenvalue or its portfolio.
+pub fn verdict_with_eigenvalue(matrix: Matrix) -> Check {
+  require matrix.size() > 0
+  claim result.verdict.is_valid == is_possible(matrix)
+
+  pairs = eigen.decompose(floats.of_matrix(matrix))
+  Check { verdict: verdict_by_eigenpairs(matrix, pairs), smallest: pairs[0] }
+}
+
+fn verdict_by_eigenpairs(matrix: Matrix, pairs: [Eigenpair]) -> Verdict {
+  claim result.is_valid == is_possible(matrix)
+
+  if certificate.shows_definite(matrix, pairs) { return :definite }
+  if certificate.shows_impossible(matrix, pairs[0].vector) { return :impossible }
+  verdict_of(matrix)
+}
+
+// The part of `verdict_of` that needs no fractions. It's public so that tests can see that it's
+// enough.
+//
 // Apart from the riskless portfolios with simple weights, this can settle one eigenvalue that's
 // near 0, down to about 1e-20. It returns none if there are more, or if that one is nearer.
-pub fn judge_by_factors(matrix: Matrix) -> Verdict? {
+pub fn verdict_if_quick(matrix: Matrix) -> Verdict? {
   claim if result is some(verdict) { verdict.is_valid == is_possible(matrix) }
 
   if has_factor(matrix, []) { return :definite }
@@ -67,12 +70,12 @@ pub fn judge_by_factors(matrix: Matrix) -> Verdict? {
   }
 
   portfolios = riskless.find(matrix)
-  if portfolios.is_empty() { return judge_by_weakest(matrix, []) }
+  if portfolios.is_empty() { return verdict_by_weakest(matrix, []) }
   if has_factor(matrix, portfolios) { return :singular }
-  judge_by_weakest(matrix, portfolios) else judge_by_weakest(matrix, [])
+  verdict_by_weakest(matrix, portfolios) else verdict_by_weakest(matrix, [])
 }
 
-fn judge_by_weakest(matrix: Matrix, portfolios: [riskless.Riskless]) -> Verdict? {
+fn verdict_by_weakest(matrix: Matrix, portfolios: [riskless.Riskless]) -> Verdict? {
   claim if result is some(verdict) { verdict.is_valid == is_possible(matrix) }
 
   weakest = cholesky.weakest(matrix, riskless.hedged_assets(portfolios))

@@ -10,48 +10,49 @@ test "the verdict agrees with the determinants" {
   var seen = Map<Verdict, Int>()
   for seed in u64(0)..3000 {
     matrix = samples.small(seed)
-    expect check(matrix).verdict == expected_verdict(matrix)
-    expect settle(matrix) == expected_verdict(matrix)
-    seen.increment(check(matrix).verdict)
+    expect verdict_with_eigenvalue(matrix).verdict == expected_verdict(matrix)
+    expect verdict_of(matrix) == expected_verdict(matrix)
+    seen.increment(verdict_with_eigenvalue(matrix).verdict)
   }
 
   expect Verdict.all.all(verdict => seen[verdict] > 300)
 }
 
 test "the last place decides" {
-  expect check(samples.triple(6000, 8000, 9599)).verdict == :definite
-  expect check(samples.triple(6000, 8000, 9600)).verdict == :singular
-  expect check(samples.triple(6000, 8000, 9601)).verdict == :impossible
+  expect verdict_with_eigenvalue(samples.triple(6000, 8000, 9599)).verdict == :definite
+  expect verdict_with_eigenvalue(samples.triple(6000, 8000, 9600)).verdict == :singular
+  expect verdict_with_eigenvalue(samples.triple(6000, 8000, 9601)).verdict == :impossible
 }
 
 test "an eigenvalue that the usual tolerance of 1e-8 would let through is refused" {
-  found = check(samples.triple(10_000, 5000, 5001))
+  found = verdict_with_eigenvalue(samples.triple(10_000, 5000, 5001))
   expect found.verdict == :impossible and -1e-8 < found.smallest.value < 0.0
 }
 
 test "wrong eigenvalues can't change the verdict" (seed: u64, other_seed: u64) {
   matrix = samples.small(seed)
   other = samples.from_factors(matrix.size(), 8, other_seed)
-  expect judge(matrix, eigen.decompose(floats.of_matrix(other))) == expected_verdict(matrix)
+  expect verdict_by_eigenpairs(matrix, eigen.decompose(floats.of_matrix(other)))
+    == expected_verdict(matrix)
 }
 
 test "a large matrix is settled without elimination, even if it has twins" {
   matrix = samples.from_factors(80, 100, 1)
   expect certificate.shows_definite(matrix, eigen.decompose(floats.of_matrix(matrix)))
-  expect judge_by_factors(matrix.submatrix(List.filled_by(90, at => at % 80))) == :singular
+  expect verdict_if_quick(matrix.submatrix(List.filled_by(90, at => at % 80))) == :singular
 
   rounded = samples.from_factors(80, 70, 1)
-  expect certificate.shows_impossible(rounded, check(rounded).smallest.vector)
+  expect certificate.shows_impossible(rounded, verdict_with_eigenvalue(rounded).smallest.vector)
 }
 
 test "Cholesky factors settle a large matrix on either side of the edge" {
   matrix = samples.from_factors(80, each(3, 70, 79, 80, 81, 200), u64(each(0..4)))
-  expect judge_by_factors(matrix) == check(matrix).verdict
+  expect verdict_if_quick(matrix) == verdict_with_eigenvalue(matrix).verdict
 }
 
 test "a large matrix that's exactly singular is settled without elimination" {
   matrix = samples.large_singular(each(samples.Singular.all), 51, u64(each(0..3)))
-  expect judge_by_factors(matrix) == :singular
+  expect verdict_if_quick(matrix) == :singular
 }
 
 test "a matrix that's a hair inside or outside the edge is settled without elimination" {
@@ -63,7 +64,7 @@ test "a matrix that's a hair inside or outside the edge is settled without elimi
     }
 
     valid: Verdict = if has_twins { :singular } else { :definite }
-    expect judge_by_factors(matrix) == if is_possible { valid } else { :impossible }
+    expect verdict_if_quick(matrix) == if is_possible { valid } else { :impossible }
     expect (elimination.eliminate(matrix, 0) is not none) == is_possible
   }
 }
@@ -77,7 +78,7 @@ test "a portfolio that's only riskless among its own assets doesn't make a matri
 }
 
 test "a riskless portfolio that's one last place out is settled without elimination" {
-  expect judge_by_factors(samples.barely_impossible()) == :impossible
+  expect verdict_if_quick(samples.barely_impossible()) == :impossible
   expect not model.is_possible(samples.barely_impossible())
 }
 
@@ -96,8 +97,8 @@ test "the evidence for a barely possible matrix doesn't pass its impossible neig
 test "elimination settles what's too near the edge for floats" {
   for is_possible in [true, false] {
     chain = samples.near_edge(40, 36, is_possible, 0)
-    expect judge_by_factors(chain) is none
-    expect settle(chain) == if is_possible { :definite } else { :impossible }
+    expect verdict_if_quick(chain) is none
+    expect verdict_of(chain) == if is_possible { :definite } else { :impossible }
   }
 
   // These five factors make six assets singular, by a portfolio that has no simple fractions.
@@ -110,6 +111,6 @@ test "elimination settles what's too near the edge for floats" {
     [1, 9, -58, 25, 77],
   ]
   matrix = Matrix.filled_by(6, (a, b) => [0, 1, 2, 3, 4].sum(at => loads[a][at] * loads[b][at]))
-  expect judge_by_factors(matrix) is none
-  expect settle(matrix) == :singular and expected_verdict(matrix) == :singular
+  expect verdict_if_quick(matrix) is none
+  expect verdict_of(matrix) == :singular and expected_verdict(matrix) == :singular
 }
