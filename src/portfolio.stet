@@ -1,6 +1,6 @@
 // A sample portfolio, which shows what a correlation does to risk.
 import ./correlation
-import ./csv_file { BadFile }
+import ./csv_file { BadFile, Form }
 import ./floats
 import ./matrix { Cell, Matrix }
 
@@ -14,28 +14,23 @@ pub fn equal_weights(size: Size) -> Portfolio {
   Portfolio { exposures: List.filled(size, usual_volatility / F64(size)) }
 }
 
+const form = Form {
+  columns: ["asset", "weight", "volatility"],
+  width: "three",
+  allows_quoted_commas: true,
+}
+
 // Reads rows of an asset, its weight and its volatility. An asset that's left out isn't held.
 pub fn decode(text: Str, names: [Text]) -> Portfolio {
-  rows = csv_file.rows(text)
-  if rows.is_empty() or rows[0].join(",").lower_ascii() != "asset,weight,volatility" {
-    fail BadFile { message: "its first line has to be asset,weight,volatility" }
-  }
-
-  var exposures = List.filled(names.size, 0.0), listed = Set<Size>()
-  for row in rows[1..] {
-    [name, weight, volatility] = row
-      else fail BadFile { message: "the row for {row[0]} doesn't have three cells" }
-
-    asset = names.find(name) else fail BadFile { message: "{name} isn't in the matrix" }
-    if listed.has(asset) { fail BadFile { message: "{name} is listed twice" } }
-    listed.add(asset)
-
-    if read_number(volatility) < 0.0 {
-      fail BadFile { message: "{name} has a negative volatility" }
+  var exposures = List.filled(names.size, 0.0)
+  csv_file.each_asset_row(text, form, names, (asset, row) => {
+    volatility = read_number(row[2])
+    if volatility < 0.0 {
+      fail BadFile { message: "{names[asset]} has a negative volatility" }
     }
 
-    exposures[asset] = read_number(weight) * read_number(volatility)
-  }
+    exposures[asset] = read_number(row[1]) * volatility
+  })
 
   // This is the largest variance that any matrix could give.
   if not exposures.sum(exposure => exposure.abs()).powi(2).is_finite() {
