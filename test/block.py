@@ -2,7 +2,7 @@
 """Stresses a block among 50 of 200 assets in the built program, and checks its range separately."""
 import time
 
-from driver import editor, estimate, has_cholesky_factor, read_rows, write_matrix
+from driver import editor, estimate, has_cholesky_factor, read_matrix, write_matrix, write_sectors
 
 ASSETS = 200
 
@@ -12,24 +12,8 @@ SECONDS = 10
 # The sectors are every eighth asset from A1, and every eighth from A2.
 FIRST, SECOND = range(1, ASSETS, 8), range(2, ASSETS, 8)
 
-
-def press(terminal, keys):
-    start = time.monotonic()
-    terminal.press(keys + "\r§".encode())  # This mark is only drawn once those keys are done.
-    terminal.wait_for("§".encode(), SECONDS)
-    print(f"{keys} took {time.monotonic() - start:.2f} s")
-    terminal.press(b"\x1bx")
-    terminal.wait_for(b"undo", SECONDS)
-
-
-def read_values(path):
-    return [[float(cell) for cell in row[1:]] for row in read_rows(path)[1:]]
-
-
 write_matrix("market.csv", estimate(ASSETS, 3 * ASSETS))
-with open("sectors.csv", "w") as file:
-    file.write("asset,sector\n")
-    file.writelines([f"A{i},First\n" for i in FIRST] + [f"A{i},Second\n" for i in SECOND])
+write_sectors("sectors.csv", {i: "First" for i in FIRST} | {i: "Second" for i in SECOND})
 
 with editor("market.csv", "--out", "before.csv") as terminal:
     terminal.wait_for(b"VALID", SECONDS)
@@ -39,13 +23,15 @@ with editor("market.csv", "--out", "before.csv") as terminal:
 with editor("market.csv", "--sectors", "sectors.csv", "--out", "after.csv") as terminal:
     terminal.wait_for(b"VALID", SECONDS)
     for keys in [b"A", b"jA", b"0.9\r", b"-0.2\r", b"uu", b"\x1bkA", b"jB", b"<", b"s-.1\r", b">"]:
-        press(terminal, keys)
+        start = time.monotonic()
+        terminal.press_and_wait(keys, SECONDS)
+        print(f"{keys} took {time.monotonic() - start:.2f} s")
 
     terminal.press(b"eq")
     terminal.wait_for_end(SECONDS)
 
 # Only the block has moved, all by one amount, and as far as it can.
-before, after = read_values("before.csv"), read_values("after.csv")
+before, after = read_matrix("before.csv"), read_matrix("after.csv")
 block = {pair for a in FIRST for b in SECOND for pair in [(a, b), (b, a)]}
 shift = round(after[2][1] - before[2][1], 4)
 for a in range(ASSETS):

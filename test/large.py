@@ -2,7 +2,7 @@
 """Stresses, repairs and exports 200 assets in the built program, and checks the file separately."""
 import os
 
-from driver import editor, estimate, has_cholesky_factor, read_rows, write_matrix
+from driver import editor, estimate, has_cholesky_factor, read_matrix, read_rows, write_matrix
 
 ASSETS = 200
 DAYS = 150  # With fewer days than assets, rounding alone makes the estimate invalid.
@@ -20,4 +20,4 @@ cells = [row[1:] for row in read_rows("stressed.csv")][1:]
 assert len(cells) == ASSETS and cells == [list(column) for column in zip(*cells)]
 assert all(cells[i][i] == "1.0000" for i in range(ASSETS))
 assert cells[1][0] == "0.9900", "the locked cell changed"
-assert has_cholesky_factor([[float(cell) for cell in row] for row in cells])
+assert has_cholesky_factor(read_matrix("stressed.csv"))

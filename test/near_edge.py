@@ -14,13 +14,8 @@ write_matrix("market.csv", estimate(ASSETS, 3 * ASSETS))
 with editor("market.csv") as terminal:
     terminal.wait_for(b"VALID", SECONDS)
     for _ in range(50):
-        terminal.press(rng.choice([b"<", b">"]) + rng.choice([b"jjl", b"jjjll", b"jl", b"j"]))
-
-        # This mark is only drawn once those keys are done.
-        terminal.press("\r§".encode())
-        terminal.wait_for("§".encode(), SECONDS)
-        terminal.press(b"\x1bx")
-        terminal.wait_for(b"conflict", SECONDS)
+        keys = rng.choice([b"<", b">"]) + rng.choice([b"jjl", b"jjjll", b"jl", b"j"])
+        terminal.press_and_wait(keys, SECONDS)
 
     terminal.press(b"eq")
     terminal.wait_for_end(SECONDS)

@@ -4,7 +4,7 @@ import os
 import subprocess
 from decimal import ROUND_HALF_UP, Decimal
 
-from driver import editor, estimate, has_cholesky_factor, read_rows, write_matrix
+from driver import editor, estimate, has_cholesky_factor, read_matrix, read_rows, write_matrix
 
 ASSETS = 200
 
@@ -49,7 +49,7 @@ with editor("short.csv", "--out", "eased.csv", "--places", "2") as terminal:
     terminal.press(b"\req")
     terminal.wait_for_end()
 
-eased = [[float(cell) for cell in row[1:]] for row in read_rows("eased.csv")[1:]]
+eased = read_matrix("eased.csv")
 assert has_cholesky_factor(eased)
 for i, row in enumerate(estimate(ASSETS, 150)):
     assert all(abs(eased[i][j] - row[j]) <= 0.02 for j in range(i))
@@ -62,7 +62,7 @@ with editor("market.csv", "--out", "coarse.csv", "--places", "1") as terminal:
     terminal.press(b"\req")
     terminal.wait_for_end()
 
-assert has_cholesky_factor([[float(cell) for cell in row[1:]] for row in read_rows("coarse.csv")[1:]])
+assert has_cholesky_factor(read_matrix("coarse.csv"))
 
 usage = subprocess.run([os.environ["PROGRAM"], "--help"], capture_output=True, check=True)
 assert b"--places N" in usage.stdout

@@ -3,7 +3,9 @@
 import math
 import time
 
-from driver import curve, editor, estimate, has_cholesky_factor, read_rows, write_matrix
+from driver import (
+    curve, editor, estimate, has_cholesky_factor, read_matrix, write_matrix, write_sectors,
+)
 
 ASSETS = 200
 
@@ -20,24 +22,21 @@ def repair(name, triangle, keys=b""):
     write_matrix(f"{name}.csv", triangle)
     with editor(f"{name}.csv", "--sectors", "sectors.csv", "--out", f"{name}-out.csv") as terminal:
         terminal.wait_for(b"VALID", SECONDS)
-        terminal.press(keys + b"?")  # The list of keys is only drawn once those keys are done.
-        terminal.wait_for(b"closes", SECONDS)
+        terminal.press_and_wait(keys, SECONDS)
         start = time.monotonic()
-        terminal.press(b"xr")
+        terminal.press(b"r")
         terminal.wait_for(b"PREVIEW", SECONDS)
         seconds = time.monotonic() - start
         terminal.press(b"\req")
         terminal.wait_for_end(SECONDS)
 
     print(f"{name} took {seconds:.2f} s")
-    matrix = [[float(cell) for cell in row[1:]] for row in read_rows(f"{name}-out.csv")[1:]]
+    matrix = read_matrix(f"{name}-out.csv")
     assert has_cholesky_factor(matrix)
     return matrix, seconds
 
 
-with open("sectors.csv", "w") as file:
-    file.write("asset,sector\n")
-    file.writelines(f"A{i},S{sector(i)}\n" for i in range(ASSETS))
+write_sectors("sectors.csv", {i: f"S{sector(i)}" for i in range(ASSETS)})
 
 # One sector is locked at 0.7 against the next.
 matrix, _ = repair("block", curve(ASSETS, lambda gap: 0.95**gap), b"A" + b"j" * 80 + b"B0.7\r ")

@@ -1,6 +1,6 @@
 #!/usr/bin/env python3
 """Checks that an exactly singular matrix of 200 assets is quick, and has the right range."""
-from driver import editor, estimate, has_cholesky_factor, read_rows, write_matrix
+from driver import editor, estimate, has_cholesky_factor, read_matrix, write_matrix
 
 ASSETS = 200
 
@@ -24,7 +24,7 @@ for name, others in [("alone", uncorrelated), ("market", estimate(ASSETS - 3, 2 
         terminal.wait_for_end(SECONDS)
 
     # The cell for assets 9 and 5 is now at the low end of its range, as floats can confirm.
-    cells = [[float(cell) for cell in row[4:]] for row in read_rows(f"{name}.csv")[4:]]
+    cells = [row[3:] for row in read_matrix(f"{name}.csv")[3:]]
     if name == "alone":
         assert cells[9 - 3][5 - 3] == -1
     else:
