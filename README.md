@@ -1,10 +1,20 @@
 # Consistent Correlation Editor
 
-A full-screen terminal editor for the correlation matrix of a stress scenario. It mirrors each entry,
-checks the eigenvalues after every edit, and shows the selected cell's permitted range and its effect
-on a portfolio's risk. It lists the groups of assumptions that can't all be true, previews a repair
-that leaves your locked cells alone, and exports only a matrix that's valid. A whole block of cells
-can be stressed at once.
+This is a full-screen terminal editor for the correlation matrix of a stress scenario. Some combinations
+of correlations are mathematically impossible, and one of them can spoil a night of backtests. The editor
+checks the matrix after every edit, and shows the values that the selected cell can take and what they'd
+do to a portfolio's risk. If the matrix is invalid, it lists the assumptions that can't all be true, and
+previews a repair that leaves your locked cells alone. It only ever exports a valid matrix.
+
+## From a matrix to an export
+Build the editor, and open the example market:
+
+    stet build
+    tmp/main examples/markets.csv --portfolio examples/portfolio.csv --out stress.csv
+
+**1. Stress a cell.** Suppose that bonds stop hedging US equities. Press Down three times to reach
+Bonds × US eq, type `0.7` and Enter, and press Space to lock it (`*`). The matrix is now invalid, and
+the cells that conflict are marked (`!`):
 
 ```
  INVALID  Smallest eigenvalue -0.308164.  It can't be exported.
@@ -27,24 +37,25 @@ Oil      0.3000   0.2800   0.3800   0.3500  -0.2000   0.1500   1.0000
 ╰──────────────────────────────────────────────────────────────────────────────╯
 ```
 
-## Running it
+**2. Repair it.** Press `r` to preview a valid matrix nearby that keeps your 0.7. The preview marks the
+cells that would change (`~`), and lists the largest changes. Press Enter to accept it, and the top line
+says VALID.
 
-    stet build
-    tmp/main examples/markets.csv --portfolio examples/portfolio.csv --out stress.csv
+**3. Export it.** Press `e` to write stress.csv, and `q` to quit. The file begins:
 
-To get the screen above, press Down three times, type `0.7` and Enter, and lock it with Space. Then
-`r` previews a repair, Enter accepts it, and `e` exports it.
+    asset,US eq,EU eq,EM eq,Credit,Bonds,Gold,Oil
+    US eq,1.0000,0.5847,0.5476,0.5607,0.7000,0.1384,0.2309
 
-    tmp/main                          # opens a sample, and exports to scenario.csv
+There are two other ways to start. With no `--out`, the export goes to scenario.csv.
+
+    tmp/main                          # opens a built-in sample
     tmp/main --assets Tin,Zinc,Lead   # starts with these assets uncorrelated
 
-A matrix is a CSV file with the assets' names along the top and down the side, and one triangle is
-enough. Values are rounded to four places as they're read or typed, so what you see is what's checked
-and, by default, saved. Without `--portfolio`, the assets have equal weights and a volatility of 20% each.
-
+## Keys
 | Key | What it does |
 |-|-|
 | arrows, `h` `j` `k` `l` | move |
+| Home, End, Page Up, Page Down | go to an end of the row, or move ten rows |
 | a digit, `-`, `.` or Enter | type a value |
 | `s` | shift it by an amount from -2 to 2 |
 | `[` `]`, `{` `}` | lower or raise it by 0.01, or by 0.0001 |
@@ -54,29 +65,51 @@ and, by default, saved. Without `--portfolio`, the assets have equal weights and
 | `A`, `B` | add its whole sector to that set |
 | Esc | empty both sets, if there's nothing else to cancel |
 | `c`, Tab | go to the next conflict (`!`), or the next cell of this one |
-| `r` | preview a repair (`~`). Then Enter accepts, Esc cancels, and `w` spreads it over more cells |
+| `r` | preview a repair (`~`). Then Enter accepts, Esc or `q` cancels, and `w` spreads it over more cells |
 | `u`, `U` | undo, redo |
 | `e`, `?`, `q` | export, list the keys, quit |
 
-**Locks that are singular, or nearly so, may get no repair even though one exists,** and `r` then says that
-it found none. Neighbors that are locked at 0.9995 can do it, or a large block at 0.999. Ease a lock a
-little, or if the cell's panel shows a permitted range, use `<` or `>`.
+Values are rounded to four places as they're read or typed, so what you see is what's checked and, by
+default, what's saved.
 
-### Typing ahead
-A terminal sends an arrow as Esc, `[` and a letter. So if you press Esc and `[` while the editor is busy,
-they arrive together with the keys after them. If that spells no key, the editor says that keys were lost,
-and ignores every key but Ctrl-C until you press Esc, which does nothing else. It can't always tell:
+## Files
+Every file is CSV, and examples/ has one of each kind that the editor reads. If a file isn't in its form,
+the editor says what the first fault is, and exits with 2.
 
-- **If they spell a key, it's that key,** with no warning. Esc `[` `A` is Up, and Esc `[` `c` is Shift-Right,
-  which does nothing. Your sets are then still there. Esc `[` `M` and three more keys spell a click of the
-  mouse, which is only noticed if it's on the screen, or on the list of keys while that's open.
-- **A slow link can split an arrow** into Esc, `[` and a letter. They then act as those three keys, so
-  the sets are emptied and the cell is lowered by 0.01. `h` `j` `k` `l` can't be split.
+**A matrix** has the assets' names along the top and, in the same order, down the side. The names can't be
+blank or repeated. One triangle is enough, and if you give both they have to agree once they're rounded.
+The diagonal is 1, or is left out. The matrix doesn't have to be valid. An export has this form too, with
+both triangles and the diagonal.
+
+    asset,US eq,EU eq,Bonds
+    US eq,1
+    EU eq,0.80,1
+    Bonds,-0.30,-0.28,1
+
+**A portfolio,** for `--portfolio`, has this heading and then a row for each asset that's held. A number is
+a fraction, or a percentage with its % sign. Weights may be negative and needn't add up to 1, but a
+volatility can't be negative. With no file, the assets have equal weights and a volatility of 20% each.
+
+    asset,weight,volatility
+    US eq,60%,16%
+    Bonds,0.4,0.06
+
+**A sectors file,** for `--sectors`, has this heading and then each asset's sector, which can't be blank. An
+asset that it leaves out is alone in its sector. With no file, all are one sector.
+
+    asset,sector
+    US eq,Equity
+    EU eq,Equity
+
+In a portfolio or a sectors file, each asset has to be in the matrix, and can only be listed once.
 
 ## Stressing a block
-With one set of assets (`a:`), the block (`#`) is every pair within it. With a second (`b:`), it's every
-pair with one asset from each. While the block has a cell, typing, `s`, `[` `]` `{` `}` and Space act on
-all of it, and `<` and `>` shift it by an end of its permitted shifts. Locked cells are left alone.
+A block is a set of cells that you edit together, and you choose it by its assets. With one set of assets
+(`a:`), the block (`#`) is every pair within it. With a second (`b:`), it's every pair with one asset from
+each.
+
+While the block has a cell, typing, `s`, `[` `]` `{` `}` and Space act on all of it, and `<` and `>`
+shift it by an end of its permitted shifts. Locked cells are left alone.
 
     tmp/main --sectors examples/sectors.csv
 
@@ -103,33 +136,74 @@ Press `A` on EU eq's row, and `B` on Gold's:
 Now `s`, `0.3` and Enter raise equities against havens by 0.3, or `>` raises them as far as they can go.
 To send all the equities to 0.9 instead, press Esc, `A` on one of their rows, `0.9` and Enter.
 
-A sectors file is a CSV file headed `asset,sector`. An asset that it leaves out is alone in its sector.
-With no file, all are one sector.
-
 ## Exporting with fewer places
 
     tmp/main --places 2
 
 `--places` is 1, 2, 3 or 4, and 4 by default. `e` writes each number with exactly that many, rounded from
 the four on the screen, with a tie away from zero. Everything else keeps four places, and you go on
-working from the unrounded matrix.
-
-**Rounding can make a valid matrix impossible, and then `e` writes nothing and says so.** 0.9, 0.9 and
-0.64 are valid, but 0.9, 0.9 and 0.6 aren't. It's likeliest at the edge, where `<`, `>` and repairs stop,
-and with many assets: an estimate of 200 from 220 days passed in three places but not in two.
-
-`r` then previews a nearby matrix that `e` will export, or says that it found none. Its changes have four
-places, and locks, the preview's keys and undo work as for any repair. Read the preview, since the more
-assets and the fewer places there are, the further it has to go. An estimate of 200 assets from 150 days
-moved by under 0.01 for two places, and by up to 0.25 for one.
-
-A matrix that's invalid on the screen is never exported, and `--places` makes no difference to its repair.
-So it may take `r` and Enter twice. If rounding leaves the file singular, as 0.996 in two places does, it's
+working from the unrounded matrix. If rounding leaves the file singular, as 0.996 in two places does, it's
 saved with a warning.
 
-## Speed
-With 200 assets a move of the cursor takes a few thousandths of a second, and an edit up to about a tenth.
-With 500 a move takes up to a tenth of a second, and an edit up to three or four seconds.
+**Rounding can make a valid matrix impossible, and then `e` writes nothing and says so.** For example, 0.9,
+0.9 and 0.64 are valid, but 0.9, 0.9 and 0.6 aren't. `r` then previews a nearby matrix that `e` will export,
+or says that it found none. Its changes have four places, and locks, the preview's keys and undo work as
+for any repair.
+
+A matrix that's invalid on the screen is never exported, and `--places` makes no difference to its repair.
+So it may take `r` and Enter twice.
+
+## Limits and times
+### Repairs and rounding
+- **The search can miss a repair that exists,** so "No valid repair was found" doesn't mean that your locks
+  are impossible. It mostly misses when the locked cells are singular, or nearly so. Neighbors that are
+  locked at 0.9995 can do it, or a large block at 0.999, or 0.9, 0.9 and 0.62 in the sample. Ease a lock a
+  little, or if the cell's panel shows a permitted range, use `<` or `>`. It can also miss when there are
+  locks and too few places for that many assets.
+- **An export is likeliest to be refused for rounding** at the edge of what's valid, where `<`, `>` and
+  repairs stop, and with many assets. An estimate of 200 from 220 days passed in three places but not in two.
+- **There's no limit on how far a repair for rounding goes,** so read its preview, which shows the largest
+  changes first. The more assets and the fewer places there are, the further it has to go. An estimate of
+  200 assets from 150 days moved by under 0.01 for two places, and by up to 0.25 for one.
+
+### Names and files
+- **Long names are cut** to fit the screen. In a preview's list, that can hide a change's numbers, though
+  the matrix above it still shows the new value.
+- **A row of bare commas makes a file be refused.** Spreadsheets can write one for an empty row, so delete it.
+- **A file that's cut short in its last cell may still open,** since no file has to end with a line break.
+  That goes for a portfolio, a sectors file, and a lower triangle with no diagonal. A volatility of 35%
+  can then become 3, which is 300%.
+- **A volatility with no % sign is a fraction,** so 16 is read as 1600%, and isn't refused.
+
+### Typing ahead
+A terminal sends an arrow as Esc, `[` and a letter. So if you press Esc and `[` while the editor is busy,
+they arrive together with the keys after them. If that spells no key, the editor says that keys were lost,
+and ignores every key but Ctrl-C until you press Esc, which does nothing else. It can't always tell:
+
+- **If they spell a key, it's that key,** with no warning. Esc `[` `A` is Up, and Esc `[` `c` is Shift-Right,
+  which does nothing. Your sets are then still there. Esc `[` `M` and three more keys spell a click of the
+  mouse, which is only noticed if it's on the screen, or on the list of keys while that's open.
+- **A slow link can split an arrow** into Esc, `[` and a letter. They then act as those three keys, so
+  the sets are emptied and the cell is lowered by 0.01. `h` `j` `k` `l` can't be split.
+
+### Times
+There's no limit on the number of assets. With 200, a move of the cursor takes a few thousandths of a
+second, and an edit up to about a tenth. With 500, a move takes up to a tenth of a second, and an edit up to
+three or four seconds.
+
+A block adds up to a quarter of a second to an edit, a lock or a change of the sets at 200 assets, and
+a second and a half at 500. It adds nothing to a move. So with a block among 50 of 200 assets, a key takes
+about a second at most on an ordinary market.
+
+An export takes under a tenth of a second at 500 assets. With fewer places it's the rounded matrix that's
+judged, so the exceptions below apply to that.
+
+A matrix at the edge is about as quick, whether it got there by `<` and `>`, a correlation of 1, or
+three assets at -0.5. The exceptions are one that's exactly singular with no simple hedge to show it,
+one with an eigenvalue within about 1e-20 of 0, and one with two within about 1e-12. They're worked out
+in exact fractions, and so is a range that ends at one. A key can then take 4 seconds at 200 assets and
+minutes at 500, and can't be stopped. A block's ranges need many such verdicts, and took 100 seconds
+on one of 200 assets that was built to be that near.
 
 These are the seconds that a repair took on one machine. Esc stops a repair, once its step is done.
 
@@ -146,21 +220,9 @@ These are the seconds that a repair took on one machine. Esc stops a repair, onc
 
 So the last four kinds can be slower than the estimate, and nearly singular locks are the slowest known.
 
-A block adds up to a quarter of a second to an edit, a lock or a change of the sets at 200 assets, and
-a second and a half at 500. It adds nothing to a move.
-
-An export takes under a tenth of a second at 500 assets. With fewer places it's the rounded matrix that's
-judged, so the exceptions below apply to that.
-
-A matrix at the edge is about as quick, whether it got there by `<` and `>`, a correlation of 1, or
-three assets at -0.5. The exceptions are one that's exactly singular with no simple hedge to show it,
-one with an eigenvalue within about 1e-20 of 0, and one with two within about 1e-12. They're worked out
-in exact fractions, and so is a range that ends at one. A key can then take 4 seconds at 200 assets and
-minutes at 500, and can't be stopped. A block's ranges need many such verdicts, and took 100 seconds
-on one of 200 assets that was built to be that near.
-
 ## What's proved
-A matrix is *possible* if no portfolio has a negative variance under it (src/variance.stet).
+The compiler proves these for every input. A matrix is *possible* if no portfolio has a negative variance
+under it (src/variance.stet), which is the same as having no negative eigenvalue.
 
 - The matrix is exactly symmetric, with ones on the diagonal.
 - It's judged valid exactly when it's possible, with no tolerance either way. Floats propose the
@@ -209,14 +271,14 @@ The code tests these answers before it gives them, and it's proved that none can
   gave the right answer.
 
 ## What's only tested
+These are tried on examples and on random inputs, and aren't proved.
+
 - That the screen shows the state: the matrix, the preview, the ranges, the groups and the marks.
   Tests compare the drawn matrix with the preview before it, and with the exported file.
 - The range for a cell's group alone, that a group has no asset to spare, and the warning that a matrix
   is singular. They're compared with exact determinants on small matrices.
 - That a repair is found when the locks leave room, and is near your matrix. The tests have scattered
-  locks, curves with a locked block, and each cell of the sample in each number of places. The search can
-  miss one, mostly with nearly singular locks, or with locks and too few places for that many assets. So
-  "No valid repair was found" doesn't mean that your locks are impossible.
+  locks, curves with a locked block, and each cell of the sample in each number of places.
 - That smooth curves of 200 assets are repaired no more slowly than an estimate from 60 days.
 - That `--places` makes no difference to the repair of a matrix that's invalid on the screen.
 - That a value that begins with any other dash than `-` is refused, even in a paste that isn't marked.
@@ -231,15 +293,28 @@ The code tests these answers before it gives them, and it's proved that none can
   and what the other keys do.
 
 ## The code
+NOTES.md has the rules that must always hold, and the smaller ones that this page leaves out. To check a
+change, run `stet prove --thorough`, and then `stet test --thorough --scripts`.
+
 | In src/ | What it has |
 |-|-|
+| main | The options, and starting up |
 | correlation, matrix, scenario, portfolio, sectors | The data |
 | validity, certificate, riskless, elimination | The exact verdict |
-| range, conflicts, assessment | What's worked out about a matrix |
+| conflicts, assessment | The groups that can't all be true, which are kept with a matrix and its verdict |
+| range, variance_line | What a cell's range and a block's have in common |
+| cell_range | A cell's range |
 | block, change, block_range, stress | A block, an edit of it, and its ranges |
-| repair, attempt, nearest, twins | The search for a repair |
+| repair | The search for a repair, from a narrow part of the matrix to all of it |
+| plain_repair, rounding_repair | The steps of each kind of repair |
+| attempt, nearest, twins | The solver that both kinds use |
 | floats, eigen, cholesky | Linear algebra in floats |
 | csv_file, matrix_file, export | Files |
 | app, history, keys | The editor's state, and what each key does |
-| view, grid, verdict_line, help and the panels | The screen |
+| view, grid, verdict_line, risk_lines, help and the panels | The screen |
 | variance, file_format, proofs/ | What "possible" and a file mean, and the algebra behind the proofs |
+
+A module's tests are beside it, in a .tests file. Those that type into the whole editor are in
+src/screen_tests/, by subject, and their helpers are in editor.tests there. samples.tests makes matrices,
+and model.tests is a slow, plain definition of validity to compare with. The scripts in test/ run the built
+program, mostly on large matrices, and those in Python share driver.py.
