@@ -2,6 +2,7 @@
 import io
 import ./assessment { Assessment }
 import ./block { Block, Side }
+import ./cell_range { Values }
 import ./change { Change, Kind }
 import ./correlation { Amount, Correlation, Places, Reading, one }
 import ./export
@@ -9,7 +10,6 @@ import ./file_format { file_bytes }
 import ./history { History }
 import ./matrix { Cell, Matrix }
 import ./portfolio { Portfolio }
-import ./cell_range { Values }
 import ./range { End }
 import ./repair { Repair, Scope, Search, keeps_locks }
 import ./scenario { Scenario }

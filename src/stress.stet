@@ -1,9 +1,9 @@
 // What's worked out about a block. It's kept, so that moving the cursor doesn't repeat the work.
 import ./block { Block }
 import ./block_range
-import ./range { Range }
 import ./change { Change }
 import ./matrix { Cell, Matrix }
+import ./range { Range }
 
 // It has no ranges if no cell is unlocked.
 pub data Stress {
